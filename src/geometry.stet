@@ -1,0 +1,34 @@
+// Points and rectangles on a floor plan. Lengths are whole millimetres, so all geometry is exact.
+
+// A million kilometres is enough for any map grid, and keeps every area far inside an i128.
+pub const max_length = 1_000_000_000_000
+
+pub data Point { x: Int, y: Int }
+
+pub Point is Ordered
+
+pub Point is Shown {
+  fn text(self) -> Text { "({@x}, {@y})" }
+}
+
+// The coordinate that's fixed along a line: `x` for a line that runs north, and `y` for one that
+// runs east. Code that serves both calls that coordinate `at`, and the other one `along`.
+pub type Axis = x | y
+
+pub fn Axis.point(self, at: Int, along: Int) -> Point {
+  match self {
+    :x => Point { x: at, y: along }
+    :y => Point { x: along, y: at }
+  }
+}
+
+pub data Span { low: Int, high: Int } where low <= high
+
+pub fn Span.between(a: Int, b: Int) -> Span { Span { low: min(a, b), high: max(a, b) } }
+
+pub fn Span.length(self) -> Int { @high - @low }
+
+pub fn Span.middle(self) -> Int { @low + @length() / 2 }
+
+expect Axis.y.point(1, 2) == Point { x: 2, y: 1 }
+expect Span.between(2, -5).middle() == -2
