@@ -1,0 +1,64 @@
+// The ground that one room covers.
+import ./area { Area }
+import ./geometry { Axis, Point, Span }
+import ./ring { Ring, axis_of }
+import ./sweep { Edge, EdgeId, each_band }
+
+// The outline, and then any holes, such as the core that a corridor runs around.
+pub data Shape { rings: List<Ring> } where rings.size >= 1
+
+// The rings may have been drawn in either direction.
+pub fn Shape.new(outline: Ring, holes: [Ring] = []) -> Shape {
+  var rings: List<Ring> = [if outline.area() < 0 { outline.reversed() } else { outline }]
+  for hole in holes {
+    rings.push(if hole.area() > 0 { hole.reversed() } else { hole })
+  }
+
+  Shape { rings }
+}
+
+pub fn Shape.area(self) -> Area { @rings.sum(ring => ring.area()) }
+
+pub fn Shape.edges(self, room: Int) -> List<Edge> {
+  var edges = List<Edge>()
+  for number, ring in @rings {
+    for index, at in ring.lines {
+      edges.push(Edge {
+        id: EdgeId { room, ring: number, index },
+        axis: axis_of(index),
+        at,
+        span: Span.between(ring.lines[ring.previous(index)], ring.lines[ring.next(index)]),
+        faces_high: ring.signed_length(index) > 0,
+      })
+    }
+  }
+
+  edges
+}
+
+pub fn edges_of(shapes: [Shape]) -> List<Edge> {
+  var edges = List<Edge>()
+  for room, shape in shapes { edges.append(shape.edges(room)) }
+  edges
+}
+
+// Returns a place where the shape crosses itself, runs along itself, has a hole outside its outline
+// or has shrunk to nothing. A line across a sound shape enters it and leaves it by turns.
+pub fn Shape.flaw(self) -> Point? {
+  if @rings.first_where(ring => ring.area() == 0) is some(flat) { return flat.start_of(0) }
+
+  edges = @edges(0)
+  var found: Point? = none
+  for axis in Axis.all {
+    each_band(edges, axis, (band, crossing) => {
+      for turn, edge in crossing {
+        is_doubled = turn > 0 and crossing[turn - 1].at == edge.at
+        if found is none and (is_doubled or edge.faces_high != (turn % 2 == 1)) {
+          found = axis.point(edge.at, band.middle())
+        }
+      }
+    })
+  }
+
+  found
+}
