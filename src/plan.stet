@@ -1,0 +1,102 @@
+// The floor plans as they were drawn, and the file that they're read from.
+import json { Json }
+import ./area { Area }
+import ./geometry { Point, max_length }
+import ./ring { Ring }
+import ./shape { Shape }
+
+pub data Floor { id: Text, rooms: List<Room> }
+
+pub data Room {
+  id: Text,
+  name: Text? = none,
+  department: Text? = none,
+  recorded_area: Area? = none,
+  shape: Shape,
+}
+
+pub data InvalidPlan { message: Text }
+
+type Name = Text where not it.is_blank(), "can't be blank"
+type Coordinate = Int where -max_length <= it <= max_length
+type Position = (Coordinate, Coordinate)
+type SquareMetres = Decimal(6) where it >= 0, "can't be negative"
+
+data PlanFile { floors: List<FloorEntry> }
+data FloorEntry { id: Name, rooms: List<RoomEntry> }
+
+data RoomEntry {
+  id: Name,
+  name: Text?,
+  department: Name?,
+  recorded_area: SquareMetres?,
+  outline: List<Position>,
+  holes: List<List<Position>> = [],
+}
+
+PlanFile is Json
+
+pub fn read_floors(source: Str) -> List<Floor> {
+  file = json.decode_strict<PlanFile>(source) catch e { fail InvalidPlan { message: "{e}" } }
+  if first_repeat(file.floors.map(floor => floor.id)) is some(id) {
+    fail InvalidPlan { message: "two floors have the id {id}" }
+  }
+
+  file.floors.map(entry => {
+    read_floor(entry) catch e {
+      fail InvalidPlan { message: "floor {entry.id}: {e.message}" }
+    }
+  })
+}
+
+fn read_floor(entry: FloorEntry) -> Floor {
+  if first_repeat(entry.rooms.map(room => room.id)) is some(id) {
+    fail InvalidPlan { message: "two rooms have the id {id}" }
+  }
+
+  rooms = entry.rooms.map(room => {
+    read_room(room) catch e { fail InvalidPlan { message: "room {room.id}: {e.message}" } }
+  })
+
+  Floor { id: entry.id, rooms }
+}
+
+fn read_room(entry: RoomEntry) -> Room {
+  shape = Shape(read_ring(entry.outline), entry.holes.map(hole => read_ring(hole)))
+  if shape.flaw() is some(place) {
+    or_hole = if entry.holes.is_empty() { "" } else { ", or a hole is out of place," }
+    fail InvalidPlan { message: "the outline crosses or runs along itself{or_hole} near {place}" }
+  }
+
+  Room {
+    id: entry.id,
+    name: entry.name,
+    department: entry.department,
+    recorded_area: entry.recorded_area.map(metres => Area(metres.units)),
+    shape,
+  }
+}
+
+fn read_ring(positions: [Position]) -> Ring {
+  Ring.through(positions.map(point_at)) catch e {
+    message: Text = match e {
+      :slanted(start, end) => "the edge from {start} to {end} isn't parallel to an axis"
+      :doubles_back(place) => "the outline doubles back at {place}"
+      :too_few_corners => "an outline needs at least four corners"
+    }
+
+    fail InvalidPlan { message }
+  }
+}
+
+fn point_at(position: Position) -> Point { Point { x: position.0, y: position.1 } }
+
+fn first_repeat(ids: [Text]) -> Text? {
+  var seen = Set<Text>()
+  for id in ids {
+    if seen.has(id) { return id }
+    seen.add(id)
+  }
+
+  none
+}
