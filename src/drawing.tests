@@ -14,3 +14,55 @@ pub fn outline(corners: [(Int, Int)]) -> Shape {
 pub fn with_holes(outer: Shape, holes: [Shape]) -> Shape {
   Shape(outer.rings[0], holes.map(hole => hole.rings[0]))
 }
+
+// A generated room, on a floor so small that rooms often touch, overlap and enclose ground, and a
+// test can look at every square millimetre.
+pub data Sketch { x: Offset, y: Offset, width: Extent, depth: Extent, form: Form }
+
+pub type Offset = Int where 0 <= it <= 16
+pub type Extent = Int where 1 <= it <= 8
+pub type Form = plain | ell(Extent, Extent) | cup(Extent) | frame
+
+// Every sketch lies between these coordinates, with room for its edges to move.
+pub const sheet_low = -6
+pub const sheet_high = 38
+
+pub fn Sketch.shape(self) -> Shape {
+  (x, y, east, north) = (@x, @y, @x + @width, @y + @depth)
+  match @form {
+    :plain => box(x, y, east, north)
+    :ell(arm, leg) => outline([
+      (x, y),
+      (east + arm, y),
+      (east + arm, north),
+      (east, north),
+      (east, north + leg),
+      (x, north + leg),
+    ])
+    :cup(rim) => outline([
+      (x - 1, y - 1),
+      (east + rim, y - 1),
+      (east + rim, north),
+      (east, north),
+      (east, y),
+      (x, y),
+      (x, north),
+      (x - 1, north),
+    ])
+    :frame => with_holes(box(x - 2, y - 2, east + 2, north + 2), [box(x, y, east, north)])
+  }
+}
+
+// Whether a shape covers the square millimetre to the north-east of (x, y). It counts the edges to
+// the west, and shares nothing with the sweep.
+pub fn covers(shape: Shape, x: Int, y: Int) -> Bool {
+  var crossed = 0
+  for ring in shape.rings {
+    for index in 0..ring.lines.size by 2 {
+      start = ring.lines[(index + ring.lines.size - 1) % ring.lines.size]
+      if ring.lines[index] <= x and (start <= y) != (ring.lines[index + 1] <= y) { crossed += 1 }
+    }
+  }
+
+  crossed % 2 == 1
+}

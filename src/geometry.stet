@@ -1,4 +1,5 @@
 // Points and rectangles on a floor plan. Lengths are whole millimetres, so all geometry is exact.
+import ./area { Area }
 
 // A million kilometres is enough for any map grid, and keeps every area far inside an i128.
 pub const max_length = 1_000_000_000_000
@@ -29,6 +30,23 @@ pub fn Span.between(a: Int, b: Int) -> Span { Span { low: min(a, b), high: max(a
 pub fn Span.length(self) -> Int { @high - @low }
 
 pub fn Span.middle(self) -> Int { @low + @length() / 2 }
+
+pub fn Span.overlaps(self, other: Span) -> Bool { @low < other.high and other.low < @high }
+
+pub data Rect { x: Span, y: Span }
+
+pub fn Rect.area(self) -> Area { i128(@x.length()) * @y.length() }
+
+// A piece of ground, as rectangles that don't overlap.
+pub data Region { patches: List<Rect> } where patches.size >= 1
+
+pub fn Region.area(self) -> Area { @patches.sum(patch => patch.area()) }
+
+// A point in the region, to tell a reader where to look.
+pub fn Region.place(self) -> Point {
+  largest = @patches.max_by(patch => patch.area()) else panic("a region has a patch")
+  Point { x: largest.x.middle(), y: largest.y.middle() }
+}
 
 expect Axis.y.point(1, 2) == Point { x: 2, y: 1 }
 expect Span.between(2, -5).middle() == -2

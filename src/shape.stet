@@ -1,6 +1,6 @@
 // The ground that one room covers.
 import ./area { Area }
-import ./geometry { Axis, Point, Span }
+import ./geometry { Axis, Point, Rect, Span }
 import ./ring { Ring, axis_of }
 import ./sweep { Edge, EdgeId, each_band }
 
@@ -18,6 +18,17 @@ pub fn Shape.new(outline: Ring, holes: [Ring] = []) -> Shape {
 }
 
 pub fn Shape.area(self) -> Area { @rings.sum(ring => ring.area()) }
+
+pub fn Shape.bounds(self) -> Rect {
+  first = @rings[0].start_of(0)
+  var bounds = Rect { x: Span.between(first.x, first.x), y: Span.between(first.y, first.y) }
+  for edge in @edges(0) {
+    edit span = if edge.axis is :x { bounds.x } else { bounds.y }
+    span = Span { low: min(span.low, edge.at), high: max(span.high, edge.at) }
+  }
+
+  bounds
+}
 
 pub fn Shape.edges(self, room: Int) -> List<Edge> {
   var edges = List<Edge>()

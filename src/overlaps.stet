@@ -1,0 +1,40 @@
+// Finds the ground that two rooms both claim.
+import ./geometry { Rect, Region, Span }
+import ./shape { Shape }
+import ./sweep { Runs, each_band }
+
+// The keys are positions of rooms, with the earlier one first.
+pub type Overlaps = Map<(Int, Int), Region>
+
+fn common_ground(first: Shape, second: Shape) -> Region? {
+  var runs = Runs<Span>.new()
+  each_band(first.edges(0) + second.edges(1), :x, (band, crossing) => {
+    var depth = 0
+    for turn, edge in crossing {
+      if depth == 2 {
+        runs.add(Span { low: crossing[turn - 1].at, high: edge.at }, band)
+      }
+
+      depth += if edge.faces_high { -1 } else { 1 }
+    }
+  })
+
+  if runs.found.is_empty() { return none }
+  Region { patches: runs.found.map(((x, y)) => Rect { x, y }) }
+}
+
+pub fn find_overlaps(shapes: [Shape]) -> Overlaps {
+  bounds = shapes.map(shape => shape.bounds())
+  from_west = List.filled_by(shapes.size, room => room).sorted_by(room => bounds[room].x.low)
+  var overlaps: Overlaps = Map()
+  for rank, room in from_west {
+    for other in from_west[rank + 1..] {
+      if bounds[other].x.low >= bounds[room].x.high { break }
+      if not bounds[room].y.overlaps(bounds[other].y) { continue }
+      region = common_ground(shapes[room], shapes[other]) else continue
+      overlaps[(min(room, other), max(room, other))] = region
+    }
+  }
+
+  overlaps
+}
