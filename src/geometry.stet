@@ -4,6 +4,9 @@ import ./area { Area }
 // A million kilometres is enough for any map grid, and keeps every area far inside an i128.
 pub const max_length = 1_000_000_000_000
 
+// How far an edge may move.
+pub type Tolerance = Int where 0 <= it <= max_length
+
 pub data Point { x: Int, y: Int }
 
 pub Point is Ordered
@@ -32,6 +35,14 @@ pub fn Span.length(self) -> Int { @high - @low }
 pub fn Span.middle(self) -> Int { @low + @length() / 2 }
 
 pub fn Span.overlaps(self, other: Span) -> Bool { @low < other.high and other.low < @high }
+
+// What both spans hold, which may be a single point.
+pub fn Span.common(self, other: Span) -> Span? {
+  (low, high) = (max(@low, other.low), min(@high, other.high))
+  if low <= high { Span { low, high } } else { none }
+}
+
+pub fn Span.nearest_to(self, position: Int) -> Int { position.clamp(@low, @high) }
 
 pub data Rect { x: Span, y: Span }
 

@@ -9,6 +9,9 @@ pub data Pair { low: Edge, high: Edge, span: Span }
 // This is negative if the rooms were drawn overlapping.
 pub fn Pair.gap(self) -> Int { @high.at - @low.at }
 
+// What lies between the two edges.
+pub fn Pair.body(self) -> Span { Span.between(@low.at, @high.at) }
+
 // Where a band enters a room, and where it leaves again.
 data Passage { entry: Edge, exit: Edge }
 

@@ -30,21 +30,32 @@ pub fn Shape.bounds(self) -> Rect {
   bounds
 }
 
+pub fn Shape.edge(self, id: EdgeId) -> Edge {
+  ring = @rings[id.ring]
+  Edge {
+    id,
+    axis: axis_of(id.index),
+    at: ring.lines[id.index],
+    span: Span.between(ring.lines[ring.previous(id.index)], ring.lines[ring.next(id.index)]),
+    faces_high: ring.signed_length(id.index) > 0,
+  }
+}
+
 pub fn Shape.edges(self, room: Int) -> List<Edge> {
   var edges = List<Edge>()
   for number, ring in @rings {
-    for index, at in ring.lines {
-      edges.push(Edge {
-        id: EdgeId { room, ring: number, index },
-        axis: axis_of(index),
-        at,
-        span: Span.between(ring.lines[ring.previous(index)], ring.lines[ring.next(index)]),
-        faces_high: ring.signed_length(index) > 0,
-      })
-    }
+    for index in 0..ring.lines.size { edges.push(@edge(EdgeId { room, ring: number, index })) }
   }
 
   edges
+}
+
+// The edges that meet this one at its low end and at its high end.
+pub fn Shape.edges_at_ends(self, id: EdgeId) -> [Edge; 2] {
+  ring = @rings[id.ring]
+  before = @edge(EdgeId { ..id, index: ring.previous(id.index) })
+  after = @edge(EdgeId { ..id, index: ring.next(id.index) })
+  if before.at <= after.at { [before, after] } else { [after, before] }
 }
 
 pub fn edges_of(shapes: [Shape]) -> List<Edge> {

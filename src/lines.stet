@@ -1,0 +1,121 @@
+// Chooses the line that each edge should move to, so that rooms meet along straight, shared walls.
+import ./geometry { Span, Tolerance }
+import ./pairs { Pair }
+import ./shape { Shape, edges_of }
+import ./sweep { Edge, EdgeId }
+
+// Returns a position for every edge of these shapes. Those that are pinned stay where they are.
+pub fn choose_lines(
+  shapes: [Shape],
+  pairs: [Pair],
+  tolerance: Tolerance,
+  pinned: Set<EdgeId>,
+) -> Map<Edge, Int> {
+  claim every edge, at in result { (at - edge.at).abs() <= tolerance }
+
+  var lines = Lines { tolerance }
+  for edge in edges_of(shapes) { lines.add(edge, pinned.has(edge.id)) }
+
+  // If the tolerance can't close every gap, the longest walls win.
+  var closed = List<Pair>()
+  for pair in pairs.sorted_by(each => -each.span.length()) {
+    if lines.close(pair) { closed.push(pair) }
+  }
+
+  // Where both faces of a wall end at nearly the same place, the edges that turn off there share a
+  // line too. Otherwise a crossing would keep a speck of void or overlap, and a facade a tiny step.
+  unaligned = lines.positions()
+  for (first, second) in edges_across_junctions(shapes, closed) {
+    if (unaligned[first] - unaligned[second]).abs() <= tolerance { _ = lines.join(first, second) }
+  }
+
+  lines.positions()
+}
+
+// The nearest come first.
+fn edges_across_junctions(shapes: [Shape], closed: [Pair]) -> List<(Edge, Edge)> {
+  var across = List<(Edge, Edge)>()
+  for pair in closed {
+    low = shapes[pair.low.id.room].edges_at_ends(pair.low.id)
+    high = shapes[pair.high.id.room].edges_at_ends(pair.high.id)
+    across.extend([(low[0], high[0]), (low[1], high[1])])
+  }
+
+  across.sorted_by(((first, second)) => (first.at - second.at).abs())
+}
+
+// Edges that will share a line, which can lie anywhere in `reach`.
+data Line { edges: List<Edge>, pairs: List<Pair> = [], reach: Span }
+
+spec fn can_reach(edge: Edge, reach: Span, tolerance: Int) -> Bool {
+  edge.at - tolerance <= reach.low and reach.high <= edge.at + tolerance
+}
+
+type Lines { tolerance: Tolerance, lines: List<Line> = [], line_of: Map<Edge, Int> = Map() }
+  claim every line in @lines {
+    every edge in line.edges { can_reach(edge, line.reach, @tolerance) }
+  }
+
+fn Lines.add(edit self, edge: Edge, is_pinned: Bool) {
+  slack = if is_pinned { 0 } else { @tolerance }
+  @lines.push(Line { edges: [edge], reach: Span { low: edge.at - slack, high: edge.at + slack } })
+  @line_of[edge] = @lines.size - 1
+}
+
+// Puts two edges on one line, unless no position would suit every edge that has to share it.
+fn Lines.join(edit self, first: Edge, second: Edge) -> Bool {
+  var kept = @line_of[first], emptied = @line_of[second]
+  if kept == emptied { return true }
+  reach = @lines[kept].reach.common(@lines[emptied].reach) else return false
+  if @lines[kept].edges.size < @lines[emptied].edges.size { swap(edit kept, edit emptied) }
+
+  edges = replace(edit @lines[emptied].edges, [])
+  pairs = replace(edit @lines[emptied].pairs, [])
+  @lines[kept].reach = reach
+  @lines[kept].edges.extend(edges)
+  @lines[kept].pairs.extend(pairs)
+  for edge in edges { @line_of[edge] = kept }
+  true
+}
+
+fn Lines.close(edit self, pair: Pair) -> Bool {
+  if not @join(pair.low, pair.high) { return false }
+  @lines[@line_of[pair.low]].pairs.push(pair)
+  true
+}
+
+fn Lines.positions(self) -> Map<Edge, Int> {
+  claim every edge, at in result { (at - edge.at).abs() <= @tolerance }
+
+  var positions = Map<Edge, Int>()
+  for line in @lines {
+    best = line.best_position() else continue  // Its edges have joined another line.
+    for edge in line.edges { positions[edge] = line.reach.nearest_to(best) }
+  }
+
+  positions
+}
+
+// The middle of the wall for most of its length, but inside every part of the wall if that can be.
+// A line that has the outside on one side all along stays where most of it was drawn.
+fn Line.best_position(self) -> Int? {
+  middle = weighted_median(@pairs.map(pair => (pair.body().middle(), pair.span.length())))
+    else return weighted_median(@edges.map(edge => (edge.at, edge.span.length())))
+
+  walls = @pairs.filter(pair => pair.gap() > 0)
+  low = walls.map(pair => pair.low.at).max() else return middle
+  high = walls.map(pair => pair.high.at).min() else return middle
+  if low <= high { middle.clamp(low, high) } else { middle }
+}
+
+// Each vote is a position and its weight.
+fn weighted_median(votes: [(Int, Int)]) -> Int? {
+  total = votes.sum(vote => i128(vote.1))
+  var passed: i128 = 0
+  for (position, weight) in votes.sorted() {
+    passed += weight
+    if passed * 2 >= total { return position }
+  }
+
+  none
+}
