@@ -1,4 +1,5 @@
 // Helpers that draw rooms for the tests.
+import random
 import ./geometry { Point }
 import ./ring { Ring }
 import ./shape { Shape }
@@ -65,4 +66,29 @@ pub fn covers(shape: Shape, x: Int, y: Int) -> Bool {
   }
 
   crossed % 2 == 1
+}
+
+// The true layout of a storey, as boxes that run to the centres of its walls. Junctions lie on a
+// grid of 1200 mm, so walls either cross exactly or are clearly staggered.
+pub fn true_layout(edit rng: random.Rng) -> List<[Int; 4]> {
+  var boxes: List<[Int; 4]> = [[0, 0, 8 * 1200, 8 * 1200]]
+  for _ in 0..40 {
+    (room, axis) = (rng.below(boxes.size), rng.below(2))
+    bays = (boxes[room][axis + 2] - boxes[room][axis]) / 1200
+    if bays < 2 { continue }
+    var rest = boxes[room]
+    rest[axis] += rng.between(1, bays - 1) * 1200
+    boxes[room][axis + 2] = rest[axis]
+    boxes.push(rest)
+  }
+
+  boxes
+}
+
+// Draws each room by itself, with each edge somewhere from `least` to `most` inside its true line.
+pub fn survey(layout: [[Int; 4]], least: Int, most: Int, edit rng: random.Rng) -> List<Shape> {
+  layout.map(lines => {
+    insets = List.filled_by(4, _ => rng.between(least, most))
+    box(lines[0] + insets[0], lines[1] + insets[1], lines[2] - insets[2], lines[3] - insets[3])
+  })
 }

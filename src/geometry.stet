@@ -44,9 +44,23 @@ pub fn Span.common(self, other: Span) -> Span? {
 
 pub fn Span.nearest_to(self, position: Int) -> Int { position.clamp(@low, @high) }
 
+pub fn Span.distance_to(self, position: Int) -> Int { (position - @nearest_to(position)).abs() }
+
 pub data Rect { x: Span, y: Span }
 
 pub fn Rect.area(self) -> Area { i128(@x.length()) * @y.length() }
+
+pub fn Axis.rect(self, across: Span, along: Span) -> Rect {
+  match self {
+    :x => Rect { x: across, y: along }
+    :y => Rect { x: along, y: across }
+  }
+}
+
+// The greater of the distances along the two axes.
+pub fn Rect.distance_to(self, point: Point) -> Int {
+  max(@x.distance_to(point.x), @y.distance_to(point.y))
+}
 
 // A piece of ground, as rectangles that don't overlap.
 pub data Region { patches: List<Rect> } where patches.size >= 1

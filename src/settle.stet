@@ -1,0 +1,79 @@
+// Moves the edges of a floor's rooms onto the lines of their walls.
+import ./geometry { Point, Span, Tolerance }
+import ./lines { choose_lines }
+import ./overlaps { Overlaps, find_overlaps }
+import ./pairs { facing_pairs }
+import ./ring { Ring }
+import ./shape { Shape, edges_of }
+import ./sweep { Edge, EdgeId }
+
+// The shapes have the same edges, and none has moved further than the tolerance.
+pub spec fn is_within(drawn: Shape, moved: Shape, tolerance: Int) -> Bool {
+  moved.rings.size == drawn.rings.size and every number, ring in drawn.rings {
+    moved.rings[number].lines.size == ring.lines.size and every index, at in ring.lines {
+      at - tolerance <= moved.rings[number].lines[index] <= at + tolerance
+    }
+  }
+}
+
+// Damage that moving edges has done to these rooms.
+data Conflict { rooms: List<Int>, place: Point }
+
+pub fn settle(drawn: [Shape], tolerance: Tolerance) -> List<Shape> {
+  claim result.size == drawn.size
+  claim every room, shape in drawn { is_within(shape, result[room], tolerance) }
+
+  pairs = facing_pairs(edges_of(drawn), 2 * tolerance)
+  drawn_overlaps = find_overlaps(drawn)
+
+  // Each round pins at least one more edge, and the drawing itself has no conflicts, so this ends.
+  var pinned = Set<EdgeId>()
+  loop {
+    lines = choose_lines(drawn, pairs, tolerance, pinned)
+    moved = List.filled_by(drawn.size, room => move_edges(drawn[room], room, lines))
+    conflicts = conflicts_in(moved, drawn_overlaps)
+    if conflicts.is_empty() { return moved }
+    for conflict in conflicts { pinned.add(edge_to_pin(conflict, drawn, lines)) }
+  }
+}
+
+fn move_edges(shape: Shape, room: Int, lines: Map<Edge, Int>) -> Shape {
+  rings = List.filled_by(shape.rings.size, ring => Ring {
+    lines: List.filled_by(
+      shape.rings[ring].lines.size,
+      index => lines[shape.edge(EdgeId { room, ring, index })],
+    ),
+  })
+
+  Shape { rings }
+}
+
+fn conflicts_in(moved: [Shape], drawn_overlaps: Overlaps) -> List<Conflict> {
+  var conflicts = List<Conflict>()
+  for room, shape in moved {
+    if shape.flaw() is some(place) { conflicts.push(Conflict { rooms: [room], place }) }
+  }
+
+  if not conflicts.is_empty() { return conflicts }  // Only sound shapes can be tried for overlaps.
+
+  for (first, second), region in find_overlaps(moved) {
+    if not drawn_overlaps.has((first, second)) {
+      conflicts.push(Conflict { rooms: [first, second], place: region.place() })
+    }
+  }
+
+  conflicts
+}
+
+// Of the edges that moved, this is the one that passed nearest to the conflict. A short edge is
+// preferred, because pinning it disturbs less wall.
+fn edge_to_pin(conflict: Conflict, drawn: [Shape], lines: Map<Edge, Int>) -> EdgeId {
+  suspects =
+    conflict.rooms.flat_map(room => drawn[room].edges(room)).filter(edge => lines[edge] != edge.at)
+  nearest = suspects.min_by(edge => {
+    swept = edge.axis.rect(Span.between(edge.at, lines[edge]), edge.span)
+    (swept.distance_to(conflict.place), edge.span.length())
+  }) else panic("a conflict comes from an edge that moved")
+
+  nearest.id
+}

@@ -1,0 +1,62 @@
+import random
+import ./drawing {
+  Sketch, box, covers, outline, sheet_high, sheet_low, survey, true_layout, with_holes,
+}
+import ./ground { Ground }
+
+test "a corridor and the core that it surrounds share four lines" {
+  corridor = with_holes(box(0, 0, 9000, 9000), [box(2000, 2000, 7000, 7000)])
+  core = box(2050, 2050, 6950, 6950)
+  expect settle([corridor, box(2100, 2100, 6900, 6900)], 150)
+    == [with_holes(box(0, 0, 9000, 9000), [core]), core]
+}
+
+test "a thin room isn't squeezed out to close a gap" {
+  // The long wall to the north would put both sides of the duct on one line.
+  drawn = [box(0, 0, 4000, 3000), box(4050, 0, 4150, 1000), box(4200, 0, 8000, 3000)]
+  settled = settle(drawn, 150)
+  expect settled[1].area() >= drawn[1].area()
+  expect Ground(edges_of(settled)).voids.is_empty()
+}
+
+test "a small step in an edge is taken into the wall" {
+  stepped = outline([(0, 0), (4000, 0), (4000, 2000), (3980, 2000), (3980, 3000), (0, 3000)])
+  expect settle([stepped, box(4100, 0, 8000, 3000)], 150)[0].area() == 4050 * 3000
+}
+
+test "a roughly surveyed storey closes up, with no void or overlap" (seed: u64) {
+  var rng = random.new(seed)
+  layout = true_layout(edit rng)
+  for (least, most) in [(40, 60), (-20, 20), (0, 150), (-75, 75)] {
+    settled = settle(survey(layout, least, most, edit rng), 150)
+    expect find_overlaps(settled).is_empty()
+    expect Ground(edges_of(settled)).voids.is_empty()
+  }
+}
+
+test "nothing moves at a tolerance of 0" (sketches: List<Sketch>) {
+  drawn = sketches.map(sketch => sketch.shape())
+  expect settle(drawn, 0) == drawn
+}
+
+fn overlap(first: Shape, second: Shape) -> Bool {
+  any x in sheet_low..sheet_high {
+    any y in sheet_low..sheet_high { covers(first, x, y) and covers(second, x, y) }
+  }
+}
+
+type Slack = Int where 1 <= it <= 3
+
+test "no room vanishes, and rooms drawn apart stay apart" (
+  sketches: [Sketch; 5],
+  tolerance: Slack,
+) {
+  drawn = sketches.map(sketch => sketch.shape())
+  settled = settle(drawn, tolerance)
+  for room, shape in settled {
+    expect shape.area() > 0
+    for other in 0..room {
+      if overlap(shape, settled[other]) { expect overlap(drawn[room], drawn[other]) }
+    }
+  }
+}
