@@ -5,7 +5,7 @@ import ./geometry { Point, max_length }
 import ./ring { Ring }
 import ./shape { Shape }
 
-pub data Floor { id: Text, rooms: List<Room> }
+pub data Floor { id: Text, rooms: List<Room>, doors: List<DoorMarker> = [] }
 
 pub data Room {
   id: Text,
@@ -15,6 +15,8 @@ pub data Room {
   shape: Shape,
 }
 
+pub data DoorMarker { id: Text, at: Point }
+
 pub data InvalidPlan { message: Text }
 
 type Name = Text where not it.is_blank(), "can't be blank"
@@ -23,7 +25,8 @@ type Position = (Coordinate, Coordinate)
 type SquareMetres = Decimal(6) where it >= 0, "can't be negative"
 
 data PlanFile { floors: List<FloorEntry> }
-data FloorEntry { id: Name, rooms: List<RoomEntry> }
+data FloorEntry { id: Name, rooms: List<RoomEntry>, doors: List<DoorEntry> = [] }
+data DoorEntry { id: Name, at: Position }
 
 data RoomEntry {
   id: Name,
@@ -54,11 +57,16 @@ fn read_floor(entry: FloorEntry) -> Floor {
     fail InvalidPlan { message: "two rooms have the id {id}" }
   }
 
+  if first_repeat(entry.doors.map(door => door.id)) is some(id) {
+    fail InvalidPlan { message: "two doors have the id {id}" }
+  }
+
   rooms = entry.rooms.map(room => {
     read_room(room) catch e { fail InvalidPlan { message: "room {room.id}: {e.message}" } }
   })
 
-  Floor { id: entry.id, rooms }
+  doors = entry.doors.map(door => DoorMarker { id: door.id, at: point_at(door.at) })
+  Floor { id: entry.id, rooms, doors }
 }
 
 fn read_room(entry: RoomEntry) -> Room {

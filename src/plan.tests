@@ -22,6 +22,9 @@ test "an id can't be repeated" {
     == "floor G: two rooms have the id 1"
   expect refusal(`{"floors": [{"id": "G", "rooms": []}, {"id": "G", "rooms": []}]}`)
     == "two floors have the id G"
+  doors = `[{"id": "D", "at": [0, 0]}, {"id": "D", "at": [9, 9]}]`
+  expect refusal(`{"floors": [{"id": "G", "rooms": [], "doors": ` + doors + `}]}`)
+    == "floor G: two doors have the id D"
 }
 
 test "a bad outline is refused, with its room and the place" {
