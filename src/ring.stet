@@ -71,8 +71,12 @@ pub fn Ring.signed_length(self, edge: Int) -> Int {
 
 // This is negative for a ring that runs clockwise, as a hole's does.
 pub fn Ring.area(self) -> Area {
+  claim result == @exact_area()
+
   var total: Area = 0
   for edge, at in @lines {
+    invariant total == @area_before(edge)
+
     if axis_of(edge) is :x { total += i128(at) * @signed_length(edge) }
   }
 
@@ -80,3 +84,68 @@ pub fn Ring.area(self) -> Area {
 }
 
 pub fn Ring.reversed(self) -> Ring { Ring { lines: [@lines[0]] + @lines[1..].reversed() } }
+
+// How far each edge has moved, to the east or the north. The shifts make a ring of their own, whose
+// area is what the corners add to the strips that the edges sweep.
+pub fn Ring.shifts_to(self, moved: Ring) -> Ring {
+  require moved.lines.size == @lines.size
+  claim result.lines.size == @lines.size
+  claim moved.exact_area() == @exact_area() + @strips(result, @lines.size) + result.exact_area()
+
+  shifts = Ring { lines: List.filled_by(@lines.size, edge => moved.lines[edge] - @lines[edge]) }
+  proof changes_add_up(self, shifts, moved, @lines.size)
+  shifts
+}
+
+// The line of any edge from -1 to the ring's size, going round.
+spec fn Ring.line(self, edge: Int) -> Int {
+  if edge < 0 {
+    @lines[@lines.size - 1]
+  } else if edge >= @lines.size {
+    @lines[0]
+  } else {
+    @lines[edge]
+  }
+}
+
+// The shoelace formula, over the edges before `end`.
+spec fn Ring.area_before(self, end: Int) -> Int {
+  if end <= 0 { return 0 }
+  edge = end - 1
+  term = @line(edge) * (@line(edge + 1) - @line(edge - 1))
+  @area_before(edge) + if edge % 2 == 0 { term } else { 0 }
+}
+
+pub spec fn Ring.exact_area(self) -> Int { @area_before(@lines.size) }
+
+// The area that the edges before `end` sweep.
+pub spec fn Ring.strips(self, shifts: Ring, end: Int) -> Int {
+  if end <= 0 { return 0 }
+  edge = end - 1
+  term = shifts.line(edge) * (@line(edge + 1) - @line(edge - 1))
+  @strips(shifts, edge) + if edge % 2 == 0 { term } else { -term }
+}
+
+// Partway round the ring, the books are out by this, less what it was at the start. It comes back
+// to that value when the ring closes.
+spec fn carried(ring: Ring, shifts: Ring, edge: Int) -> Int {
+  if edge % 2 == 0 {
+    ring.line(edge) * shifts.line(edge - 1)
+  } else {
+    shifts.line(edge) * ring.line(edge - 1)
+  }
+}
+
+proof fn changes_add_up(ring: Ring, shifts: Ring, moved: Ring, end: Int) {
+  require shifts.lines.size == ring.lines.size, moved.lines.size == ring.lines.size
+  require every edge, at in ring.lines { moved.lines[edge] == at + shifts.lines[edge] }
+  require 0 <= end <= ring.lines.size
+  claim moved.area_before(end)
+    == ring.area_before(end)
+      + ring.strips(shifts, end)
+      + shifts.area_before(end)
+      + carried(ring, shifts, end)
+      - carried(ring, shifts, 0)
+
+  if end > 0 { changes_add_up(ring, shifts, moved, end - 1) }
+}

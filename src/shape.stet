@@ -17,7 +17,11 @@ pub fn Shape.new(outline: Ring, holes: [Ring] = []) -> Shape {
   Shape { rings }
 }
 
-pub fn Shape.area(self) -> Area { @rings.sum(ring => ring.area()) }
+pub fn Shape.area(self) -> Area {
+  claim result == @rings.sum(ring => ring.exact_area())
+
+  @rings.sum(ring => ring.area())
+}
 
 pub fn Shape.bounds(self) -> Rect {
   first = @rings[0].start_of(0)
