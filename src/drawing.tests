@@ -1,6 +1,7 @@
 // Helpers that draw rooms for the tests.
 import random
 import ./geometry { Point }
+import ./plan { DoorMarker, Floor, Room }
 import ./ring { Ring }
 import ./shape { Shape }
 
@@ -91,4 +92,16 @@ pub fn survey(layout: [[Int; 4]], least: Int, most: Int, edit rng: random.Rng) -
     insets = List.filled_by(4, _ => rng.between(least, most))
     box(lines[0] + insets[0], lines[1] + insets[1], lines[2] - insets[2], lines[3] - insets[3])
   })
+}
+
+// The rooms are called R0, R1 and so on, and the door markers D0, D1 and so on.
+pub fn floor_of(shapes: [Shape], doors: [(Int, Int)] = []) -> Floor {
+  Floor {
+    id: "G",
+    rooms: List.filled_by(shapes.size, n => Room { id: "R{n}", shape: shapes[n] }),
+    doors: List.filled_by(doors.size, n => DoorMarker {
+      id: "D{n}",
+      at: Point { x: doors[n].0, y: doors[n].1 },
+    }),
+  }
 }

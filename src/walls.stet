@@ -16,6 +16,12 @@ pub fn Wall.start(self) -> Point { @axis.point(@at, @span.low) }
 
 pub fn Wall.end(self) -> Point { @axis.point(@at, @span.high) }
 
+pub fn Wall.sides(self) -> [Side; 2] { [@low, @high] }
+
+pub fn Wall.across_from(self, side: Side) -> Side {
+  if side == @low { @high } else { @low }
+}
+
 // This is unknown if only one face was drawn, or if the two were drawn overlapping.
 pub fn Wall.thickness(self) -> Int? {
   if @edges is [low, high] and low.at <= high.at { high.at - low.at } else { none }

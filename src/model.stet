@@ -1,0 +1,113 @@
+// A floor as connected spaces, walls and doors, and the steps that make it from a drawing.
+import ./area { Area }
+import ./doors { Door, attach_doors }
+import ./geometry { Tolerance }
+import ./ground { Ground }
+import ./ledger { Ledger, Move, explain, total_change }
+import ./plan { Floor, Room }
+import ./settle { is_within, settle }
+import ./shape { Shape, edges_of }
+import ./walls { Side, Wall, build_walls }
+
+// A room as it was drawn, the shape that it has in the model, and the difference between the two.
+pub data Space { room: Room, shape: Shape, ledger: Ledger }
+
+// A room with no recorded area is taken to have been on the books at its drawn area.
+pub fn Space.former_area(self) -> Area { @room.recorded_area else @room.shape.area() }
+
+// What the record and the drawing disagreed by, before any edge moved.
+pub fn Space.record_difference(self) -> Area { @room.shape.area() - @former_area() }
+
+pub type Model {
+  pub readonly id: Text,
+  pub readonly tolerance: Tolerance,
+  pub readonly spaces: List<Space>,
+  pub readonly ground: Ground,
+  pub readonly walls: List<Wall>,
+  pub readonly doors: List<Door>,
+  boundaries: Map<Side, Boundary>,
+}
+
+// The walls and doors around a space, by their positions in the model.
+pub data Boundary { walls: List<Int> = [], doors: List<Int> = [] }
+
+pub fn remodel(floor: Floor, tolerance: Tolerance) -> Model {
+  // Each room becomes one space, with its own identifier and department.
+  claim result.spaces.size == floor.rooms.size
+  claim every number, room in floor.rooms { result.spaces[number].room == room }
+
+  claim every space in result.spaces { is_within(space.room.shape, space.shape, tolerance) }
+  claim result.doors.map(door => door.marker) == floor.doors
+  claim every space in result.spaces {
+    space.former_area() + space.record_difference() + total_change(space.ledger)
+      == space.shape.area()
+  }
+
+  drawn = floor.rooms.map(room => room.shape)
+  settled = settle(drawn, tolerance)
+  spaces = List.filled_by(floor.rooms.size, number => Space {
+    room: floor.rooms[number],
+    shape: settled[number],
+    ledger: explain(number, drawn[number], settled[number]),
+  })
+
+  ground = Ground(edges_of(settled))
+  walls = build_walls(drawn, settled, ground)
+  doors = attach_doors(floor.doors, walls, tolerance)
+  boundaries = boundaries_of(walls, doors)
+  Model { id: floor.id, tolerance, spaces, ground, walls, doors, boundaries }
+}
+
+fn boundaries_of(walls: [Wall], doors: [Door]) -> Map<Side, Boundary> {
+  var boundaries = Map<Side, Boundary>()
+  for number, wall in walls {
+    for side in wall.sides() {
+      boundaries.get_or_insert(side, Boundary {}).walls.push(number)
+    }
+  }
+
+  for number, door in doors {
+    :in_wall(wall) = door.placement else continue
+    for side in walls[wall].sides() { boundaries[side].doors.push(number) }
+  }
+
+  boundaries
+}
+
+// This is empty for a room whose ground is all disputed.
+pub fn Model.boundary_of(self, space: Side) -> Boundary { @boundaries.get(space) else Boundary {} }
+
+pub fn Model.neighbours_of(self, space: Side) -> List<Side> {
+  Set.of(@boundary_of(space).walls.map(wall => @walls[wall].across_from(space))).keys()
+}
+
+pub fn void_id(void: Int) -> Text { "V{void + 1}" }
+
+pub table Reason | phrase: Str {
+  shared_wall    | "to share a wall with"
+  overlap        | "to end an overlap with"
+  alignment      | "to keep a wall straight"
+}
+
+// Why an edge moved, and the identifiers of the rooms that it moved for.
+pub data Cause { reason: Reason, rooms: List<Text> = [] }
+
+pub fn Model.cause_of(self, move: Move) -> Cause {
+  own = Side.room(move.edge.id.room)
+  var rooms = Set<Text>()
+  for number in @boundary_of(own).walls {
+    wall = @walls[number]
+    if not wall.edges.has(move.edge) { continue }
+    :room(other) = wall.across_from(own) else continue
+    is_cause = if wall.thickness() is some(gap) {
+      gap > 0 and move.outward > 0
+    } else {
+      move.outward < 0
+    }
+
+    if is_cause { rooms.add(@spaces[other].room.id) }
+  }
+
+  if rooms.is_empty() { return Cause { reason: :alignment } }
+  Cause { reason: if move.outward > 0 { :shared_wall } else { :overlap }, rooms: rooms.keys() }
+}
