@@ -1,0 +1,124 @@
+// What someone should look at before they trust a floor's model.
+import ./area { Area, in_square_metres }
+import ./geometry { Point }
+import ./model { Model, void_id }
+import ./overlaps { find_overlaps }
+import ./pairs { facing_pairs }
+import ./shape { edges_of }
+
+pub type Kind = overlap | mended_overlap | void | gap | no_door | stray_door | area_difference
+
+// `ids` are those of the rooms, the void or the door that it's about.
+pub data Finding {
+  kind: Kind,
+  ids: List<Text>,
+  at: Point? = none,
+  area: Area? = none,
+  message: Text,
+}
+
+// A record that was rounded to a tenth of a square metre can be out by this much.
+const rounding_allowance = 50_000
+
+// Open ground that's narrower than this, between two rooms, is likelier a wall than a yard.
+const narrowest_yard = 1000
+
+pub fn findings_of(model: Model) -> List<Finding> {
+  overlaps(model)
+    + voids(model)
+    + gaps(model)
+    + rooms_without_doors(model)
+    + stray_doors(model)
+    + area_differences(model)
+}
+
+fn overlaps(model: Model) -> List<Finding> {
+  drawn = find_overlaps(model.spaces.map(space => space.room.shape))
+  remaining = find_overlaps(model.spaces.map(space => space.shape))  // Settling adds none.
+  drawn.keys().sorted().map(rooms => {
+    ids: List<Text> = [model.spaces[rooms.0].room.id, model.spaces[rooms.1].room.id]
+    region = remaining.get(rooms) else drawn[rooms]
+    extent = "by {in_square_metres(region.area())} m² near {region.place()}"
+    (kind, what): (Kind, Text) = if remaining.has(rooms) {
+      (:overlap, "overlap {extent}, so no wall is written there")
+    } else {
+      (:mended_overlap, "overlapped {extent}, which was mended")
+    }
+
+    Finding {
+      kind,
+      ids,
+      at: region.place(),
+      area: region.area(),
+      message: "rooms {ids.join(" and ")} {what}",
+    }
+  })
+}
+
+fn voids(model: Model) -> List<Finding> {
+  var found = List<Finding>()
+  for number, region in model.ground.voids {
+    (id, at, area) = (void_id(number), region.place(), region.area())
+    message = "void {id}, of {in_square_metres(area)} m² near {at}, is unexplained"
+    found.push(Finding { kind: :void, ids: [id], at, area, message })
+  }
+
+  found
+}
+
+// A gap that couldn't be closed is no void if it's open at one end. It would pass for two outer
+// walls.
+fn gaps(model: Model) -> List<Finding> {
+  edges = edges_of(model.spaces.map(space => space.shape))
+  var found = List<Finding>()
+  for pair in facing_pairs(edges, max(narrowest_yard - 1, 2 * model.tolerance)) {
+    at = pair.low.axis.point(pair.body().middle(), pair.span.middle())
+    if model.ground.cover_at(at) is not :outside { continue }
+    ids = [pair.low, pair.high].map(edge => model.spaces[edge.id.room].room.id)
+    message = "a gap of {pair.gap()} mm is left open between rooms {ids.join(" and ")} near {at}"
+    found.push(Finding { kind: :gap, ids, at, message })
+  }
+
+  found
+}
+
+fn rooms_without_doors(model: Model) -> List<Finding> {
+  var found = List<Finding>()
+  for number, space in model.spaces {
+    if not model.boundary_of(:room(number)).doors.is_empty() { continue }
+    id = space.room.id
+    found.push(Finding { kind: :no_door, ids: [id], message: "room {id} has no door" })
+  }
+
+  found
+}
+
+fn stray_doors(model: Model) -> List<Finding> {
+  var found = List<Finding>()
+  for door in model.doors {
+    why = match door.placement {
+      :in_wall(_) => continue
+      :no_wall => "no wall is within {model.tolerance} mm"
+      :ambiguous => "it's equally near to different walls"
+    }
+
+    message = "door {door.marker.id} at {door.marker.at} isn't attached: {why}"
+    found.push(Finding { kind: :stray_door, ids: [door.marker.id], at: door.marker.at, message })
+  }
+
+  found
+}
+
+fn area_differences(model: Model) -> List<Finding> {
+  var found = List<Finding>()
+  for space in model.spaces {
+    area = space.record_difference()
+    if area.abs() <= rounding_allowance { continue }
+    recorded = in_square_metres(space.former_area())
+    drawn = in_square_metres(space.room.shape.area())
+    message = "room {space.room.id} is recorded as {recorded} m², but drawn as {drawn} m²"
+    found.push(Finding { kind: :area_difference, ids: [space.room.id], area, message })
+  }
+
+  found
+}

@@ -1,0 +1,70 @@
+import ./drawing { Sketch, box, floor_of, with_holes }
+import ./model { remodel }
+import ./plan { Floor }
+
+fn messages(floor: Floor, kind: Kind) -> List<Text> {
+  findings_of(remodel(floor, 150)).filter(found => found.kind == kind).map(found => found.message)
+}
+
+const office = box(0, 0, 4000, 3000)
+
+test "a sound floor has no findings" {
+  floor = floor_of([office, box(4000 + each(0, 100, 300), 0, 7000, 3000)], [(4000, 1500)])
+  expect findings_of(remodel(floor, 150)).is_empty()
+}
+
+test "an overlap is reported, whether or not the tolerance can mend it" {
+  expect messages(floor_of([office, box(3700, 0, 7000, 3000)]), :mended_overlap)
+    == ["rooms R0 and R1 overlapped by 0.90 m² near (3850, 1500), which was mended"]
+  expect messages(floor_of([office, box(3699, 0, 7000, 3000)]), :overlap)
+    == ["rooms R0 and R1 overlap by 0.903 m² near (3849, 1500), so no wall is written there"]
+}
+
+test "enclosed ground that no room covers is a void" {
+  expect messages(floor_of([with_holes(office, [box(1000, 1000, 2000, 1500)])]), :void)
+    == ["void V1, of 0.50 m² near (1500, 1250), is unexplained"]
+}
+
+test "a gap is reported if it's too wide for a wall and too narrow for a yard" {
+  expect messages(floor_of([office, box(4301, 0, 7000, 3000)]), :gap)
+    == ["a gap of 301 mm is left open between rooms R0 and R1 near (4150, 1500)"]
+  expect messages(floor_of([office, box(4999, 0, 7000, 3000)]), :gap).size == 1
+  expect messages(floor_of([office, box(5000, 0, 7000, 3000)]), :gap).is_empty()
+}
+
+test "a marker that isn't attached gives no room a door" {
+  floor = floor_of([office, box(4100, 0, 7000, 3000)], [(2000, 1500), (4050, 0), (7000, 1500)])
+  expect messages(floor, :no_door) == ["room R0 has no door"]
+  expect messages(floor, :stray_door) == [
+    "door D0 at (2000, 1500) isn't attached: no wall is within 150 mm",
+    "door D1 at (4050, 0) isn't attached: it's equally near to different walls",
+  ]
+}
+
+test "a record is questioned if rounding can't explain it" {
+  var floor = floor_of([office])
+  floor.rooms[0].recorded_area = each(11_950_000, 12_050_000)
+  expect messages(floor, :area_difference).is_empty()
+  floor.rooms[0].recorded_area = 12_060_000
+  expect messages(floor, :area_difference)
+    == ["room R0 is recorded as 12.06 m², but drawn as 12.00 m²"]
+  floor.rooms[0].recorded_area = 11_940_000
+  expect messages(floor, :area_difference).size == 1
+}
+
+// The room that lacks a wall may be a neighbour of those that overlap.
+test "an overlap is reported just when some room lacks a wall" (sketches: List<Sketch>) {
+  model = remodel(floor_of(sketches.map(sketch => sketch.shape())), 2)
+  lacks_wall = any number, space in model.spaces {
+    model.boundary_of(:room(number)).walls.sum(wall => model.walls[wall].span.length())
+      != space.shape.edges(number).sum(edge => edge.span.length())
+  }
+
+  expect lacks_wall == findings_of(model).any(found => found.kind is :overlap)
+}
+
+test "a room has no wall against a neighbour that's drawn twice" {
+  model = remodel(floor_of([office, office, box(4000, 0, 7000, 3000)]), 150)
+  expect model.boundary_of(:room(2)).walls.size == 3
+  expect findings_of(model)[0].ids == ["R0", "R1"]
+}
