@@ -2,15 +2,19 @@
 import cli
 import io
 import system
-import ./area { in_square_metres }
+import ./findings { findings_of }
+import ./geometry { Tolerance }
+import ./model { remodel }
 import ./plan
+import ./report { report }
 
 // Remodels separately drawn room outlines into shared walls, doors and adjoining spaces.
 data Options {
-  plan: cli.FileOrDash,  // the floor plans, as JSON, or - for standard input
+  plan: cli.FileOrDash,        // the floor plans, as JSON, or - for standard input
+  tolerance: Tolerance = 150,  // how far an edge may move, in millimetres
 }
 
-Options is cli.Cli { plan as "PLAN" }
+Options is cli.Cli { plan as "PLAN", tolerance as "-t --tolerance MM" }
 
 // Each holds the message for the user.
 type Failure = bad_input(Text) | write_failed(Text)
@@ -21,17 +25,15 @@ fn read_plan(file: cli.FileOrDash) -> List<plan.Floor> {
   plan.read_floors(source) catch e { fail Failure.bad_input(e.message) }
 }
 
-fn run(options: Options) {
-  var text = ""
-  for floor in read_plan(options.plan) {
-    for room in floor.rooms {
-      text.add("{room.id} {in_square_metres(room.shape.area())}\n")
-    }
-  }
-
-  io.with_stdout(add => add(text)) catch e {
+// Returns the exit code, which is 1 if there are findings.
+fn run(options: Options) -> u8 {
+  floors = read_plan(options.plan).map(floor => remodel(floor, options.tolerance))
+  findings = floors.map(floor => findings_of(floor))
+  io.with_stdout(add => add(report(floors, findings))) catch e {
     fail Failure.write_failed("the report is incomplete: {e}")
   }
+
+  if findings.all(of_floor => of_floor.is_empty()) { 0 } else { 1 }
 }
 
 fn report_error(exit_code: u8, message: Str) -> u8 {
@@ -41,11 +43,9 @@ fn report_error(exit_code: u8, message: Str) -> u8 {
 fn main() -> u8 {
   options = cli.read<Options>("remodel") catch e { return cli.report(e) }
   run(options) catch failure {
-    return match failure {
+    match failure {
       :bad_input(message) => report_error(2, message)
       :write_failed(message) => report_error(3, message)
     }
   }
-
-  0
 }

@@ -2,6 +2,7 @@
 import server/scenarios { CommandResult, run_command }
 
 const two_rooms: [u8] = embed "../examples/two-rooms.json"
+const two_rooms_report: Str = embed "../test/two-rooms.report.txt"
 
 fn with_tool(scene: fn()) {
   scenarios.run(main, autostart: false, files: [("plan.json", two_rooms)], scene)
@@ -9,9 +10,8 @@ fn with_tool(scene: fn()) {
 
 test "the plan comes from a file or from standard input" with scenarios {
   with_tool(() => {
-    from_file = run_command("plan.json")
-    expect from_file.exit_code == 0 and from_file.stdout.contains("12.00")
-    expect run_command("-", input: two_rooms) == from_file
+    expect run_command("plan.json") == CommandResult { stdout: two_rooms_report }
+    expect run_command("-", input: two_rooms) == CommandResult { stdout: two_rooms_report }
   })
 }
 
@@ -23,5 +23,28 @@ test "a plan that can't be read exits with 2" with scenarios {
       == CommandResult { exit_code: 2, stderr: "remodel: the plan isn't UTF-8\n" }
     expect run_command("-", input: two_rooms.replace("G.02", "G.01"))
       == CommandResult { exit_code: 2, stderr: "remodel: floor G: two rooms have the id G.01\n" }
+  })
+}
+
+test "a tolerance that's too small for the wall leaves findings, and exits with 1" with scenarios {
+  with_tool(() => {
+    expect run_command("plan.json --tolerance 50").exit_code == 0
+    strict = run_command("plan.json -t 49")
+    expect strict.exit_code == 1
+    expect strict.stdout.lines()[..3] == [
+      "Floor G: 2 rooms, 8 walls, 2 doors, 2 findings",
+      "  ! a gap of 100 mm is left open between rooms G.01 and G.02 near (4050, 1495)",
+      "  ! room G.02 has no door",
+    ]
+
+    expect run_command("plan.json -t -1").exit_code == 2
+  })
+}
+
+test "a name can't put control characters in the report" with scenarios {
+  with_tool(() => {
+    hostile = two_rooms.replace(each("G.02", "Transport"), `a\n\u001b[2J`)
+    printed = run_command("-", input: hostile).stdout
+    expect printed.lines().size == two_rooms_report.lines().size and not printed.has(0x1b)
   })
 }

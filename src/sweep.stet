@@ -1,12 +1,23 @@
 // Reads a floor in bands, each so narrow that no edge starts or ends inside it. Within a band, a
 // question about the plane becomes one about a sorted list.
-import ./geometry { Axis, Span }
+import ./geometry { Axis, Point, Span }
 
 // Positions in a floor's rooms, that room's rings, and that ring's edges.
 pub data EdgeId { room: Int, ring: Int, index: Int }
 
 // An edge faces away from its room. It `faces_high` if that's to the east or the north.
 pub data Edge { id: EdgeId, axis: Axis, at: Int, span: Span, faces_high: Bool }
+
+pub fn Edge.middle(self) -> Point { @axis.point(@at, @span.middle()) }
+
+pub type Heading = north | east | south | west
+
+pub fn Edge.heading(self) -> Heading {
+  match @axis {
+    :x => if @faces_high { :east } else { :west }
+    :y => if @faces_high { :north } else { :south }
+  }
+}
 
 // Where two rooms touch, one ends before the other begins.
 fn order_in_band(edge: Edge) -> (Int, Bool) { (edge.at, not edge.faces_high) }
