@@ -2,6 +2,7 @@
 import cli
 import io
 import system
+import ./export { model_json }
 import ./findings { findings_of }
 import ./geometry { Tolerance }
 import ./model { remodel }
@@ -11,10 +12,13 @@ import ./report { report }
 // Remodels separately drawn room outlines into shared walls, doors and adjoining spaces.
 data Options {
   plan: cli.FileOrDash,        // the floor plans, as JSON, or - for standard input
+  out: cli.File?,              // write the building model here, as JSON
   tolerance: Tolerance = 150,  // how far an edge may move, in millimetres
 }
 
-Options is cli.Cli { plan as "PLAN", tolerance as "-t --tolerance MM" }
+Options is cli.Cli {
+  plan as "PLAN", out as "-o --out MODEL", tolerance as "-t --tolerance MM"
+}
 
 // Each holds the message for the user.
 type Failure = bad_input(Text) | write_failed(Text)
@@ -25,10 +29,25 @@ fn read_plan(file: cli.FileOrDash) -> List<plan.Floor> {
   plan.read_floors(source) catch e { fail Failure.bad_input(e.message) }
 }
 
+fn would_replace_plan(options: Options) -> Bool {
+  out = options.out else return false
+  plan_path = options.plan.path() else return false
+  io.is_same_file(plan_path, out.path()) catch e { fail Failure.bad_input("{e}") }
+}
+
 // Returns the exit code, which is 1 if there are findings.
 fn run(options: Options) -> u8 {
+  if would_replace_plan(options) { fail Failure.bad_input("--out would replace the plan") }
+
   floors = read_plan(options.plan).map(floor => remodel(floor, options.tolerance))
   findings = floors.map(floor => findings_of(floor))
+  if options.out is some(out) {
+    contents = model_json(floors, findings, options.tolerance)
+    io.save_or_print(out.path(), add => add(contents)) catch e {
+      fail Failure.write_failed("the model may not have been saved: {e}")
+    }
+  }
+
   io.with_stdout(add => add(report(floors, findings))) catch e {
     fail Failure.write_failed("the report is incomplete: {e}")
   }

@@ -1,8 +1,11 @@
 // These tests run the real main on a simulated machine.
-import server/scenarios { CommandResult, run_command }
+import server/scenarios {
+  CommandResult, check_all_or_nothing, check_concurrent, read_file, read_file_bytes, run_command,
+}
 
 const two_rooms: [u8] = embed "../examples/two-rooms.json"
 const two_rooms_report: Str = embed "../test/two-rooms.report.txt"
+const two_rooms_model: Str = embed "../test/two-rooms.model.json"
 
 fn with_tool(scene: fn()) {
   scenarios.run(main, autostart: false, files: [("plan.json", two_rooms)], scene)
@@ -47,4 +50,37 @@ test "a name can't put control characters in the report" with scenarios {
     printed = run_command("-", input: hostile).stdout
     expect printed.lines().size == two_rooms_report.lines().size and not printed.has(0x1b)
   })
+}
+
+test "--out saves the model" with scenarios {
+  with_tool(() => {
+    expect run_command("plan.json --out model.json") == CommandResult { stdout: two_rooms_report }
+    expect read_file("model.json") == two_rooms_model
+    expect run_command("plan.json --out missing/model.json").exit_code == 3
+  })
+}
+
+test "the model can't replace the plan" with scenarios {
+  with_tool(() => {
+    expect run_command("plan.json --out ./plan.json")
+      == CommandResult { exit_code: 2, stderr: "remodel: --out would replace the plan\n" }
+    expect read_file_bytes("plan.json") == two_rooms
+  })
+}
+
+test "whatever fails, the model is saved whole or not at all" with scenarios {
+  with_tool(() => check_all_or_nothing("plan.json --out model.json"))
+}
+
+test "two runs that save one model act as if one ran after the other" with scenarios {
+  with_tool(() => check_concurrent("plan.json -o model.json", "plan.json -t 60 -o model.json"))
+}
+
+test "a damaged plan is refused or remodelled, with no panic" (position: u16, new_byte: u8?) {
+  var bytes = copy two_rooms
+  index = Int(position) % bytes.size
+  if new_byte is some(byte) { bytes[index] = byte } else { _ = bytes.remove(index) }
+  drawn = plan.read_floors(bytes.utf8_lossy()) catch _ { return }
+  floors = drawn.map(floor => remodel(floor, 150))
+  expect report(floors, floors.map(floor => findings_of(floor))).starts_with("Floor")
 }

@@ -63,6 +63,18 @@ pub fn Ring.start_of(self, edge: Int) -> Point {
   axis_of(edge).point(@lines[edge], @lines[@previous(edge)])
 }
 
+// Where the ring turns. An edge that has shrunk to nothing makes no corner.
+pub fn Ring.corners(self) -> List<Point> {
+  edges = List.filled_by(@lines.size, edge => edge).filter(edge => @signed_length(edge) != 0)
+  var corners = List<Point>()
+  for rank, edge in edges {
+    previous = edges[(rank - 1).floor_mod(edges.size)]
+    if axis_of(edge) != axis_of(previous) { corners.push(@start_of(edge)) }
+  }
+
+  corners
+}
+
 // An edge's length, which is positive if the room is west or south of it, and otherwise negative.
 pub fn Ring.signed_length(self, edge: Int) -> Int {
   run = @lines[@next(edge)] - @lines[@previous(edge)]

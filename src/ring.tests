@@ -25,3 +25,7 @@ test "a loop that isn't right-angled is refused" {
     y: 0,
   })
 }
+
+test "a step that has been flattened leaves no corners" {
+  expect Ring { lines: [5, 2, 5, 4, 0, 0] }.corners() == Ring { lines: [5, 4, 0, 0] }.corners()
+}

@@ -16,6 +16,12 @@ pub fn Wall.start(self) -> Point { @axis.point(@at, @span.low) }
 
 pub fn Wall.end(self) -> Point { @axis.point(@at, @span.high) }
 
+// The point on the wall's line that's nearest to this one.
+pub fn Wall.nearest_to(self, point: Point) -> Point {
+  along = if @axis is :x { point.y } else { point.x }
+  @axis.point(@at, @span.nearest_to(along))
+}
+
 pub fn Wall.sides(self) -> [Side; 2] { [@low, @high] }
 
 pub fn Wall.across_from(self, side: Side) -> Side {

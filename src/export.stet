@@ -1,0 +1,216 @@
+// Writes the connected floors as JSON, for the facilities system.
+import json { Json, RawJson }
+import ./area { Area, in_square_metres }
+import ./departments { holdings_of }
+import ./findings { Finding, Kind }
+import ./geometry { Point, Rect, Tolerance }
+import ./ledger { Move }
+import ./model { Model, Reason, Space, void_id }
+import ./sweep { Heading }
+import ./walls { Side }
+
+type Position = (Int, Int)
+
+// An exact number of square metres. A Decimal couldn't hold the largest.
+type SquareMetres = RawJson
+
+data ModelFile { tolerance: Int, floors: List<FloorEntry>, departments: List<DepartmentEntry> }
+
+data FloorEntry {
+  id: Text,
+  rooms: List<RoomEntry>,
+  voids: List<VoidEntry>,
+  walls: List<WallEntry>,
+  doors: List<DoorEntry>,
+  departments: List<DepartmentEntry>,
+  findings: List<FindingEntry>,
+}
+
+data RoomEntry {
+  id: Text,
+  name: Text?,
+  department: Text?,
+  outline: List<Position>,
+  holes: List<List<Position>>,
+  boundary: BoundaryEntry,
+  area: AreaEntry,
+}
+
+data AreaEntry {
+  recorded: SquareMetres?,
+  record_difference: SquareMetres,
+  drawn: SquareMetres,
+  moves: List<MoveEntry>,
+  corners: SquareMetres,
+  modelled: SquareMetres,
+}
+
+data MoveEntry {
+  edge: Heading,
+  at: Position,
+  outward: Int,
+  area: SquareMetres,
+  reason: Reason,
+  rooms: List<Text>,
+}
+
+type SpaceName = room(Text) | void(Text) | outside
+
+data BoundaryEntry { walls: List<Text>, doors: List<Text>, adjoins: List<SpaceName> }
+
+data VoidEntry {
+  id: Text,
+  rectangles: List<[Position; 2]>,
+  boundary: BoundaryEntry,
+  area: SquareMetres,
+}
+
+data WallEntry { id: Text, start: Position, end: Position, thickness: Int?, sides: [SpaceName; 2] }
+data DoorEntry { id: Text, wall: Text, at: Position, connects: [SpaceName; 2] }
+data DepartmentEntry { name: Text?, rooms: Int, before: SquareMetres, modelled: SquareMetres }
+data FindingEntry { kind: Kind, ids: List<Text>, at: Position?, area: SquareMetres?, message: Text }
+
+ModelFile is Json
+
+// `findings` has a list for each floor.
+pub fn model_json(floors: [Model], findings: [List<Finding>], tolerance: Tolerance) -> Text {
+  file = ModelFile {
+    tolerance,
+    floors: List.filled_by(floors.size, number => floor_entry(floors[number], findings[number])),
+    departments: department_entries(floors),
+  }
+
+  json.pretty(json.encode(file)) + "\n"
+}
+
+fn floor_entry(floor: Model, findings: [Finding]) -> FloorEntry {
+  claim result.rooms.size == floor.spaces.size
+  claim every number, space in floor.spaces {
+    result.rooms[number].id == space.room.id
+      and result.rooms[number].department == space.room.department
+  }
+
+  claim every entry in result.doors {
+    any door in floor.doors { door.marker.id == entry.id }
+  }
+
+  FloorEntry {
+    id: floor.id,
+    rooms: List.filled_by(floor.spaces.size, number => room_entry(floor, number)),
+    voids: List.filled_by(floor.ground.voids.size, number => void_entry(floor, number)),
+    walls: List.filled_by(floor.walls.size, number => wall_entry(floor, number)),
+    doors: door_entries(floor),
+    departments: department_entries([floor]),
+    findings: findings.map(finding_entry),
+  }
+}
+
+fn room_entry(floor: Model, number: Int) -> RoomEntry {
+  space = floor.spaces[number]
+  rings = space.shape.rings.map(ring => ring.corners().map(position))
+  RoomEntry {
+    id: space.room.id,
+    name: space.room.name,
+    department: space.room.department,
+    outline: rings[0],
+    holes: rings[1..],
+    boundary: boundary_entry(floor, :room(number)),
+    area: area_entry(floor, space),
+  }
+}
+
+fn area_entry(floor: Model, space: Space) -> AreaEntry {
+  AreaEntry {
+    recorded: space.room.recorded_area.map(square_metres),
+    record_difference: square_metres(space.record_difference()),
+    drawn: square_metres(space.room.shape.area()),
+    moves: space.ledger.moves.map(move => move_entry(floor, move)),
+    corners: square_metres(space.ledger.corners),
+    modelled: square_metres(space.shape.area()),
+  }
+}
+
+fn move_entry(floor: Model, move: Move) -> MoveEntry {
+  cause = floor.cause_of(move)
+  MoveEntry {
+    edge: move.edge.heading(),
+    at: position(move.edge.middle()),
+    outward: move.outward,
+    area: square_metres(move.area),
+    reason: cause.reason,
+    rooms: cause.rooms,
+  }
+}
+
+fn void_entry(floor: Model, number: Int) -> VoidEntry {
+  region = floor.ground.voids[number]
+  VoidEntry {
+    id: void_id(number),
+    rectangles: region.patches.map(opposite_corners),
+    boundary: boundary_entry(floor, :void(number)),
+    area: square_metres(region.area()),
+  }
+}
+
+fn boundary_entry(floor: Model, space: Side) -> BoundaryEntry {
+  boundary = floor.boundary_of(space)
+  BoundaryEntry {
+    walls: boundary.walls.map(wall_id),
+    doors: boundary.doors.map(door => floor.doors[door].marker.id),
+    adjoins: floor.neighbours_of(space).map(side => space_name(floor, side)),
+  }
+}
+
+fn wall_entry(floor: Model, number: Int) -> WallEntry {
+  wall = floor.walls[number]
+  WallEntry {
+    id: wall_id(number),
+    start: position(wall.start()),
+    end: position(wall.end()),
+    thickness: wall.thickness(),
+    sides: [space_name(floor, wall.low), space_name(floor, wall.high)],
+  }
+}
+
+fn door_entries(floor: Model) -> List<DoorEntry> {
+  floor.doors.filter_map(door => {
+    :in_wall(number) = door.placement else return none
+    wall = wall_entry(floor, number)
+    at = position(floor.walls[number].nearest_to(door.marker.at))
+    some(DoorEntry { id: door.marker.id, wall: wall.id, at, connects: wall.sides })
+  })
+}
+
+fn department_entries(floors: [Model]) -> List<DepartmentEntry> {
+  holdings_of(floors).map(holding => DepartmentEntry {
+    name: holding.department,
+    rooms: holding.rooms,
+    before: square_metres(holding.former),
+    modelled: square_metres(holding.modelled),
+  })
+}
+
+fn finding_entry(finding: Finding) -> FindingEntry {
+  Finding { kind, ids, at, area, message } = finding
+  FindingEntry { kind, ids, at: at.map(position), area: area.map(square_metres), message }
+}
+
+fn space_name(floor: Model, side: Side) -> SpaceName {
+  match side {
+    :room(number) => :room(floor.spaces[number].room.id)
+    :void(number) => :void(void_id(number))
+    :outside => :outside
+  }
+}
+
+fn wall_id(number: Int) -> Text { "W{number + 1}" }
+
+fn position(point: Point) -> Position { (point.x, point.y) }
+
+fn opposite_corners(rect: Rect) -> [Position; 2] {
+  [(rect.x.low, rect.y.low), (rect.x.high, rect.y.high)]
+}
+
+fn square_metres(area: Area) -> SquareMetres {
+  RawJson.read_json(in_square_metres(area)) else panic("a decimal number is JSON")
+}

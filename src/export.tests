@@ -1,0 +1,60 @@
+import ./drawing { Offset, Sketch, box, floor_of, outline, with_holes }
+import ./findings { findings_of }
+import ./geometry { max_length }
+import ./model { remodel }
+import ./plan { Floor }
+
+// The floor as the facilities system would read it.
+fn written(floor: Floor, tolerance: Tolerance) -> FloorEntry {
+  model = remodel(floor, tolerance)
+  json.decode<ModelFile>(model_json([model], [findings_of(model)], tolerance)).floors[0]
+}
+
+type Exact = Decimal(6)
+
+fn millimetres(area: SquareMetres) -> Int { area.decode<Exact>().units }
+
+test "each marker is written as one door, or as one finding" (
+  sketches: [Sketch; 6],
+  markers: List<(Offset, Offset)>,
+) {
+  drawn =
+    floor_of(sketches.map(sketch => sketch.shape()), markers.map(((x, y)) => (Int(x), Int(y))))
+  floor = written(drawn, 1)
+  strays = floor.findings.filter(found => found.kind is :stray_door).map(found => found.ids[0])
+  expect (floor.doors.map(door => door.id) + strays).sorted()
+    == drawn.doors.map(door => door.id).sorted()
+  for room in floor.rooms {
+    doors = floor.doors.filter(door => door.connects.has(:room(room.id))).map(door => door.id)
+    expect room.boundary.doors == doors
+    expect doors.is_empty()
+      == floor.findings.any(found => found.kind is :no_door and found.ids == [room.id])
+  }
+}
+
+test "the walls name just the spaces that are written" (sketches: List<Sketch>) {
+  floor = written(floor_of(sketches.map(sketch => sketch.shape())), 1)
+  var boundaries = Map.of(floor.rooms, room => (SpaceName.room(room.id), room.boundary))
+  for void in floor.voids { boundaries[:void(void.id)] = void.boundary }
+  expect floor.walls.all(wall => wall.sides.all(side => side is :outside or boundaries.has(side)))
+  for space, boundary in boundaries {
+    expect boundary.walls == floor.walls.filter(wall => wall.sides.has(space)).map(wall => wall.id)
+  }
+}
+
+test "the written areas add up to that of the written outline" (sketches: [Sketch; 6]) {
+  for room in written(floor_of(sketches.map(sketch => sketch.shape())), 2).rooms {
+    shape = with_holes(outline(room.outline), room.holes.map(hole => outline(hole)))
+    expect shape.flaw() is none and shape.area() == millimetres(room.area.modelled)
+    moves = room.area.moves.sum(move => millimetres(move.area))
+    expect millimetres(room.area.drawn) + moves + millimetres(room.area.corners) == shape.area()
+  }
+}
+
+test "the largest rooms and tolerance don't overflow" {
+  far = max_length
+  floor =
+    written(floor_of([box(-far, -far, -1, far), box(1, -far, far, far)], [(0, 0)]), max_length)
+  expect floor.rooms[0].area.modelled.text() == "2000000000000000000.00"
+  expect floor.doors.size == 1
+}
