@@ -5,7 +5,8 @@ import ./departments { holdings_of }
 import ./findings { Finding, Kind }
 import ./geometry { Point, Rect, Tolerance }
 import ./ledger { Move }
-import ./model { Model, Reason, Space, void_id }
+import ./model { Model, Reason, Space }
+import ./plan { VoidKind }
 import ./sweep { Heading }
 import ./walls { Side }
 
@@ -60,6 +61,7 @@ data BoundaryEntry { walls: List<Text>, doors: List<Text>, adjoins: List<SpaceNa
 
 data VoidEntry {
   id: Text,
+  kind: VoidKind?,
   rectangles: List<[Position; 2]>,
   boundary: BoundaryEntry,
   area: SquareMetres,
@@ -97,7 +99,7 @@ fn floor_entry(floor: Model, findings: [Finding]) -> FloorEntry {
   FloorEntry {
     id: floor.id,
     rooms: List.filled_by(floor.spaces.size, number => room_entry(floor, number)),
-    voids: List.filled_by(floor.ground.voids.size, number => void_entry(floor, number)),
+    voids: void_entries(floor),
     walls: List.filled_by(floor.walls.size, number => wall_entry(floor, number)),
     doors: door_entries(floor),
     departments: department_entries([floor]),
@@ -142,14 +144,20 @@ fn move_entry(floor: Model, move: Move) -> MoveEntry {
   }
 }
 
-fn void_entry(floor: Model, number: Int) -> VoidEntry {
-  region = floor.ground.voids[number]
-  VoidEntry {
-    id: void_id(number),
-    rectangles: region.patches.map(opposite_corners),
-    boundary: boundary_entry(floor, :void(number)),
-    area: square_metres(region.area()),
+fn void_entries(floor: Model) -> List<VoidEntry> {
+  var entries = List<VoidEntry>()
+  for number, void in floor.voids {
+    if void.is_outside() { continue }
+    entries.push(VoidEntry {
+      id: void.id,
+      kind: void.kind,
+      rectangles: void.region.patches.map(opposite_corners),
+      boundary: boundary_entry(floor, :void(number)),
+      area: square_metres(void.region.area()),
+    })
   }
+
+  entries
 }
 
 fn boundary_entry(floor: Model, space: Side) -> BoundaryEntry {
@@ -198,7 +206,7 @@ fn finding_entry(finding: Finding) -> FindingEntry {
 fn space_name(floor: Model, side: Side) -> SpaceName {
   match side {
     :room(number) => :room(floor.spaces[number].room.id)
-    :void(number) => :void(void_id(number))
+    :void(number) => :void(floor.voids[number].id)
     :outside => :outside
   }
 }

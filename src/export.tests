@@ -2,7 +2,7 @@ import ./drawing { Offset, Sketch, box, floor_of, outline, with_holes }
 import ./findings { findings_of }
 import ./geometry { max_length }
 import ./model { remodel }
-import ./plan { Floor }
+import ./plan { Floor, VoidMarker }
 
 // The floor as the facilities system would read it.
 fn written(floor: Floor, tolerance: Tolerance) -> FloorEntry {
@@ -57,4 +57,17 @@ test "the largest rooms and tolerance don't overflow" {
     written(floor_of([box(-far, -far, -1, far), box(1, -far, far, far)], [(0, 0)]), max_length)
   expect floor.rooms[0].area.modelled.text() == "2000000000000000000.00"
   expect floor.doors.size == 1
+}
+
+test "a shaft is a space, and a courtyard is the outside" {
+  var drawn = floor_of([with_holes(box(0, 0, 90, 50), [box(10, 10, 40, 40), box(50, 10, 80, 40)])])
+  drawn.voids = [
+    VoidMarker { kind: :courtyard, at: Point { x: 20, y: 20 } },
+    VoidMarker { kind: :shaft, at: Point { x: 60, y: 20 } },
+  ]
+
+  floor = written(drawn, 1)
+  expect floor.rooms[0].boundary.adjoins == [:outside, :void("V2")]
+  expect floor.voids.size == 1 and floor.voids[0].kind == :shaft
+  expect json.encode(floor.voids[0].rectangles) == "[[[50,10],[80,40]]]"
 }

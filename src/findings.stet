@@ -1,12 +1,20 @@
 // What someone should look at before they trust a floor's model.
 import ./area { Area, in_square_metres }
 import ./geometry { Point }
-import ./model { Model, void_id }
+import ./model { Model }
 import ./overlaps { find_overlaps }
 import ./pairs { facing_pairs }
 import ./shape { edges_of }
 
-pub type Kind = overlap | mended_overlap | void | gap | no_door | stray_door | area_difference
+pub type Kind =
+  | overlap
+  | mended_overlap
+  | void
+  | stray_void_marker
+  | gap
+  | no_door
+  | stray_door
+  | area_difference
 
 // `ids` are those of the rooms, the void or the door that it's about.
 pub data Finding {
@@ -26,6 +34,7 @@ const narrowest_yard = 1000
 pub fn findings_of(model: Model) -> List<Finding> {
   overlaps(model)
     + voids(model)
+    + stray_void_markers(model)
     + gaps(model)
     + rooms_without_doors(model)
     + stray_doors(model)
@@ -57,10 +66,24 @@ fn overlaps(model: Model) -> List<Finding> {
 
 fn voids(model: Model) -> List<Finding> {
   var found = List<Finding>()
-  for number, region in model.ground.voids {
-    (id, at, area) = (void_id(number), region.place(), region.area())
+  for void in model.voids {
+    if void.kind is not none { continue }
+    (id, at, area) = (void.id, void.region.place(), void.region.area())
     message = "void {id}, of {in_square_metres(area)} m² near {at}, is unexplained"
     found.push(Finding { kind: :void, ids: [id], at, area, message })
+  }
+
+  found
+}
+
+fn stray_void_markers(model: Model) -> List<Finding> {
+  var found = List<Finding>()
+  for marker in model.void_markers {
+    cover = model.ground.cover_at(marker.at)
+    if cover is :void(void) and model.voids[void].kind == marker.kind { continue }
+    why = if cover is :void(_) { "contradicts an earlier one" } else { "isn't in a void" }
+    message = "the {marker.kind} marker at {marker.at} {why}"
+    found.push(Finding { kind: :stray_void_marker, ids: [], at: marker.at, message })
   }
 
   found

@@ -1,6 +1,6 @@
 import ./drawing { Sketch, box, floor_of, with_holes }
 import ./model { remodel }
-import ./plan { Floor }
+import ./plan { Floor, VoidMarker }
 
 fn messages(floor: Floor, kind: Kind) -> List<Text> {
   findings_of(remodel(floor, 150)).filter(found => found.kind == kind).map(found => found.message)
@@ -23,6 +23,21 @@ test "an overlap is reported, whether or not the tolerance can mend it" {
 test "enclosed ground that no room covers is a void" {
   expect messages(floor_of([with_holes(office, [box(1000, 1000, 2000, 1500)])]), :void)
     == ["void V1, of 0.50 m² near (1500, 1250), is unexplained"]
+}
+
+test "a marker explains the void that it's in, and is reported if it explains none" {
+  var floor = floor_of([with_holes(office, [box(1000, 1000, 2000, 1500)])])
+  floor.voids = [
+    VoidMarker { kind: :shaft, at: Point { x: 1500, y: 1200 } },
+    VoidMarker { kind: :courtyard, at: Point { x: 1600, y: 1200 } },
+    VoidMarker { kind: :structure, at: Point { x: 500, y: 500 } },
+  ]
+
+  expect messages(floor, :void).is_empty()
+  expect messages(floor, :stray_void_marker) == [
+    "the courtyard marker at (1600, 1200) contradicts an earlier one",
+    "the structure marker at (500, 500) isn't in a void",
+  ]
 }
 
 test "a gap is reported if it's too wide for a wall and too narrow for a yard" {

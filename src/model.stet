@@ -4,9 +4,10 @@ import ./doors { Door, attach_doors }
 import ./geometry { Tolerance }
 import ./ground { Ground }
 import ./ledger { Ledger, Move, explain, total_change }
-import ./plan { Floor, Room }
+import ./plan { Floor, Room, VoidMarker }
 import ./settle { is_within, settle }
 import ./shape { Shape, edges_of }
+import ./voids { Void, explain_voids }
 import ./walls { Side, Wall, build_walls }
 
 // A room as it was drawn, the shape that it has in the model, and the difference between the two.
@@ -23,6 +24,8 @@ pub type Model {
   pub readonly tolerance: Tolerance,
   pub readonly spaces: List<Space>,
   pub readonly ground: Ground,
+  pub readonly voids: List<Void>,
+  pub readonly void_markers: List<VoidMarker>,
   pub readonly walls: List<Wall>,
   pub readonly doors: List<Door>,
   boundaries: Map<Side, Boundary>,
@@ -52,10 +55,21 @@ pub fn remodel(floor: Floor, tolerance: Tolerance) -> Model {
   })
 
   ground = Ground(edges_of(settled))
-  walls = build_walls(drawn, settled, ground)
+  voids = explain_voids(ground, floor.voids)
+  walls = build_walls(drawn, settled, ground, voids)
   doors = attach_doors(floor.doors, walls, tolerance)
   boundaries = boundaries_of(walls, doors)
-  Model { id: floor.id, tolerance, spaces, ground, walls, doors, boundaries }
+  Model {
+    id: floor.id,
+    tolerance,
+    spaces,
+    ground,
+    voids,
+    void_markers: floor.voids,
+    walls,
+    doors,
+    boundaries,
+  }
 }
 
 fn boundaries_of(walls: [Wall], doors: [Door]) -> Map<Side, Boundary> {
@@ -80,8 +94,6 @@ pub fn Model.boundary_of(self, space: Side) -> Boundary { @boundaries.get(space)
 pub fn Model.neighbours_of(self, space: Side) -> List<Side> {
   Set.of(@boundary_of(space).walls.map(wall => @walls[wall].across_from(space))).keys()
 }
-
-pub fn void_id(void: Int) -> Text { "V{void + 1}" }
 
 pub table Reason | phrase: Str {
   shared_wall    | "to share a wall with"

@@ -5,7 +5,12 @@ import ./geometry { Point, max_length }
 import ./ring { Ring }
 import ./shape { Shape }
 
-pub data Floor { id: Text, rooms: List<Room>, doors: List<DoorMarker> = [] }
+pub data Floor {
+  id: Text,
+  rooms: List<Room>,
+  doors: List<DoorMarker> = [],
+  voids: List<VoidMarker> = [],
+}
 
 pub data Room {
   id: Text,
@@ -17,6 +22,10 @@ pub data Room {
 
 pub data DoorMarker { id: Text, at: Point }
 
+// Says what the void at this point is.
+pub data VoidMarker { kind: VoidKind, at: Point }
+pub type VoidKind = courtyard | shaft | structure
+
 pub data InvalidPlan { message: Text }
 
 type Name = Text where not it.is_blank(), "can't be blank"
@@ -25,8 +34,16 @@ type Position = (Coordinate, Coordinate)
 type SquareMetres = Decimal(6) where it >= 0, "can't be negative"
 
 data PlanFile { floors: List<FloorEntry> }
-data FloorEntry { id: Name, rooms: List<RoomEntry>, doors: List<DoorEntry> = [] }
+
+data FloorEntry {
+  id: Name,
+  rooms: List<RoomEntry>,
+  doors: List<DoorEntry> = [],
+  voids: List<VoidEntry> = [],
+}
+
 data DoorEntry { id: Name, at: Position }
+data VoidEntry { kind: VoidKind, at: Position }
 
 data RoomEntry {
   id: Name,
@@ -66,7 +83,8 @@ fn read_floor(entry: FloorEntry) -> Floor {
   })
 
   doors = entry.doors.map(door => DoorMarker { id: door.id, at: point_at(door.at) })
-  Floor { id: entry.id, rooms, doors }
+  voids = entry.voids.map(void => VoidMarker { kind: void.kind, at: point_at(void.at) })
+  Floor { id: entry.id, rooms, doors, voids }
 }
 
 fn read_room(entry: RoomEntry) -> Room {

@@ -3,6 +3,7 @@ import ./geometry { Axis, Point, Rect, Span }
 import ./ground { Cover, Ground }
 import ./shape { Shape, edges_of }
 import ./sweep { Edge, Runs, each_band }
+import ./voids { Void }
 
 // What one side of a wall faces. Unlike a Cover, it can't be disputed.
 pub type Side = room(Int) | void(Int) | outside
@@ -44,10 +45,10 @@ pub fn Wall.body(self) -> Rect {
   @axis.rect(Span { low, high }, @span)
 }
 
-fn side_facing(cover: Cover) -> Side? {
+fn side_facing(cover: Cover, voids: [Void]) -> Side? {
   match cover {
     :room(room) => :room(room)
-    :void(void) => :void(void)
+    :void(void) => if voids[void].is_outside() { :outside } else { :void(void) }
     :outside => :outside
     :disputed => none
   }
@@ -56,16 +57,16 @@ fn side_facing(cover: Cover) -> Side? {
 // A cut through a wall. A segment runs for as long as this stays the same.
 data Section { axis: Axis, at: Int, low: Side, high: Side, edges: List<Edge> }
 
-// `ground` is that of the settled shapes.
-pub fn build_walls(drawn: [Shape], settled: [Shape], ground: Ground) -> List<Wall> {
+// `ground` and `voids` are those of the settled shapes.
+pub fn build_walls(drawn: [Shape], settled: [Shape], ground: Ground, voids: [Void]) -> List<Wall> {
   settled_edges = edges_of(settled)
   var runs = Runs<Section>.new()
   for axis in Axis.all {
     each_band(settled_edges, axis, (band, crossing) => {
       for meeting in crossing.chunks_by(edge => edge.at) {
         at = meeting[0].at
-        low = side_facing(ground.cover_at(axis.point(at - 1, band.low))) else continue
-        high = side_facing(ground.cover_at(axis.point(at, band.low))) else continue
+        low = side_facing(ground.cover_at(axis.point(at - 1, band.low)), voids) else continue
+        high = side_facing(ground.cover_at(axis.point(at, band.low)), voids) else continue
         edges = meeting.map(edge => drawn[edge.id.room].edge(edge.id))
         runs.add(Section { axis, at, low, high, edges }, band)
       }

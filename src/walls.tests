@@ -2,10 +2,12 @@ import random
 import ./drawing { Sketch, box, covers, sheet_high, sheet_low, survey, true_layout }
 import ./geometry { Tolerance }
 import ./settle { settle }
+import ./voids { explain_voids }
 
 fn walls_of(drawn: [Shape], tolerance: Tolerance = 150) -> List<Wall> {
   settled = settle(drawn, tolerance)
-  build_walls(drawn, settled, Ground(edges_of(settled)))
+  ground = Ground(edges_of(settled))
+  build_walls(drawn, settled, ground, explain_voids(ground, []))
 }
 
 fn shared_walls(drawn: [Shape]) -> List<Wall> {

@@ -23,6 +23,10 @@ cp "$(dirname "$0")"/../examples/* .
 expect_exit 0 "$PROGRAM" two-rooms.json
 expect_text out G.01
 
+expect_exit 1 "$PROGRAM" annex.json --out model.json
+expect_text out 'room G.04 has no door'
+expect_text model.json '"thickness": 105'
+
 expect_exit 2 "$PROGRAM" missing
 expect_text err 'no such file or folder'
 
