@@ -1,0 +1,36 @@
+#!/bin/sh
+# Runs the built program, $PROGRAM, on a large estate and on one very large floor.
+set -eu
+
+# Prints a plan of $1 floors, each a grid of $2 by $2 roughly drawn rooms with a door apiece.
+estate() {
+  awk -v floors="$1" -v side="$2" '
+    function inset() { return 40 + int(rand() * 21) }
+    BEGIN {
+      srand(1)
+      printf "{\"floors\": ["
+      for (floor = 0; floor < floors; floor++) {
+        printf "%s{\"id\": \"%d\", \"rooms\": [", (floor ? "," : ""), floor
+        for (n = 0; n < side * side; n++) {
+          x = n % side * 4000; y = int(n / side) * 3000
+          west = x + inset(); east = x + 4000 - inset()
+          south = y + inset(); north = y + 3000 - inset()
+          printf "%s{\"id\": \"R%d\", \"outline\": [[%d,%d],[%d,%d],[%d,%d],[%d,%d]]}\n",
+            (n ? "," : ""), n, west, south, east, south, east, north, west, north
+        }
+        printf "], \"doors\": ["
+        for (n = 0; n < side * side; n++) {
+          printf "%s{\"id\": \"D%d\", \"at\": [%d,%d]}\n",
+            (n ? "," : ""), n, n % side * 4000 + 2000, int(n / side) * 3000
+        }
+        printf "]}"
+      }
+      print "]}"
+    }'
+}
+
+estate 200 15 | "$PROGRAM" - --out model.json > report
+test "$(grep -c '^Floor .*: 225 rooms, 480 walls, 225 doors, 0 findings$' report)" = 200
+
+estate 1 100 | "$PROGRAM" - --out model.json > report
+grep -qx 'Floor 0: 10,000 rooms, 20,200 walls, 10,000 doors, 0 findings' report
