@@ -12,3 +12,20 @@
 4. A door is never invented, and no door marker is lost: each becomes one door, or is reported.
 5. The changes listed for a room add up exactly to the change in its area.
 6. Rooms that were drawn apart never come to overlap, and no overlap or void goes unreported.
+
+## Other rules
+- An edge moves as a whole, so that its wall stays straight, even if only part of it faces another room.
+- A wall's line is its middle for most of its length. Where its thickness varies, the line keeps inside the thinnest part if the tolerance allows.
+- If one line can't close every gap along it, the longest are closed first.
+- Walls that leave a shared wall on opposite sides, within the tolerance of each other, are lined up. That also takes small steps out of a facade. Other outer edges stay where they were drawn.
+- An edge stays where it was drawn if moving it would collapse its room or make a new overlap.
+- Where these rules tie, the order of the rooms and corners in the plan can decide. The same plan always gives the same model.
+- A room's edges never pair with each other, so a notch around a column or a stub wall is left as a void, or as outside.
+- Ground that meets the outside only at a corner is a void.
+- Rooms drawn touching share a wall of thickness 0. A wall has no known thickness if it faces the outside or a void, or its rooms were drawn overlapping.
+- An open gap is reported if it's under 1 m wide, or at most twice the tolerance. Its walls face the outside, and so does a door in one of them.
+- A door marker's distance is measured to the ground between a wall's drawn faces and its line, along whichever axis gives more.
+- Each marker is a door of its own, even if two were drawn for one opening. A door to the outside or to a void counts as a room's door.
+- A room with no recorded area counts at its drawn area in its department's total.
+- Floor ids are unique in a plan, and room and door ids on their floor. Ids and departments are compared exactly as spelled. Wall and void ids are made afresh on each run.
+- A plan is refused whole if it has an unknown field, a repeated id, an edge that isn't parallel to an axis, an outline that crosses or runs along itself, or a coordinate beyond 10¹² mm.
