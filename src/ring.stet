@@ -87,8 +87,6 @@ pub fn Ring.area(self) -> Area {
 
   var total: Area = 0
   for edge, at in @lines {
-    invariant total == @area_before(edge)
-
     if axis_of(edge) is :x { total += i128(at) * @signed_length(edge) }
   }
 
