@@ -14,25 +14,31 @@ fn have_same_sides(a: Wall, b: Wall) -> Bool {
   (a.low == b.low and a.high == b.high) or (a.low == b.high and a.high == b.low)
 }
 
-fn place(marker: Point, walls: [Wall], tolerance: Tolerance) -> Placement {
-  claim (result is :no_wall) == every wall in walls { distance(wall, marker) > tolerance }
-  claim if result is :in_wall(chosen) {
-    distance(walls[chosen], marker) <= tolerance and every wall in walls {
-      distance(wall, marker) > distance(walls[chosen], marker)
-        or (distance(wall, marker) == distance(walls[chosen], marker)
-          and have_same_sides(wall, walls[chosen]))
-    }
-  }
+spec fn is_nearest(wall: Wall, marker: Point, walls: [Wall]) -> Bool {
+  every other in walls { distance(other, marker) >= distance(wall, marker) }
+}
 
-  claim if result is :ambiguous {
-    any a in walls {
-      any b in walls {
-        not have_same_sides(a, b)
-          and distance(a, marker) == distance(b, marker)
-          and every wall in walls { distance(wall, marker) >= distance(a, marker) }
-      }
+spec fn has_rival(wall: Wall, marker: Point, walls: [Wall]) -> Bool {
+  any other in walls {
+    distance(other, marker) == distance(wall, marker) and not have_same_sides(other, wall)
+  }
+}
+
+pub spec fn is_right(placement: Placement, marker: Point, walls: [Wall], tolerance: Int) -> Bool {
+  match placement {
+    :in_wall(chosen) => 0 <= chosen < walls.size
+      and distance(walls[chosen], marker) <= tolerance
+      and is_nearest(walls[chosen], marker, walls)
+      and not has_rival(walls[chosen], marker, walls)
+    :no_wall => every wall in walls { distance(wall, marker) > tolerance }
+    :ambiguous => any wall in walls {
+      is_nearest(wall, marker, walls) and has_rival(wall, marker, walls)
     }
   }
+}
+
+fn place(marker: Point, walls: [Wall], tolerance: Tolerance) -> Placement {
+  claim is_right(result, marker, walls, tolerance)
 
   distances = walls.map(wall => distance(wall, marker))
   nearest = distances.find_min_by(each => each) else return :no_wall
@@ -48,6 +54,7 @@ fn place(marker: Point, walls: [Wall], tolerance: Tolerance) -> Placement {
 
 pub fn attach_doors(markers: [DoorMarker], walls: [Wall], tolerance: Tolerance) -> List<Door> {
   claim result.map(door => door.marker) == markers
+  claim every door in result { is_right(door.placement, door.marker.at, walls, tolerance) }
 
   markers.map(marker => Door { marker, placement: place(marker.at, walls, tolerance) })
 }

@@ -1,6 +1,6 @@
 // A floor as connected spaces, walls and doors, and the steps that make it from a drawing.
 import ./area { Area }
-import ./doors { Door, attach_doors }
+import ./doors { Door, attach_doors, is_right }
 import ./geometry { Tolerance }
 import ./ground { Ground }
 import ./ledger { Ledger, Move, explain, total_change }
@@ -41,8 +41,14 @@ pub fn remodel(floor: Floor, tolerance: Tolerance) -> Model {
 
   claim every space in result.spaces { is_within(space.room.shape, space.shape, tolerance) }
   claim result.doors.map(door => door.marker) == floor.doors
+  claim every door in result.doors {
+    is_right(door.placement, door.marker.at, result.walls, tolerance)
+  }
+
   claim every space in result.spaces {
-    space.former_area() + space.record_difference() + total_change(space.ledger)
+    (space.room.recorded_area else space.room.shape.area())
+        + space.record_difference()
+        + total_change(space.ledger)
       == space.shape.area()
   }
 
