@@ -3,7 +3,8 @@ import ./geometry { Point, Tolerance }
 import ./plan { DoorMarker }
 import ./walls { Wall }
 
-// A marker is ambiguous if it's equally near to walls that would connect different spaces.
+// A marker is ambiguous if its nearest walls are within the tolerance, but would connect different
+// spaces.
 pub type Placement = in_wall(Int) | no_wall | ambiguous
 
 pub data Door { marker: DoorMarker, placement: Placement }
@@ -11,6 +12,8 @@ pub data Door { marker: DoorMarker, placement: Placement }
 fn distance(wall: Wall, marker: Point) -> Int { wall.body().distance_to(marker) }
 
 fn have_same_sides(a: Wall, b: Wall) -> Bool {
+  claim result == (b.sides().has(a.low) and b.sides().has(a.high))
+
   (a.low == b.low and a.high == b.high) or (a.low == b.high and a.high == b.low)
 }
 
@@ -32,7 +35,9 @@ pub spec fn is_right(placement: Placement, marker: Point, walls: [Wall], toleran
       and not has_rival(walls[chosen], marker, walls)
     :no_wall => every wall in walls { distance(wall, marker) > tolerance }
     :ambiguous => any wall in walls {
-      is_nearest(wall, marker, walls) and has_rival(wall, marker, walls)
+      distance(wall, marker) <= tolerance
+        and is_nearest(wall, marker, walls)
+        and has_rival(wall, marker, walls)
     }
   }
 }

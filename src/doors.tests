@@ -32,3 +32,8 @@ test "near a junction the nearest wall wins, and a tie isn't guessed" {
 test "a tie is harmless if both walls connect the same spaces" {
   expect door_at(7000, 0) == "room(1) outside"
 }
+
+test "a tie beyond the tolerance is no wall, and isn't ambiguous" {
+  expect door_at(3850, 2850) == "ambiguous"
+  expect door_at(3849, 2849) == "no_wall"
+}

@@ -59,6 +59,13 @@ pub fn Axis.rect(self, across: Span, along: Span) -> Rect {
 
 // The greater of the distances along the two axes.
 pub fn Rect.distance_to(self, point: Point) -> Int {
+  claim result >= 0
+  claim every reach: Size {
+    (result <= reach)
+      == (@x.low - reach <= point.x <= @x.high + reach
+        and @y.low - reach <= point.y <= @y.high + reach)
+  }
+
   max(@x.distance_to(point.x), @y.distance_to(point.y))
 }
 

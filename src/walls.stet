@@ -36,6 +36,13 @@ pub fn Wall.thickness(self) -> Int? {
 
 // The ground between the wall's drawn faces and its line.
 pub fn Wall.body(self) -> Rect {
+  spec across = if @axis is :x { result.x } else { result.y }
+  claim result == @axis.rect(across, @span)
+  claim across.low <= @at <= across.high
+  claim every edge in @edges { across.low <= edge.at <= across.high }
+  claim across.low == @at or any edge in @edges { across.low == edge.at }
+  claim across.high == @at or any edge in @edges { across.high == edge.at }
+
   var low = @at, high = @at
   for edge in @edges {
     low = min(low, edge.at)
