@@ -25,6 +25,9 @@ pub type Offset = Int where 0 <= it <= 16
 pub type Extent = Int where 1 <= it <= 8
 pub type Form = plain | ell(Extent, Extent) | cup(Extent) | frame
 
+// A tolerance that suits sketches.
+pub type Slack = Int where 0 <= it <= 3
+
 // Every sketch lies between these coordinates, with room for its edges to move.
 pub const sheet_low = -6
 pub const sheet_high = 38

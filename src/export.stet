@@ -2,6 +2,7 @@
 import json { Json, RawJson }
 import ./area { Area, in_square_metres }
 import ./departments { holdings_of }
+import ./doors { Door }
 import ./findings { Finding, Kind }
 import ./geometry { Point, Rect, Tolerance }
 import ./ledger { Move }
@@ -85,6 +86,17 @@ pub fn model_json(floors: [Model], findings: [List<Finding>], tolerance: Toleran
   json.pretty(json.encode(file)) + "\n"
 }
 
+// The door is at the point of its written wall that's nearest to its marker.
+spec fn shows_door(entry: DoorEntry, door: Door, walls: [WallEntry]) -> Bool {
+  :in_wall(number) = door.placement else return false
+  wall = walls.get(number) else return false
+  entry.id == door.marker.id
+    and entry.wall == wall.id
+    and entry.connects == wall.sides
+    and entry.at.0 == min(max(door.marker.at.x, wall.start.0), wall.end.0)
+    and entry.at.1 == min(max(door.marker.at.y, wall.start.1), wall.end.1)
+}
+
 fn floor_entry(floor: Model, findings: [Finding]) -> FloorEntry {
   claim result.rooms.size == floor.spaces.size
   claim every number, space in floor.spaces {
@@ -92,9 +104,17 @@ fn floor_entry(floor: Model, findings: [Finding]) -> FloorEntry {
       and result.rooms[number].department == space.room.department
   }
 
-  claim every entry in result.doors {
-    any door in floor.doors { door.marker.id == entry.id }
+  // An id names just one wall.
+  claim result.walls.size == floor.walls.size
+  claim every number, wall in result.walls {
+    every earlier in 0..number { result.walls[earlier].id != wall.id }
   }
+
+  // The doors are the markers that were attached, each once, and each in the wall that it was
+  // given.
+  spec attached = floor.doors.filter(door => door.placement is :in_wall(_))
+  claim result.doors.size == attached.size
+  claim every number, door in attached { shows_door(result.doors[number], door, result.walls) }
 
   FloorEntry {
     id: floor.id,

@@ -1,4 +1,4 @@
-import ./drawing { Offset, Sketch, box, floor_of, outline, with_holes }
+import ./drawing { Offset, Sketch, Slack, box, floor_of, outline, with_holes }
 import ./findings { findings_of }
 import ./geometry { max_length }
 import ./model { remodel }
@@ -29,6 +29,26 @@ test "each marker is written as one door, or as one finding" (
     expect room.boundary.doors == doors
     expect doors.is_empty()
       == floor.findings.any(found => found.kind is :no_door and found.ids == [room.id])
+  }
+}
+
+test "a written door lies on its written wall, near its marker, and connects that wall's sides" (
+  sketches: [Sketch; 6],
+  markers: [(Offset, Offset); 12],
+  tolerance: Slack,
+) {
+  drawn =
+    floor_of(sketches.map(sketch => sketch.shape()), markers.map(((x, y)) => (Int(x), Int(y))))
+  floor = written(drawn, tolerance)
+  marker_of = Map.of(drawn.doors, marker => (marker.id, marker.at))
+  wall_of = Map.of(floor.walls, wall => (wall.id, wall))
+  for door in floor.doors {
+    (wall, marker, (x, y)) = (wall_of[door.wall], marker_of[door.id], door.at)
+    expect wall.start.0 <= x <= wall.end.0 and wall.start.1 <= y <= wall.end.1
+    expect door.connects == wall.sides
+
+    // The marker may be a tolerance from the wall's face, and the face as far from its line.
+    expect max((x - marker.x).abs(), (y - marker.y).abs()) <= 2 * tolerance
   }
 }
 

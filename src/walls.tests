@@ -1,5 +1,5 @@
 import random
-import ./drawing { Sketch, box, covers, sheet_high, sheet_low, survey, true_layout }
+import ./drawing { Sketch, Slack, box, covers, sheet_high, sheet_low, survey, true_layout }
 import ./geometry { Tolerance }
 import ./settle { settle }
 import ./voids { explain_voids }
@@ -64,8 +64,6 @@ fn rooms_at(shapes: [Shape], point: Point) -> List<Int> {
 fn rooms_facing(side: Side) -> List<Int> {
   if side is :room(room) { [room] } else { [] }
 }
-
-type Slack = Int where 0 <= it <= 3
 
 test "each millimetre of undisputed boundary is in one wall, which names its sides" (
   sketches: [Sketch; 5],
