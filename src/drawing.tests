@@ -1,6 +1,7 @@
 // Helpers that draw rooms for the tests.
 import random
 import ./geometry { Point }
+import ./ground { Cover }
 import ./plan { DoorMarker, Floor, Room }
 import ./ring { Ring }
 import ./shape { Shape }
@@ -70,6 +71,37 @@ pub fn covers(shape: Shape, x: Int, y: Int) -> Bool {
   }
 
   crossed % 2 == 1
+}
+
+// Covers the sheet a square at a time, by flooding each empty part in turn.
+pub fn flooded(shapes: [Shape]) -> Map<(Int, Int), Cover> {
+  var sheet = Map<(Int, Int), Cover>(), empty = List<(Int, Int)>()
+  for y in sheet_low..sheet_high {
+    for x in sheet_low..sheet_high {
+      for room, shape in shapes {
+        if covers(shape, x, y) {
+          sheet[(x, y)] = if sheet.has((x, y)) { :disputed } else { :room(room) }
+        }
+      }
+
+      if not sheet.has((x, y)) { empty.push((x, y)) }
+    }
+  }
+
+  var floods = 0
+  for start in empty {
+    if sheet.has(start) { continue }
+    var front: List<(Int, Int)> = [start]
+    while front.pop() is some((x, y)) {
+      if sheet.has((x, y)) or min(x, y) < sheet_low or max(x, y) >= sheet_high { continue }
+      sheet[(x, y)] = if floods == 0 { :outside } else { :void(floods - 1) }
+      front.extend([(x - 1, y), (x + 1, y), (x, y - 1), (x, y + 1)])
+    }
+
+    floods += 1
+  }
+
+  sheet
 }
 
 // The true layout of a storey, as boxes that run to the centres of its walls. Junctions lie on a

@@ -1,13 +1,14 @@
 import random
-import ./drawing { Sketch, Slack, box, covers, sheet_high, sheet_low, survey, true_layout }
+import ./drawing { Sketch, Slack, box, flooded, sheet_high, sheet_low, survey, true_layout }
 import ./geometry { Tolerance }
+import ./plan { VoidKind, VoidMarker }
 import ./settle { settle }
 import ./voids { explain_voids }
 
-fn walls_of(drawn: [Shape], tolerance: Tolerance = 150) -> List<Wall> {
+fn walls_of(drawn: [Shape], tolerance: Tolerance = 150, markers: [VoidMarker] = []) -> List<Wall> {
   settled = settle(drawn, tolerance)
   ground = Ground(edges_of(settled))
-  build_walls(drawn, settled, ground, explain_voids(ground, []))
+  build_walls(drawn, settled, ground, explain_voids(ground, markers))
 }
 
 fn shared_walls(drawn: [Shape]) -> List<Wall> {
@@ -57,40 +58,66 @@ test "a rough survey gives the walls of the true layout, and no others" (seed: u
   }
 }
 
-fn rooms_at(shapes: [Shape], point: Point) -> List<Int> {
-  List.filled_by(shapes.size, room => room).filter(room => covers(shapes[room], point.x, point.y))
-}
+// What a wall beside each square should name. A disputed square has no entry.
+fn sides_of_squares(sheet: Map<(Int, Int), Cover>, markers: [VoidMarker]) -> Map<Point, Side> {
+  var sides = Map<Point, Side>()
+  for (x, y), cover in sheet {
+    sides[Point { x, y }] = match cover {
+      :disputed => continue
+      :room(room) => :room(room)
+      :outside => :outside
+      :void(void) => {
+        first = markers.first_where(marker => sheet[(marker.at.x, marker.at.y)] == cover)
+        if first?.kind == :courtyard { :outside } else { :void(void) }
+      }
+    }
+  }
 
-fn rooms_facing(side: Side) -> List<Int> {
-  if side is :room(room) { [room] } else { [] }
+  sides
 }
 
 test "each millimetre of undisputed boundary is in one wall, which names its sides" (
   sketches: [Sketch; 5],
   tolerance: Slack,
+  marks: List<(u8, VoidKind)>,
 ) {
   drawn = sketches.map(sketch => sketch.shape())
-  var built = Map<(Axis, Int, Int), (List<Int>, List<Int>)>()
-  for wall in walls_of(drawn, tolerance) {
+  sheet = flooded(settle(drawn, tolerance))
+
+  // A marker that was put just anywhere would seldom land in a void.
+  enclosed = sheet.keys().filter(square => sheet[square] is :void(_))
+  markers = marks.first_items(enclosed.size).map(((square, kind)) => {
+    (x, y) = enclosed[Int(square) % enclosed.size]
+    VoidMarker { kind, at: Point { x, y } }
+  })
+
+  var built = Map<(Axis, Int, Int), (Side, Side)>()
+  for wall in walls_of(drawn, tolerance, markers) {
     for along in wall.span.low..wall.span.high {
       expect not built.has((wall.axis, wall.at, along))
-      built[(wall.axis, wall.at, along)] = (rooms_facing(wall.low), rooms_facing(wall.high))
+      built[(wall.axis, wall.at, along)] = (wall.low, wall.high)
     }
   }
 
-  settled = settle(drawn, tolerance)
-  var expected = Map<(Axis, Int, Int), (List<Int>, List<Int>)>()
+  sides = sides_of_squares(sheet, markers)
+  var expected = Map<(Axis, Int, Int), (Side, Side)>()
   for axis in Axis.all {
     for at in sheet_low..sheet_high {
       for along in sheet_low..sheet_high {
-        low = rooms_at(settled, axis.point(at - 1, along))
-        high = rooms_at(settled, axis.point(at, along))
-        if low != high and low.size <= 1 and high.size <= 1 {
-          expected[(axis, at, along)] = (low, high)
-        }
+        low = sides.get(axis.point(at - 1, along)) else continue
+        high = sides.get(axis.point(at, along)) else continue
+        if low != high { expected[(axis, at, along)] = (low, high) }
       }
     }
   }
 
   expect built == expected
+}
+
+test "one edge can face the outside, a courtyard and two voids in turn" {
+  comb = [1, 3, 5, 7].map(x => box(x, 1, x + 1, 2))
+  courtyard = VoidMarker { kind: :courtyard, at: Point { x: 4, y: 1 } }
+  walls = walls_of([box(0, 0, 8, 1), box(0, 2, 8, 3)] + comb, 0, [courtyard])
+  expect walls.filter(wall => wall.axis is :y and wall.at == 1).map(wall => wall.high)
+    == [:outside, :room(2), :void(0), :room(3), :outside, :room(4), :void(2), :room(5)]
 }
