@@ -1,7 +1,7 @@
 // Says what's at each place on a floor, and finds the voids: empty ground that rooms enclose.
 import graph { UnionFind }
 import ./geometry { Point, Rect, Region, Span }
-import ./sweep { Edge, Runs, each_band }
+import ./sweep { Edge, Runs, Sweep }
 
 // Rooms and voids are named by position. Ground is disputed if more than one room covers it.
 pub type Cover = room(Int) | void(Int) | outside | disputed
@@ -22,12 +22,13 @@ pub fn Ground.new(edges: [Edge]) -> Ground {
   // whatever joins number 0 turns out to be the outside.
   var bands = List<Band>(), joined = UnionFind.new(), last_number = 0
   var below: List<Cell> = [open_country]
-  each_band(edges, :x, (y, crossing) => {
-    cells = cells_of(crossing, edit last_number)
+  var sweep = Sweep(edges, :x)
+  while sweep.next_band() is some(y) {
+    cells = cells_of(sweep.crossing, edit last_number)
     join_touching(below, cells, edit joined)
     below = cells
     bands.push(Band { y, cells })
-  })
+  }
 
   join_touching(below, [open_country], edit joined)
   voids = gather_voids(edit bands, edit joined)

@@ -1,23 +1,24 @@
 // Finds the ground that two rooms both claim.
 import ./geometry { Rect, Region, Span }
 import ./shape { Shape }
-import ./sweep { Runs, each_band }
+import ./sweep { Runs, Sweep }
 
 // The keys are positions of rooms, with the earlier one first.
 pub type Overlaps = Map<(Int, Int), Region>
 
 fn common_ground(first: Shape, second: Shape) -> Region? {
   var runs = Runs<Span>.new()
-  each_band(first.edges(0) + second.edges(1), :x, (band, crossing) => {
+  var sweep = Sweep(first.edges(0) + second.edges(1), :x)
+  while sweep.next_band() is some(band) {
     var depth = 0
-    for turn, edge in crossing {
+    for turn, edge in sweep.crossing {
       if depth == 2 {
-        runs.add(Span { low: crossing[turn - 1].at, high: edge.at }, band)
+        runs.add(Span { low: sweep.crossing[turn - 1].at, high: edge.at }, band)
       }
 
       depth += if edge.faces_high { -1 } else { 1 }
     }
-  })
+  }
 
   if runs.found.is_empty() { return none }
   Region { patches: runs.found.map(((x, y)) => Rect { x, y }) }

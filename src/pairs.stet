@@ -1,6 +1,6 @@
 // Finds the edges of different rooms that face each other.
 import ./geometry { Axis, Span }
-import ./sweep { Edge, Runs, each_band }
+import ./sweep { Edge, Runs, Sweep }
 
 // Along `span`, these edges face each other with no room between them. `low` belongs to the room on
 // the west or the south.
@@ -33,9 +33,10 @@ fn passages_of(crossing: [Edge]) -> List<Passage> {
 pub fn facing_pairs(edges: [Edge], reach: Int) -> List<Pair> {
   var runs = Runs<(Edge, Edge)>.new()
   for axis in Axis.all {
-    each_band(edges, axis, (band, crossing) => {
+    var sweep = Sweep(edges, axis)
+    while sweep.next_band() is some(band) {
       var last_exit: Edge? = none
-      for passage in passages_of(crossing) {
+      for passage in passages_of(sweep.crossing) {
         if last_exit is some(exit) {
           if passage.exit.at <= exit.at { continue }  // Here this room is inside the other one.
           if (passage.entry.at - exit.at).abs() <= reach { runs.add((exit, passage.entry), band) }
@@ -43,7 +44,7 @@ pub fn facing_pairs(edges: [Edge], reach: Int) -> List<Pair> {
 
         last_exit = passage.exit
       }
-    })
+    }
   }
 
   // Where two corners overlap, edges of both axes face each other. Only the shallower overlap is a

@@ -2,7 +2,7 @@
 import ./area { Area }
 import ./geometry { Axis, Point, Rect, Span }
 import ./ring { Ring, axis_of }
-import ./sweep { Edge, EdgeId, each_band }
+import ./sweep { Edge, EdgeId, Sweep }
 
 // The outline, and then any holes, such as the core that a corridor runs around.
 pub data Shape { rings: List<Ring> } where rings.size >= 1
@@ -76,14 +76,15 @@ pub fn Shape.flaw(self) -> Point? {
   edges = @edges(0)
   var found: Point? = none
   for axis in Axis.all {
-    each_band(edges, axis, (band, crossing) => {
-      for turn, edge in crossing {
-        is_doubled = turn > 0 and crossing[turn - 1].at == edge.at
+    var sweep = Sweep(edges, axis)
+    while sweep.next_band() is some(band) {
+      for turn, edge in sweep.crossing {
+        is_doubled = turn > 0 and sweep.crossing[turn - 1].at == edge.at
         if found is none and (is_doubled or edge.faces_high != (turn % 2 == 1)) {
           found = axis.point(edge.at, band.middle())
         }
       }
-    })
+    }
   }
 
   found

@@ -2,7 +2,7 @@
 import ./geometry { Axis, Point, Rect, Span }
 import ./ground { Cover, Ground }
 import ./shape { Shape, edges_of }
-import ./sweep { Edge, Runs, each_band }
+import ./sweep { Edge, Runs, Sweep }
 import ./voids { Void }
 
 // What one side of a wall faces. Unlike a Cover, it can't be disputed.
@@ -69,15 +69,16 @@ pub fn build_walls(drawn: [Shape], settled: [Shape], ground: Ground, voids: [Voi
   settled_edges = edges_of(settled)
   var runs = Runs<Section>.new()
   for axis in Axis.all {
-    each_band(settled_edges, axis, (band, crossing) => {
-      for meeting in crossing.chunks_by(edge => edge.at) {
+    var sweep = Sweep(settled_edges, axis)
+    while sweep.next_band() is some(band) {
+      for meeting in sweep.crossing.chunks_by(edge => edge.at) {
         at = meeting[0].at
         low = side_facing(ground.cover_at(axis.point(at - 1, band.low)), voids) else continue
         high = side_facing(ground.cover_at(axis.point(at, band.low)), voids) else continue
         edges = meeting.map(edge => drawn[edge.id.room].edge(edge.id))
         runs.add(Section { axis, at, low, high, edges }, band)
       }
-    })
+    }
   }
 
   runs.found
