@@ -50,6 +50,11 @@ pub data Rect { x: Span, y: Span }
 
 pub fn Rect.area(self) -> Area { i128(@x.length()) * @y.length() }
 
+// The square millimetre is the one to the north-east of the point.
+pub spec fn Rect.has_square(self, square: Point) -> Bool {
+  @x.low <= square.x < @x.high and @y.low <= square.y < @y.high
+}
+
 pub fn Axis.rect(self, across: Span, along: Span) -> Rect {
   match self {
     :x => Rect { x: across, y: along }

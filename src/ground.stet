@@ -1,43 +1,147 @@
 // Says what's at each place on a floor, and finds the voids: empty ground that rooms enclose.
+part proofs/ground
+
 import graph { UnionFind }
 import ./geometry { Point, Rect, Region, Span }
-import ./sweep { Edge, Runs, Sweep }
+import ./sweep { Edge, Runs, Sweep, is_in_order }
 
 // Rooms and voids are named by position. Ground is disputed if more than one room covers it.
 pub type Cover = room(Int) | void(Int) | outside | disputed
 
-pub type Ground { bands: List<Band>, pub readonly voids: List<Region> }
+spec fn is_west_of(edge: Edge, square: Point) -> Bool {
+  edge.axis is :x and edge.at <= square.x and edge.span.low <= square.y < edge.span.high
+}
 
-// A band's cells run from west to east without a break.
+// A point stands for the square millimetre to its north-east. That's in a room if a line from the
+// west has entered the room, and hasn't left it since.
+pub spec fn is_in_room(square: Point, room: Int, edges: [Edge]) -> Bool {
+  any entry in edges {
+    entry.id.room == room
+      and is_west_of(entry, square)
+      and not entry.faces_high
+      and every exit in edges {
+        if exit.id.room == room and is_west_of(exit, square) and exit.faces_high {
+          exit.at <= entry.at
+        }
+      }
+  }
+}
+
+// Whether empty ground is outside, or in which void, is only tested.
+pub spec fn is_true_of(cover: Cover, square: Point, edges: [Edge]) -> Bool {
+  match cover {
+    :room(named) => every room: Int { is_in_room(square, room, edges) == (room == named) }
+    :void(_) | :outside => every room: Int { not is_in_room(square, room, edges) }
+    :disputed => any room: Int {
+      any other: Int {
+        room != other and is_in_room(square, room, edges) and is_in_room(square, other, edges)
+      }
+    }
+  }
+}
+
+// Bands run from south to north without a break, and so do a band's cells from west to east.
+pub type Ground { bands: List<Band>, pub readonly voids: List<Region> }
+  claim fill_up_to(@bands.map(band => band.y), Int.max_value())
+  claim every band in @bands { fill_up_to(band.cells.map(cell => cell.x), Int.max_value()) }
+
 data Band { y: Span, cells: List<Cell> }
 data Cell { x: Span, cover: Cover }
+
+// The spans follow each other without a break, from the lowest coordinate to `end`.
+spec fn fill_up_to(spans: [Span], end: Int) -> Bool {
+  if spans.size == 0 { return end == Int.min_value() }
+  spans[0].low == Int.min_value()
+    and spans[spans.size - 1].high == end
+    and (every later in 1..spans.size { spans[later - 1].high == spans[later].low })
+    and every later, span in spans {
+      span.high <= end and every earlier in 0..later { spans[earlier].high <= span.low }
+    }
+}
+
+spec fn is_true_cell(cell: Cell, y: Span, edges: [Edge]) -> Bool {
+  every square: Point {
+    if cell.x.low <= square.x < cell.x.high and y.low <= square.y < y.high {
+      is_true_of(cell.cover, square, edges)
+    }
+  }
+}
+
+spec fn is_true_band(band: Band, edges: [Edge]) -> Bool {
+  fill_up_to(band.cells.map(cell => cell.x), Int.max_value())
+    and every cell in band.cells { is_true_cell(cell, band.y, edges) }
+}
+
+pub spec fn Ground.is_map_of(self, edges: [Edge]) -> Bool {
+  every band in @bands { is_true_band(band, edges) }
+}
 
 const open_country = Cell {
   x: Span { low: Int.min_value(), high: Int.max_value() },
   cover: :void(0),
 }
 
+fn open_band(low: Int, high: Int) -> Band { Band { y: Span { low, high }, cells: [open_country] } }
+
 pub fn Ground.new(edges: [Edge]) -> Ground {
+  claim result.is_map_of(edges)
+
   // At first each empty cell is a void with a number of its own. Those that touch are joined, and
   // whatever joins number 0 turns out to be the outside.
-  var bands = List<Band>(), joined = UnionFind.new(), last_number = 0
-  var below: List<Cell> = [open_country]
-  var sweep = Sweep(edges, :x)
-  while sweep.next_band() is some(y) {
-    cells = cells_of(sweep.crossing, edit last_number)
-    join_touching(below, cells, edit joined)
-    below = cells
-    bands.push(Band { y, cells })
+  var bands = bands_of(edges), joined = UnionFind.new()
+  for above in 1..bands.size {
+    join_touching(bands[above - 1].cells, bands[above].cells, edit joined)
   }
 
-  join_touching(below, [open_country], edit joined)
-  voids = gather_voids(edit bands, edit joined)
+  voids = gather_voids(edit bands, edit joined, proof_only(edges))
   Ground { bands, voids }
 }
 
-fn cells_of(crossing: [Edge], edit last_number: Int) -> List<Cell> {
+fn bands_of(edges: [Edge]) -> List<Band> {
+  claim fill_up_to(result.map(band => band.y), Int.max_value())
+  claim every band in result { is_true_band(band, edges) }
+
+  var sweep = Sweep(edges, :x), last_number = 0
+  var bands: List<Band> = [open_band(Int.min_value(), sweep.position)]
+  spec swept = sweep.edges
+  while sweep.next_band() is some(y) {
+    invariant sweep.edges == swept
+    invariant fill_up_to(bands.map(band => band.y), sweep.position)
+    invariant every band in bands { is_true_band(band, edges) }
+
+    bands.push(Band {
+      y,
+      cells: cells_of(sweep.crossing, edit last_number, proof_only(y), proof_only(edges)),
+    })
+  }
+
+  bands.push(open_band(sweep.position, Int.max_value()))
+  bands
+}
+
+fn cells_of(
+  crossing: [Edge],
+  edit last_number: Int,
+  y: ProofOnly<Span>,
+  edges: ProofOnly<List<Edge>>,
+) -> List<Cell> {
+  proved require is_crossing_of(crossing, y, edges)
+  claim fill_up_to(result.map(cell => cell.x), Int.max_value())
+  claim every cell in result { is_true_cell(cell, y, edges) }
+
   var cells = List<Cell>(), inside = List<Int>(), west = open_country.x.low
-  for edge in crossing {
+  for turn, edge in crossing {
+    invariant fill_up_to(cells.map(cell => cell.x), west)
+    invariant every cell in cells { is_true_cell(cell, y, edges) }
+    invariant every number, each in crossing {
+      if number < turn { each.at <= west }
+    }
+
+    invariant every room: Int { inside.has(room) == is_entered(room, crossing, turn) }
+    invariant every later, room in inside {
+      every earlier in 0..later { inside[earlier] != room }
+    }
+
     if edge.at > west {
       cover: Cover = match inside {
         [] if cells.is_empty() => open_country.cover
@@ -49,6 +153,16 @@ fn cells_of(crossing: [Edge], edit last_number: Int) -> List<Cell> {
         else => :disputed
       }
 
+      prove every square: Point {
+        every room: Int {
+          if west <= square.x < edge.at and y.low <= square.y < y.high {
+            is_in_room(square, room, edges) == inside.has(room)
+          }
+        }
+      } by {
+        entered_rooms_cover(crossing, turn, y, edges, square, room)
+      }
+
       cells.push(Cell { x: Span { low: west, high: edge.at }, cover })
       west = edge.at
     }
@@ -56,8 +170,17 @@ fn cells_of(crossing: [Edge], edit last_number: Int) -> List<Cell> {
     if edge.faces_high {
       inside.retain(room => room != edge.id.room)
     } else {
-      inside.push(edge.id.room)
+      inside.push_unique(edge.id.room)
     }
+  }
+
+  if not inside.is_empty() { panic("a line across a sound shape leaves it again") }
+  prove every square: Point {
+    every room: Int {
+      if west <= square.x and y.low <= square.y < y.high { not is_in_room(square, room, edges) }
+    }
+  } by {
+    entered_rooms_cover(crossing, crossing.size, y, edges, square, room)
   }
 
   cells.push(Cell { ..open_country, x: Span { low: west, high: open_country.x.high } })
@@ -77,7 +200,15 @@ fn join_touching(below: [Cell], above: [Cell], edit joined: UnionFind) {
 }
 
 // Gives each empty cell its final cover. Voids are numbered from the south.
-fn gather_voids(edit bands: List<Band>, edit joined: UnionFind) -> List<Region> {
+fn gather_voids(
+  edit bands: List<Band>,
+  edit joined: UnionFind,
+  edges: ProofOnly<List<Edge>>,
+) -> List<Region> {
+  proved require every band in bands { is_true_band(band, edges) }
+  claim every band in bands { is_true_band(band, edges) }
+  claim bands.map(band => band.y) == (old bands).map(band => band.y)
+
   var void_of_root = Map<Int, Int>(), runs = Runs<(Int, Span)>.new()
   outside = joined.find(0)
   for edit band in bands {
@@ -99,9 +230,38 @@ fn gather_voids(edit bands: List<Band>, edit joined: UnionFind) -> List<Region> 
   patches.map(of_void => Region { patches: of_void })
 }
 
+fn Ground.band_at(self, y: Int) -> Int { @bands.partition_point(band => band.y.low <= y) - 1 }
+
+fn Band.cell_at(self, x: Int) -> Cell {
+  @cells[@cells.partition_point(cell => cell.x.low <= x) - 1]
+}
+
 // What covers the square millimetre to the north-east of this point.
 pub fn Ground.cover_at(self, point: Point) -> Cover {
-  band = @bands.get(@bands.partition_point(each => each.y.high <= point.y)) else return :outside
-  if point.y < band.y.low { return :outside }
-  band.cells[band.cells.partition_point(cell => cell.x.high <= point.x)].cover
+  claim never panics
+  claim every edges: List<Edge> {
+    if @is_map_of(edges) and max(point.x, point.y) < Int.max_value() {
+      is_true_of(result, point, edges)
+    }
+  }
+
+  @bands[@band_at(point.y)].cell_at(point.x).cover
+}
+
+// What covers a strip of ground that no edge divides.
+pub fn Ground.cover_of(self, strip: Rect) -> Cover {
+  claim every square: Point {
+    if strip.has_square(square) { @cover_at(square) == result }
+  }
+
+  claim every edges: List<Edge> {
+    every square: Point {
+      if @is_map_of(edges) and strip.has_square(square) { is_true_of(result, square, edges) }
+    }
+  }
+
+  band = @bands[@band_at(strip.y.low)]
+  cell = band.cell_at(strip.x.low)
+  if strip.x.high > cell.x.high or strip.y.high > band.y.high { panic("a strip lies in one cell") }
+  cell.cover
 }

@@ -17,5 +17,10 @@ test "every square has the cover that a flood gives it" (sketches: [Sketch; 6]) 
   for (x, y), cover in sheet { expect ground.cover_at(Point { x, y }) == cover }
   for number, void in ground.voids {
     expect void.area() == sheet.count((_, cover) => cover == :void(number))
+    for patch in void.patches {
+      for y in patch.y.low..patch.y.high {
+        expect ground.cover_of(Rect { x: patch.x, y: Span.between(y, y + 1) }) == :void(number)
+      }
+    }
   }
 }
