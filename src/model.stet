@@ -8,7 +8,7 @@ import ./plan { Floor, Room, VoidMarker }
 import ./settle { is_within, settle }
 import ./shape { Shape, edges_of }
 import ./voids { Void, explain_voids }
-import ./walls { Side, Wall, build_walls }
+import ./walls { Side, Wall, build_walls, is_walled }
 
 // A room as it was drawn, the shape that it has in the model, and the difference between the two.
 pub data Space { room: Room, shape: Shape, ledger: Ledger }
@@ -40,6 +40,13 @@ pub fn remodel(floor: Floor, tolerance: Tolerance) -> Model {
   claim every number, room in floor.rooms { result.spaces[number].room == room }
 
   claim every space in result.spaces { is_within(space.room.shape, space.shape, tolerance) }
+
+  // Each side of a wall names what's there, and each edge has a wall unless its ground is disputed.
+  spec outlines = edges_of(result.spaces.map(space => space.shape))
+  claim result.ground.is_map_of(outlines)
+  claim every wall in result.walls { wall.has_true_sides(outlines, result.ground, result.voids) }
+  claim every edge in outlines { is_walled(edge, result.walls, result.ground) }
+
   claim result.doors.map(door => door.marker) == floor.doors
   claim every door in result.doors {
     is_right(door.placement, door.marker.at, result.walls, tolerance)
@@ -60,9 +67,10 @@ pub fn remodel(floor: Floor, tolerance: Tolerance) -> Model {
     ledger: explain(number, drawn[number], settled[number]),
   })
 
-  ground = Ground(edges_of(settled))
+  edges = edges_of(settled)
+  ground = Ground(edges)
   voids = explain_voids(ground, floor.voids)
-  walls = build_walls(drawn, settled, ground, voids)
+  walls = build_walls(drawn, edges, ground, voids)
   doors = attach_doors(floor.doors, walls, tolerance)
   boundaries = boundaries_of(walls, doors)
   Model {

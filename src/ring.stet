@@ -108,7 +108,7 @@ pub fn Ring.shifts_to(self, moved: Ring) -> Ring {
 }
 
 // The line of any edge from -1 to the ring's size, going round.
-spec fn Ring.line(self, edge: Int) -> Int {
+pub spec fn Ring.line(self, edge: Int) -> Int {
   if edge < 0 {
     @lines[@lines.size - 1]
   } else if edge >= @lines.size {

@@ -34,7 +34,25 @@ pub fn Shape.bounds(self) -> Rect {
   bounds
 }
 
+pub spec fn Shape.has_edge(self, edge: Edge) -> Bool {
+  ring = @rings.get(edge.id.ring) else return false
+  index = edge.id.index
+  at = ring.lines.get(index) else return false
+  (start, end) = (ring.line(index - 1), ring.line(index + 1))
+  edge.at == at
+    and (edge.axis is :x) == (index % 2 == 0)
+    and edge.span.low == min(start, end)
+    and edge.span.high == max(start, end)
+    and edge.faces_high == if edge.axis is :x { start < end } else { end < start }
+}
+
+pub spec fn is_edge_of(edge: Edge, shapes: [Shape]) -> Bool {
+  shapes.get(edge.id.room) is some(shape) and shape.has_edge(edge)
+}
+
 pub fn Shape.edge(self, id: EdgeId) -> Edge {
+  claim result.id == id and @has_edge(result)
+
   ring = @rings[id.ring]
   Edge {
     id,
@@ -46,6 +64,10 @@ pub fn Shape.edge(self, id: EdgeId) -> Edge {
 }
 
 pub fn Shape.edges(self, room: Int) -> List<Edge> {
+  claim every edge: Edge {
+    result.has(edge) == (edge.id.room == room and @has_edge(edge))
+  }
+
   var edges = List<Edge>()
   for number, ring in @rings {
     for index in 0..ring.lines.size { edges.push(@edge(EdgeId { room, ring: number, index })) }
@@ -63,6 +85,8 @@ pub fn Shape.edges_at_ends(self, id: EdgeId) -> [Edge; 2] {
 }
 
 pub fn edges_of(shapes: [Shape]) -> List<Edge> {
+  claim every edge: Edge { result.has(edge) == is_edge_of(edge, shapes) }
+
   var edges = List<Edge>()
   for room, shape in shapes { edges.append(shape.edges(room)) }
   edges

@@ -138,10 +138,22 @@ pub type Runs<K: Key + Copy + Owned> {
   pub readonly found: List<(K, Span)> = [],
   latest: Map<K, Int> = Map(),
 }
+  claim every key, run in @latest { @found.get(run) is some(entry) and entry.0 == key }
 
 pub fn Runs.new() -> Runs<K> { Runs<K> {} }
 
+pub spec fn Runs.has(self, key: K, along: Int) -> Bool {
+  any run in @found { run.0 == key and run.1.low <= along < run.1.high }
+}
+
 pub fn Runs.add(edit self, key: K, band: Span) {
+  claim every other: K {
+    every along: Int {
+      @has(other, along)
+        == ((old self).has(other, along) or (other == key and band.low <= along < band.high))
+    }
+  }
+
   if @latest.get(key) is some(run) and @found[run].1.high == band.low {
     @found[run].1 = Span { low: @found[run].1.low, high: band.high }
   } else {

@@ -1,7 +1,9 @@
 // Turns the edges of settled rooms into wall segments, divided at every junction.
+part proofs/walls
+
 import ./geometry { Axis, Point, Rect, Span }
-import ./ground { Cover, Ground }
-import ./shape { Shape, edges_of }
+import ./ground { Cover, Ground, is_true_of }
+import ./shape { Shape }
 import ./sweep { Edge, Runs, Sweep }
 import ./voids { Void }
 
@@ -61,34 +63,181 @@ fn side_facing(cover: Cover, voids: [Void]) -> Side? {
   }
 }
 
+// A room is named if it alone covers the square. Otherwise no room covers it, and the map of the
+// ground says whether it's outside or in a void.
+spec fn Side.faces(self, square: Point, edges: [Edge], ground: Ground, voids: [Void]) -> Bool {
+  opaque
+  cover = ground.cover_at(square)
+  is_true_of(cover, square, edges) and match cover {
+    :room(room) => self is :room(named) and named == room
+    :outside => self is :outside
+    :disputed => false
+    :void(number) => voids.get(number) is some(void)
+      and if void.kind == :courtyard {
+        self is :outside
+      } else {
+        self is :void(named) and named == number
+      }
+  }
+}
+
 // A cut through a wall. A segment runs for as long as this stays the same.
 data Section { axis: Axis, at: Int, low: Side, high: Side, edges: List<Edge> }
 
-// `ground` and `voids` are those of the settled shapes.
-pub fn build_walls(drawn: [Shape], settled: [Shape], ground: Ground, voids: [Void]) -> List<Wall> {
-  settled_edges = edges_of(settled)
-  var runs = Runs<Section>.new()
-  for axis in Axis.all {
-    var sweep = Sweep(settled_edges, axis)
-    while sweep.next_band() is some(band) {
-      for meeting in sweep.crossing.chunks_by(edge => edge.at) {
-        at = meeting[0].at
-        low = side_facing(ground.cover_at(axis.point(at - 1, band.low)), voids) else continue
-        high = side_facing(ground.cover_at(axis.point(at, band.low)), voids) else continue
-        edges = meeting.map(edge => drawn[edge.id.room].edge(edge.id))
-        runs.add(Section { axis, at, low, high, edges }, band)
+spec fn Section.is_true_at(self, along: Int, edges: [Edge], ground: Ground, voids: [Void]) -> Bool {
+  opaque
+  @at > Int.min_value()
+    and Int.min_value() <= along <= Int.max_value()
+    and @low.faces(@axis.point(@at - 1, along), edges, ground, voids)
+    and @high.faces(@axis.point(@at, along), edges, ground, voids)
+}
+
+spec fn Wall.section(self) -> Section {
+  Section { axis: @axis, at: @at, low: @low, high: @high, edges: @edges }
+}
+
+// At every millimetre of the wall, each side names what's there.
+pub spec fn Wall.has_true_sides(self, edges: [Edge], ground: Ground, voids: [Void]) -> Bool {
+  every along in @span.low..@span.high { @section().is_true_at(along, edges, ground, voids) }
+}
+
+spec fn is_beside_dispute(axis: Axis, at: Int, along: Int, ground: Ground) -> Bool {
+  opaque
+  Int.min_value() < at <= Int.max_value()
+    and Int.min_value() <= along <= Int.max_value()
+    and (ground.cover_at(axis.point(at - 1, along)) is :disputed
+      or ground.cover_at(axis.point(at, along)) is :disputed)
+}
+
+// Every millimetre of the edge is in a wall, unless the ground beside it is disputed.
+pub spec fn is_walled(edge: Edge, walls: [Wall], ground: Ground) -> Bool {
+  every along in edge.span.low..edge.span.high {
+    is_beside_dispute(edge.axis, edge.at, along, ground) or any wall in walls {
+      wall.axis == edge.axis and wall.at == edge.at and wall.span.low <= along < wall.span.high
+    }
+  }
+}
+
+// `settled` has the edges of the drawn shapes, after they've moved.
+pub fn build_walls(drawn: [Shape], settled: [Edge], ground: Ground, voids: [Void]) -> List<Wall> {
+  proved require ground.is_map_of(settled)
+  claim every wall in result { wall.has_true_sides(settled, ground, voids) }
+  claim every edge in settled { is_walled(edge, result, ground) }
+
+  walls = walls_of_axis(:x, drawn, settled, ground, voids)
+    + walls_of_axis(:y, drawn, settled, ground, voids)
+  walls.sorted_by(wall => (wall.axis is :y, wall.at, wall.span.low))
+}
+
+fn walls_of_axis(
+  axis: Axis,
+  drawn: [Shape],
+  settled: [Edge],
+  ground: Ground,
+  voids: [Void],
+) -> List<Wall> {
+  proved require ground.is_map_of(settled)
+  claim every wall in result { wall.has_true_sides(settled, ground, voids) }
+  claim every edge in settled {
+    if edge.axis == axis { is_walled(edge, result, ground) }
+  }
+
+  var sweep = Sweep(settled, axis), runs = Runs<Section>.new()
+  spec swept = sweep.edges
+  while sweep.next_band() is some(band) {
+    invariant sweep.edges == swept
+    invariant are_true(runs, settled, ground, voids)
+    invariant every edge in swept {
+      every along in edge.span.low..min(edge.span.high, sweep.position) {
+        is_done(axis, edge.at, along, runs, ground)
+      }
+    }
+
+    spec earlier = runs
+    meetings = meetings_of(sweep.crossing)
+    for number, meeting in meetings {
+      invariant are_true(runs, settled, ground, voids)
+      invariant every section: Section {
+        every along: Int {
+          if earlier.has(section, along) { runs.has(section, along) }
+        }
+      }
+
+      invariant every done in 0..number {
+        every along in band.low..band.high {
+          is_done(axis, meetings[done][0].at, along, runs, ground)
+        }
+      }
+
+      at = meeting[0].at
+      (low, high) = sides_of(axis, at, band, ground, voids) else continue
+      edges = meeting.map(edge => drawn[edge.id.room].edge(edge.id))
+      section = Section { axis, at, low, high, edges }
+      prove every along in band.low..band.high { section.is_true_at(along, settled, ground, voids) }
+      runs.add(section, band)
+      prove every along in band.low..band.high {
+        runs.has(section, along) and is_done(axis, at, along, runs, ground)
       }
     }
   }
 
-  runs.found
-    .map(((Section { axis, at, low, high, edges }, span)) => Wall {
-      axis,
-      at,
-      span,
-      low,
-      high,
-      edges,
-    })
-    .sorted_by(wall => (wall.axis is :y, wall.at, wall.span.low))
+  walls_of_runs(runs)
+}
+
+// Groups the edges that lie on one line.
+fn meetings_of(crossing: [Edge]) -> List<[Edge]> {
+  claim every meeting in result {
+    meeting.size > 0 and every edge in meeting { crossing.has(edge) and edge.at == meeting[0].at }
+  }
+
+  claim every edge in crossing {
+    any meeting in result { meeting.has(edge) }
+  }
+
+  crossing.chunks_by(edge => edge.at)
+}
+
+fn sides_of(axis: Axis, at: Int, band: Span, ground: Ground, voids: [Void]) -> (Side, Side)? {
+  claim at > Int.min_value()
+  claim every edges: List<Edge> {
+    every along in band.low..band.high {
+      if ground.is_map_of(edges) and result is some((low, high)) {
+        low.faces(axis.point(at - 1, along), edges, ground, voids)
+          and high.faces(axis.point(at, along), edges, ground, voids)
+      }
+    }
+  }
+
+  claim if result is none {
+    every along in band.low..band.high { is_beside_dispute(axis, at, along, ground) }
+  }
+
+  low = ground.cover_of(axis.rect(Span { low: at - 1, high: at }, band))
+  high = ground.cover_of(axis.rect(Span { low: at, high: at + 1 }, band))
+  (try side_facing(low, voids), try side_facing(high, voids))
+}
+
+fn walls_of_runs(runs: Runs<Section>) -> List<Wall> {
+  claim every wall in result {
+    every along in wall.span.low..wall.span.high { runs.has(wall.section(), along) }
+  }
+
+  claim every section: Section {
+    every along: Int {
+      if runs.has(section, along) {
+        any wall in result {
+          wall.section() == section and wall.span.low <= along < wall.span.high
+        }
+      }
+    }
+  }
+
+  runs.found.map(((Section { axis, at, low, high, edges }, span)) => Wall {
+    axis,
+    at,
+    span,
+    low,
+    high,
+    edges,
+  })
 }

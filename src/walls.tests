@@ -3,11 +3,12 @@ import ./drawing { Sketch, Slack, box, flooded, sheet_high, sheet_low, survey, t
 import ./geometry { Tolerance }
 import ./plan { VoidKind, VoidMarker }
 import ./settle { settle }
+import ./shape { edges_of }
 import ./voids { explain_voids }
 
 fn walls_of(drawn: [Shape], tolerance: Tolerance = 150, markers: [VoidMarker] = []) -> List<Wall> {
-  settled = settle(drawn, tolerance)
-  ground = Ground(edges_of(settled))
+  settled = edges_of(settle(drawn, tolerance))
+  ground = Ground(settled)
   build_walls(drawn, settled, ground, explain_voids(ground, markers))
 }
 

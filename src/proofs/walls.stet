@@ -1,0 +1,16 @@
+// What's known of the sections that a sweep has found so far.
+part of walls
+
+spec fn is_done(axis: Axis, at: Int, along: Int, runs: Runs<Section>, ground: Ground) -> Bool {
+  is_beside_dispute(axis, at, along, ground) or any section: Section {
+    runs.has(section, along) and section.axis == axis and section.at == at
+  }
+}
+
+spec fn are_true(runs: Runs<Section>, settled: [Edge], ground: Ground, voids: [Void]) -> Bool {
+  every section: Section {
+    every along: Int {
+      if runs.has(section, along) { section.is_true_at(along, settled, ground, voids) }
+    }
+  }
+}
