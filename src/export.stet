@@ -9,7 +9,7 @@ import ./ledger { Move }
 import ./model { Model, Reason, Space }
 import ./plan { VoidKind }
 import ./sweep { Heading }
-import ./walls { Side }
+import ./walls { Side, Wall }
 
 type Position = (Int, Int)
 
@@ -86,6 +86,30 @@ pub fn model_json(floors: [Model], findings: [List<Finding>], tolerance: Toleran
   json.pretty(json.encode(file)) + "\n"
 }
 
+spec fn shows_side(name: SpaceName, side: Side, floor: Model) -> Bool {
+  match side {
+    :room(number) => floor.spaces.get(number) is some(space) and name == :room(space.room.id)
+    :void(number) => floor.voids.get(number) is some(void) and name == :void(void.id)
+    :outside => name is :outside
+  }
+}
+
+spec fn shows_wall(entry: WallEntry, wall: Wall, floor: Model) -> Bool {
+  (at, low, high) = (wall.at, wall.span.low, wall.span.high)
+  (entry.start, entry.end)
+      == (if wall.axis is :x { ((at, low), (at, high)) } else { ((low, at), (high, at)) })
+    and shows_side(entry.sides[0], wall.low, floor)
+    and shows_side(entry.sides[1], wall.high, floor)
+}
+
+spec fn is_written(name: SpaceName, floor: FloorEntry) -> Bool {
+  match name {
+    :room(id) => any room in floor.rooms { room.id == id }
+    :void(id) => any void in floor.voids { void.id == id }
+    :outside => true
+  }
+}
+
 // The door is at the point of its written wall that's nearest to its marker.
 spec fn shows_door(entry: DoorEntry, door: Door, walls: [WallEntry]) -> Bool {
   :in_wall(number) = door.placement else return false
@@ -108,6 +132,17 @@ fn floor_entry(floor: Model, findings: [Finding]) -> FloorEntry {
   claim result.walls.size == floor.walls.size
   claim every number, wall in result.walls {
     every earlier in 0..number { result.walls[earlier].id != wall.id }
+  }
+
+  claim every number, wall in floor.walls { shows_wall(result.walls[number], wall, floor) }
+
+  // A side names the outside or a space that's written, and no two voids have one name.
+  claim every wall in result.walls {
+    every side in wall.sides { is_written(side, result) }
+  }
+
+  claim every number, void in result.voids {
+    every earlier in 0..number { result.voids[earlier].id != void.id }
   }
 
   // The doors are the markers that were attached, each once, and each in the wall that it was
@@ -165,6 +200,9 @@ fn move_entry(floor: Model, move: Move) -> MoveEntry {
 }
 
 fn void_entries(floor: Model) -> List<VoidEntry> {
+  claim result.map(entry => entry.id)
+    == floor.voids.filter(void => void.kind != :courtyard).map(void => void.id)
+
   var entries = List<VoidEntry>()
   for number, void in floor.voids {
     if void.is_outside() { continue }

@@ -7,7 +7,7 @@ import ./ledger { Ledger, Move, explain, total_change }
 import ./plan { Floor, Room, VoidMarker }
 import ./settle { is_within, settle }
 import ./shape { Shape, edges_of }
-import ./voids { Void, explain_voids }
+import ./voids { Void, explain_voids, have_distinct_ids }
 import ./walls { Side, Wall, build_walls, is_walled }
 
 // A room as it was drawn, the shape that it has in the model, and the difference between the two.
@@ -30,6 +30,11 @@ pub type Model {
   pub readonly doors: List<Door>,
   boundaries: Map<Side, Boundary>,
 }
+  claim have_distinct_ids(@voids)
+  // A courtyard isn't a space, so no wall names one.
+  claim every wall in @walls {
+    wall.low.is_no_courtyard(@voids) and wall.high.is_no_courtyard(@voids)
+  }
 
 // The walls and doors around a space, by their positions in the model.
 pub data Boundary { walls: List<Int> = [], doors: List<Int> = [] }

@@ -56,7 +56,22 @@ data RoomEntry {
 
 PlanFile is Json
 
+// An id names just one room, or one door.
+spec fn has_distinct_ids(floor: Floor) -> Bool {
+  are_distinct(floor.rooms.map(room => room.id)) and are_distinct(floor.doors.map(door => door.id))
+}
+
+spec fn are_distinct(ids: [Text]) -> Bool {
+  every number, id in ids {
+    every earlier in 0..number { ids[earlier] != id }
+  }
+}
+
 pub fn read_floors(source: Str) -> List<Floor> {
+  claim if succeeds {
+    every floor in result { has_distinct_ids(floor) }
+  }
+
   file = json.decode_strict<PlanFile>(source) catch e { fail InvalidPlan { message: "{e}" } }
   if first_repeat(file.floors.map(floor => floor.id)) is some(id) {
     fail InvalidPlan { message: "two floors have the id {id}" }
@@ -70,6 +85,8 @@ pub fn read_floors(source: Str) -> List<Floor> {
 }
 
 fn read_floor(entry: FloorEntry) -> Floor {
+  claim if succeeds { has_distinct_ids(result) }
+
   if first_repeat(entry.rooms.map(room => room.id)) is some(id) {
     fail InvalidPlan { message: "two rooms have the id {id}" }
   }
@@ -88,6 +105,10 @@ fn read_floor(entry: FloorEntry) -> Floor {
 }
 
 fn read_room(entry: RoomEntry) -> Room {
+  claim if succeeds {
+    result.id == entry.id and result.department == entry.department
+  }
+
   shape = Shape(read_ring(entry.outline), entry.holes.map(hole => read_ring(hole)))
   if shape.flaw() is some(place) {
     or_hole = if entry.holes.is_empty() { "" } else { ", or a hole is out of place," }
@@ -118,8 +139,13 @@ fn read_ring(positions: [Position]) -> Ring {
 fn point_at(position: Position) -> Point { Point { x: position.0, y: position.1 } }
 
 fn first_repeat(ids: [Text]) -> Text? {
+  claim (result is none) == are_distinct(ids)
+
   var seen = Set<Text>()
-  for id in ids {
+  for number, id in ids {
+    invariant every other: Text { seen.has(other) == ids[..number].has(other) }
+    invariant are_distinct(ids[..number])
+
     if seen.has(id) { return id }
     seen.add(id)
   }

@@ -81,6 +81,10 @@ spec fn Side.faces(self, square: Point, edges: [Edge], ground: Ground, voids: [V
   }
 }
 
+pub spec fn Side.is_no_courtyard(self, voids: [Void]) -> Bool {
+  if self is :void(number) { voids.get(number) is some(void) and void.kind != :courtyard }
+}
+
 // A cut through a wall. A segment runs for as long as this stays the same.
 data Section { axis: Axis, at: Int, low: Side, high: Side, edges: List<Edge> }
 
@@ -123,6 +127,11 @@ pub fn build_walls(drawn: [Shape], settled: [Edge], ground: Ground, voids: [Void
   proved require ground.is_map_of(settled)
   claim every wall in result { wall.has_true_sides(settled, ground, voids) }
   claim every edge in settled { is_walled(edge, result, ground) }
+  claim every wall in result {
+    wall.low.is_no_courtyard(voids) and wall.high.is_no_courtyard(voids)
+  } by {
+    names_no_courtyard(wall, settled, ground, voids)
+  }
 
   walls = walls_of_axis(:x, drawn, settled, ground, voids)
     + walls_of_axis(:y, drawn, settled, ground, voids)

@@ -14,3 +14,10 @@ spec fn are_true(runs: Runs<Section>, settled: [Edge], ground: Ground, voids: [V
     }
   }
 }
+
+proof fn names_no_courtyard(wall: Wall, settled: [Edge], ground: Ground, voids: [Void]) {
+  require wall.has_true_sides(settled, ground, voids)
+  claim wall.low.is_no_courtyard(voids) and wall.high.is_no_courtyard(voids)
+
+  prove wall.section().is_true_at(wall.span.low, settled, ground, voids)
+}
