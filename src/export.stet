@@ -8,6 +8,7 @@ import ./geometry { Point, Rect, Tolerance }
 import ./ledger { Move }
 import ./model { Model, Reason, Space }
 import ./plan { VoidKind }
+import ./ring { Ring }
 import ./sweep { Heading }
 import ./walls { Side, Wall }
 
@@ -86,6 +87,28 @@ pub fn model_json(floors: [Model], findings: [List<Finding>], tolerance: Toleran
   json.pretty(json.encode(file)) + "\n"
 }
 
+spec fn is_near_corner(point: Position, drawn: Ring, tolerance: Int) -> Bool {
+  any edge in 0..drawn.lines.size {
+    (x, y) = drawn.corner(edge)
+    x - tolerance <= point.0 <= x + tolerance and y - tolerance <= point.1 <= y + tolerance
+  }
+}
+
+// The corners are those of the settled ring, and each is within the tolerance of a drawn one.
+spec fn shows_ring(corners: [Position], drawn: Ring, settled: Ring, tolerance: Int) -> Bool {
+  settled.is_traced_by(corners)
+    and every corner in corners { is_near_corner(corner, drawn, tolerance) }
+}
+
+spec fn shows_shape(entry: RoomEntry, space: Space, tolerance: Int) -> Bool {
+  opaque
+  (drawn, settled) = (space.room.shape.rings, space.shape.rings)
+  written = [entry.outline] + entry.holes
+  written.size == drawn.size and written.size == settled.size and every ring, corners in written {
+    shows_ring(corners, drawn[ring], settled[ring], tolerance)
+  }
+}
+
 spec fn shows_side(name: SpaceName, side: Side, floor: Model) -> Bool {
   match side {
     :room(number) => floor.spaces.get(number) is some(space) and name == :room(space.room.id)
@@ -128,6 +151,10 @@ fn floor_entry(floor: Model, findings: [Finding]) -> FloorEntry {
       and result.rooms[number].department == space.room.department
   }
 
+  claim every number, space in floor.spaces {
+    shows_shape(result.rooms[number], space, floor.tolerance)
+  }
+
   // An id names just one wall.
   claim result.walls.size == floor.walls.size
   claim every number, wall in result.walls {
@@ -163,6 +190,8 @@ fn floor_entry(floor: Model, findings: [Finding]) -> FloorEntry {
 }
 
 fn room_entry(floor: Model, number: Int) -> RoomEntry {
+  claim shows_shape(result, floor.spaces[number], floor.tolerance)
+
   space = floor.spaces[number]
   rings = space.shape.rings.map(ring => ring.corners().map(position))
   RoomEntry {

@@ -1,6 +1,6 @@
 import ./drawing { Offset, Sketch, Slack, box, floor_of, outline, with_holes }
 import ./findings { findings_of }
-import ./geometry { max_length }
+import ./geometry { Span, max_length }
 import ./model { remodel }
 import ./plan { Floor, VoidMarker }
 
@@ -68,6 +68,39 @@ test "the written areas add up to that of the written outline" (sketches: [Sketc
     expect shape.flaw() is none and shape.area() == millimetres(room.area.modelled)
     moves = room.area.moves.sum(move => millimetres(move.area))
     expect millimetres(room.area.drawn) + moves + millimetres(room.area.corners) == shape.area()
+  }
+}
+
+// The edges of a ring, each as the rectangle between its ends.
+fn strokes(corners: [Position]) -> List<Rect> {
+  List.filled_by(corners.size, corner => {
+    (start, end) = (corners[corner], corners[(corner + 1) % corners.size])
+    Rect { x: Span.between(start.0, end.0), y: Span.between(start.1, end.1) }
+  })
+}
+
+fn keeps_near(ring: [Position], other: [Position], tolerance: Int) -> Bool {
+  targets = strokes(other)
+  every stroke in strokes(ring) {
+    every x in stroke.x.low..=stroke.x.high {
+      every y in stroke.y.low..=stroke.y.high {
+        targets.any(target => target.distance_to(Point { x, y }) <= tolerance)
+      }
+    }
+  }
+}
+
+test "the written outline and the drawn one are nowhere further apart than the tolerance" (
+  sketches: [Sketch; 6],
+  tolerance: Slack,
+) {
+  shapes = sketches.map(sketch => sketch.shape())
+  for number, room in written(floor_of(shapes), tolerance).rooms {
+    for index, corners in [room.outline] + room.holes {
+      ring = shapes[number].rings[index]
+      drawn = List.filled_by(ring.lines.size, edge => position(ring.start_of(edge)))
+      expect keeps_near(corners, drawn, tolerance) and keeps_near(drawn, corners, tolerance)
+    }
   }
 }
 

@@ -30,6 +30,7 @@ pub type Model {
   pub readonly doors: List<Door>,
   boundaries: Map<Side, Boundary>,
 }
+  claim every space in @spaces { is_within(space.room.shape, space.shape, @tolerance) }
   claim have_distinct_ids(@voids)
   // A courtyard isn't a space, so no wall names one.
   claim every wall in @walls {
@@ -44,7 +45,7 @@ pub fn remodel(floor: Floor, tolerance: Tolerance) -> Model {
   claim result.spaces.size == floor.rooms.size
   claim every number, room in floor.rooms { result.spaces[number].room == room }
 
-  claim every space in result.spaces { is_within(space.room.shape, space.shape, tolerance) }
+  claim result.tolerance == tolerance
 
   // Each side of a wall names what's there, and each edge has a wall unless its ground is disputed.
   spec outlines = edges_of(result.spaces.map(space => space.shape))

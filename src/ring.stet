@@ -63,11 +63,45 @@ pub fn Ring.start_of(self, edge: Int) -> Point {
   axis_of(edge).point(@lines[edge], @lines[@previous(edge)])
 }
 
+// Where this edge meets the one before it, as x and y.
+pub spec fn Ring.corner(self, edge: Int) -> (Int, Int) {
+  if edge % 2 == 0 { (@line(edge), @line(edge - 1)) } else { (@line(edge - 1), @line(edge)) }
+}
+
+spec fn Ring.has_shrunk(self, edge: Int) -> Bool { @line(edge - 1) == @line(edge + 1) }
+
+// Each point is one of the ring's corners. Unless an edge has shrunk to nothing, they're all of its
+// corners, in order.
+pub spec fn Ring.is_traced_by(self, points: [(Int, Int)]) -> Bool {
+  (every point in points {
+    any edge in 0..@lines.size { point == @corner(edge) }
+  })
+    and if every edge in 0..@lines.size { not @has_shrunk(edge) } {
+      points.size == @lines.size and every edge, point in points { point == @corner(edge) }
+    }
+}
+
 // Where the ring turns. An edge that has shrunk to nothing makes no corner.
 pub fn Ring.corners(self) -> List<Point> {
+  claim @is_traced_by(result.map(corner => (corner.x, corner.y)))
+
   edges = List.filled_by(@lines.size, edge => edge).filter(edge => @signed_length(edge) != 0)
+  spec is_whole = every edge in 0..@lines.size { not @has_shrunk(edge) }
+  prove if is_whole {
+    edges.size == @lines.size and every rank, edge in edges { edge == rank }
+  }
+
   var corners = List<Point>()
   for rank, edge in edges {
+    invariant every corner in corners {
+      any each in 0..@lines.size { (corner.x, corner.y) == @corner(each) }
+    }
+
+    invariant if is_whole {
+      corners.size == rank
+        and every each, corner in corners { (corner.x, corner.y) == @corner(each) }
+    }
+
     previous = edges[(rank - 1).floor_mod(edges.size)]
     if axis_of(edge) != axis_of(previous) { corners.push(@start_of(edge)) }
   }
