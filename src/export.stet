@@ -109,6 +109,24 @@ spec fn shows_shape(entry: RoomEntry, space: Space, tolerance: Int) -> Bool {
   }
 }
 
+spec fn shows_move(entry: MoveEntry, move: Move) -> Bool {
+  edge = move.edge
+  middle = (edge.span.low + edge.span.high).floor_div(2)
+  entry.outward == move.outward
+    and (entry.edge is :east | :west) == (edge.axis is :x)
+    and (entry.edge is :east | :north) == edge.faces_high
+    and entry.at == if edge.axis is :x { (edge.at, middle) } else { (middle, edge.at) }
+}
+
+// The moves are the ledger's, and none is further than the tolerance.
+spec fn shows_moves(entry: AreaEntry, space: Space, floor: Model) -> Bool {
+  opaque
+  entry.moves.size == space.ledger.moves.size and every number, move in entry.moves {
+    shows_move(move, space.ledger.moves[number])
+      and -floor.tolerance <= move.outward <= floor.tolerance
+  }
+}
+
 spec fn shows_side(name: SpaceName, side: Side, floor: Model) -> Bool {
   match side {
     :room(number) => floor.spaces.get(number) is some(space) and name == :room(space.room.id)
@@ -155,6 +173,8 @@ fn floor_entry(floor: Model, findings: [Finding]) -> FloorEntry {
     shows_shape(result.rooms[number], space, floor.tolerance)
   }
 
+  claim every number, space in floor.spaces { shows_moves(result.rooms[number].area, space, floor) }
+
   // An id names just one wall.
   claim result.walls.size == floor.walls.size
   claim every number, wall in result.walls {
@@ -191,6 +211,7 @@ fn floor_entry(floor: Model, findings: [Finding]) -> FloorEntry {
 
 fn room_entry(floor: Model, number: Int) -> RoomEntry {
   claim shows_shape(result, floor.spaces[number], floor.tolerance)
+  claim shows_moves(result.area, floor.spaces[number], floor)
 
   space = floor.spaces[number]
   rings = space.shape.rings.map(ring => ring.corners().map(position))
@@ -206,6 +227,9 @@ fn room_entry(floor: Model, number: Int) -> RoomEntry {
 }
 
 fn area_entry(floor: Model, space: Space) -> AreaEntry {
+  proved require floor.spaces.has(space)
+  claim shows_moves(result, space, floor)
+
   AreaEntry {
     recorded: space.room.recorded_area.map(square_metres),
     record_difference: square_metres(space.record_difference()),

@@ -1,4 +1,6 @@
-import ./drawing { Offset, Sketch, Slack, box, floor_of, outline, with_holes }
+import ./drawing {
+  Offset, Sketch, Slack, box, covers, floor_of, outline, sheet_high, sheet_low, with_holes,
+}
 import ./findings { findings_of }
 import ./geometry { Span, max_length }
 import ./model { remodel }
@@ -100,6 +102,30 @@ test "the written outline and the drawn one are nowhere further apart than the t
       ring = shapes[number].rings[index]
       drawn = List.filled_by(ring.lines.size, edge => position(ring.start_of(edge)))
       expect keeps_near(corners, drawn, tolerance) and keeps_near(drawn, corners, tolerance)
+    }
+  }
+}
+
+test "making the written moves turns the drawing into the written outline" (
+  sketches: [Sketch; 6],
+  tolerance: Slack,
+) {
+  shapes = sketches.map(sketch => sketch.shape())
+  for number, room in written(floor_of(shapes), tolerance).rooms {
+    var moved = copy shapes[number]
+    edges = shapes[number].edges(number)
+    for move in room.area.moves {
+      named =
+        edges.filter(edge => position(edge.middle()) == move.at and edge.heading() == move.edge)
+      expect named.size == 1
+      expect millimetres(move.area) == move.outward * named[0].span.length()
+      shift = if move.edge is :north | :east { move.outward } else { -move.outward }
+      moved.rings[named[0].id.ring].lines[named[0].id.index] += shift
+    }
+
+    shape = with_holes(outline(room.outline), room.holes.map(hole => outline(hole)))
+    for x in sheet_low..sheet_high {
+      for y in sheet_low..sheet_high { expect covers(shape, x, y) == covers(moved, x, y) }
     }
   }
 }

@@ -31,6 +31,9 @@ pub type Model {
   boundaries: Map<Side, Boundary>,
 }
   claim every space in @spaces { is_within(space.room.shape, space.shape, @tolerance) }
+  claim every number, space in @spaces {
+    space.ledger.has_true_moves(number, space.room.shape, space.shape)
+  }
   claim have_distinct_ids(@voids)
   // A courtyard isn't a space, so no wall names one.
   claim every wall in @walls {

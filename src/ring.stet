@@ -134,6 +134,7 @@ pub fn Ring.reversed(self) -> Ring { Ring { lines: [@lines[0]] + @lines[1..].rev
 pub fn Ring.shifts_to(self, moved: Ring) -> Ring {
   require moved.lines.size == @lines.size
   claim result.lines.size == @lines.size
+  claim every edge, at in @lines { moved.lines[edge] == at + result.lines[edge] }
   claim moved.exact_area() == @exact_area() + @strips(result, @lines.size) + result.exact_area()
 
   shifts = Ring { lines: List.filled_by(@lines.size, edge => moved.lines[edge] - @lines[edge]) }
