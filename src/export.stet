@@ -135,12 +135,23 @@ spec fn shows_side(name: SpaceName, side: Side, floor: Model) -> Bool {
   }
 }
 
+// A thickness is the gap that was drawn between the wall's two rooms.
+spec fn shows_thickness(thickness: Int?, wall: Wall, tolerance: Int) -> Bool {
+  (:room(first), :room(second)) = (wall.low, wall.high) else return thickness is none
+  [low, high] = wall.edges else return false
+  low.id.room == first and high.id.room == second and match thickness {
+    some(gap) => gap == high.at - low.at and 0 <= gap <= 2 * tolerance
+    none => high.at < low.at
+  }
+}
+
 spec fn shows_wall(entry: WallEntry, wall: Wall, floor: Model) -> Bool {
   (at, low, high) = (wall.at, wall.span.low, wall.span.high)
   (entry.start, entry.end)
       == (if wall.axis is :x { ((at, low), (at, high)) } else { ((low, at), (high, at)) })
     and shows_side(entry.sides[0], wall.low, floor)
     and shows_side(entry.sides[1], wall.high, floor)
+    and shows_thickness(entry.thickness, wall, floor.tolerance)
 }
 
 spec fn is_written(name: SpaceName, floor: FloorEntry) -> Bool {

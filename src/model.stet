@@ -8,7 +8,7 @@ import ./plan { Floor, Room, VoidMarker }
 import ./settle { is_within, settle }
 import ./shape { Shape, edges_of }
 import ./voids { Void, explain_voids, have_distinct_ids }
-import ./walls { Side, Wall, build_walls, is_walled }
+import ./walls { Side, Wall, build_walls, faces_are_near, is_walled }
 
 // A room as it was drawn, the shape that it has in the model, and the difference between the two.
 pub data Space { room: Room, shape: Shape, ledger: Ledger }
@@ -34,6 +34,7 @@ pub type Model {
   claim every number, space in @spaces {
     space.ledger.has_true_moves(number, space.room.shape, space.shape)
   }
+  claim every wall in @walls { wall.has_faces_within(@tolerance) }
   claim have_distinct_ids(@voids)
   // A courtyard isn't a space, so no wall names one.
   claim every wall in @walls {
@@ -54,6 +55,10 @@ pub fn remodel(floor: Floor, tolerance: Tolerance) -> Model {
   spec outlines = edges_of(result.spaces.map(space => space.shape))
   claim result.ground.is_map_of(outlines)
   claim every wall in result.walls { wall.has_true_sides(outlines, result.ground, result.voids) }
+  claim every wall in result.walls {
+    wall.has_true_faces(floor.rooms.map(room => room.shape), outlines)
+  }
+
   claim every edge in outlines { is_walled(edge, result.walls, result.ground) }
 
   claim result.doors.map(door => door.marker) == floor.doors
@@ -80,6 +85,10 @@ pub fn remodel(floor: Floor, tolerance: Tolerance) -> Model {
   ground = Ground(edges)
   voids = explain_voids(ground, floor.voids)
   walls = build_walls(drawn, edges, ground, voids)
+  prove every wall in walls { wall.has_faces_within(tolerance) } by {
+    faces_are_near(wall, drawn, settled, edges, tolerance)
+  }
+
   doors = attach_doors(floor.doors, walls, tolerance)
   boundaries = boundaries_of(walls, doors)
   Model {

@@ -3,7 +3,8 @@ part proofs/walls
 
 import ./geometry { Axis, Point, Rect, Span }
 import ./ground { Cover, Ground, is_true_of }
-import ./shape { Shape }
+import ./settle { is_within }
+import ./shape { Shape, is_edge_of }
 import ./sweep { Edge, Runs, Sweep }
 import ./voids { Void }
 
@@ -13,7 +14,15 @@ pub type Side = room(Int) | void(Int) | outside
 // `low` is the side to the west or the south. `edges` are the one or two room edges that became
 // this wall, as they were drawn, and in the same order.
 pub data Wall { axis: Axis, at: Int, span: Span, low: Side, high: Side, edges: List<Edge> }
-  where low != high and span.low < span.high
+  where low != high and span.low < span.high and has_edge_for_each_room(low, high, edges)
+
+fn has_edge_for_each_room(low: Side, high: Side, edges: [Edge]) -> Bool {
+  match (low, high) {
+    (:room(first), :room(second)) => edges is [a, b] and a.id.room == first and b.id.room == second
+    (:room(only), _) | (_, :room(only)) => edges is [edge] and edge.id.room == only
+    else => false
+  }
+}
 
 pub fn Wall.start(self) -> Point { @axis.point(@at, @span.low) }
 
@@ -122,10 +131,44 @@ pub spec fn is_walled(edge: Edge, walls: [Wall], ground: Ground) -> Bool {
   }
 }
 
+// The drawn edge has moved onto this line, and passes this place on it.
+spec fn has_settled_at(
+  face: Edge,
+  axis: Axis,
+  at: Int,
+  along: Int,
+  drawn: [Shape],
+  settled: [Edge],
+) -> Bool {
+  is_edge_of(face, drawn) and any moved in settled {
+    moved.id == face.id
+      and moved.axis == axis
+      and moved.at == at
+      and moved.span.low <= along < moved.span.high
+  }
+}
+
+// For all of its length, the wall's faces are drawn edges that have moved onto its line.
+pub spec fn Wall.has_true_faces(self, drawn: [Shape], settled: [Edge]) -> Bool {
+  every along in @span.low..@span.high { @section().has_true_faces_at(along, drawn, settled) }
+}
+
+spec fn Section.has_true_faces_at(self, along: Int, drawn: [Shape], settled: [Edge]) -> Bool {
+  opaque
+  every face in @edges { has_settled_at(face, @axis, @at, along, drawn, settled) }
+}
+
+pub spec fn Wall.has_faces_within(self, tolerance: Int) -> Bool {
+  every face in @edges {
+    face.axis == @axis and @at - tolerance <= face.at <= @at + tolerance
+  }
+}
+
 // `settled` has the edges of the drawn shapes, after they've moved.
 pub fn build_walls(drawn: [Shape], settled: [Edge], ground: Ground, voids: [Void]) -> List<Wall> {
   proved require ground.is_map_of(settled)
   claim every wall in result { wall.has_true_sides(settled, ground, voids) }
+  claim every wall in result { wall.has_true_faces(drawn, settled) }
   claim every edge in settled { is_walled(edge, result, ground) }
   claim every wall in result {
     wall.low.is_no_courtyard(voids) and wall.high.is_no_courtyard(voids)
@@ -147,6 +190,7 @@ fn walls_of_axis(
 ) -> List<Wall> {
   proved require ground.is_map_of(settled)
   claim every wall in result { wall.has_true_sides(settled, ground, voids) }
+  claim every wall in result { wall.has_true_faces(drawn, settled) }
   claim every edge in settled {
     if edge.axis == axis { is_walled(edge, result, ground) }
   }
@@ -155,7 +199,7 @@ fn walls_of_axis(
   spec swept = sweep.edges
   while sweep.next_band() is some(band) {
     invariant sweep.edges == swept
-    invariant are_true(runs, settled, ground, voids)
+    invariant are_true(runs, drawn, settled, ground, voids)
     invariant every edge in swept {
       every along in edge.span.low..min(edge.span.high, sweep.position) {
         is_done(axis, edge.at, along, runs, ground)
@@ -165,7 +209,7 @@ fn walls_of_axis(
     spec earlier = runs
     meetings = meetings_of(sweep.crossing)
     for number, meeting in meetings {
-      invariant are_true(runs, settled, ground, voids)
+      invariant are_true(runs, drawn, settled, ground, voids)
       invariant every section: Section {
         every along: Int {
           if earlier.has(section, along) { runs.has(section, along) }
@@ -183,6 +227,7 @@ fn walls_of_axis(
       edges = meeting.map(edge => drawn[edge.id.room].edge(edge.id))
       section = Section { axis, at, low, high, edges }
       prove every along in band.low..band.high { section.is_true_at(along, settled, ground, voids) }
+      prove every along in band.low..band.high { section.has_true_faces_at(along, drawn, settled) }
       runs.add(section, band)
       prove every along in band.low..band.high {
         runs.has(section, along) and is_done(axis, at, along, runs, ground)

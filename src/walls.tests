@@ -59,6 +59,29 @@ test "a rough survey gives the walls of the true layout, and no others" (seed: u
   }
 }
 
+test "a surveyed wall is as thick as the gap between its rooms" (seed: u64) {
+  var rng = random.new(seed)
+  layout = true_layout(edit rng)
+  for (least, most) in [(0, 150), (-75, 75), (-1, 1)] {
+    drawn = survey(layout, least, most, edit rng)
+    for wall in walls_of(drawn) {
+      var expected: Int? = none
+      if wall.low is :room(low) and wall.high is :room(high) {
+        (first, second) = (drawn[low].bounds(), drawn[high].bounds())
+        gap = if wall.axis is :x {
+          second.x.low - first.x.high
+        } else {
+          second.y.low - first.y.high
+        }
+
+        if gap >= 0 { expected = gap }
+      }
+
+      expect wall.thickness() == expected
+    }
+  }
+}
+
 // What a wall beside each square should name. A disputed square has no entry.
 fn sides_of_squares(sheet: Map<(Int, Int), Cover>, markers: [VoidMarker]) -> Map<Point, Side> {
   var sides = Map<Point, Side>()

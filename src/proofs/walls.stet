@@ -7,10 +7,19 @@ spec fn is_done(axis: Axis, at: Int, along: Int, runs: Runs<Section>, ground: Gr
   }
 }
 
-spec fn are_true(runs: Runs<Section>, settled: [Edge], ground: Ground, voids: [Void]) -> Bool {
+spec fn are_true(
+  runs: Runs<Section>,
+  drawn: [Shape],
+  settled: [Edge],
+  ground: Ground,
+  voids: [Void],
+) -> Bool {
   every section: Section {
     every along: Int {
-      if runs.has(section, along) { section.is_true_at(along, settled, ground, voids) }
+      if runs.has(section, along) {
+        section.is_true_at(along, settled, ground, voids)
+          and section.has_true_faces_at(along, drawn, settled)
+      }
     }
   }
 }
@@ -20,4 +29,19 @@ proof fn names_no_courtyard(wall: Wall, settled: [Edge], ground: Ground, voids: 
   claim wall.low.is_no_courtyard(voids) and wall.high.is_no_courtyard(voids)
 
   prove wall.section().is_true_at(wall.span.low, settled, ground, voids)
+}
+
+pub proof fn faces_are_near(
+  wall: Wall,
+  drawn: [Shape],
+  moved: [Shape],
+  edges: [Edge],
+  tolerance: Int,
+) {
+  require wall.has_true_faces(drawn, edges), every edge in edges { is_edge_of(edge, moved) }
+  require moved.size == drawn.size,
+    every room, shape in drawn { is_within(shape, moved[room], tolerance) }
+  claim wall.has_faces_within(tolerance)
+
+  prove wall.section().has_true_faces_at(wall.span.low, drawn, edges)
 }
