@@ -130,6 +130,49 @@ test "making the written moves turns the drawing into the written outline" (
   }
 }
 
+// Names that differ only in case are different departments.
+const department_names: List<Text?> = ["Health", "Tax", "tax", none]
+
+type Occupier = Int where 0 <= it <= 3
+data Tenancy { sketch: Sketch, occupier: Occupier, recorded_area: u16? }
+
+fn let_floor(tenancies: [Tenancy]) -> Floor {
+  var floor = floor_of(tenancies.map(tenancy => tenancy.sketch.shape()))
+  for number, tenancy in tenancies {
+    floor.rooms[number].department = department_names[tenancy.occupier]
+    floor.rooms[number].recorded_area = tenancy.recorded_area.map(area => Area(area))
+  }
+
+  floor
+}
+
+fn area_before(room: RoomEntry) -> Int { millimetres(room.area.recorded else room.area.drawn) }
+
+fn expect_totals(entries: [DepartmentEntry], rooms: [RoomEntry]) {
+  expect entries.map(entry => entry.name)
+    == department_names.filter(name => rooms.any(room => room.department == name))
+  for entry in entries {
+    held = rooms.filter(room => room.department == entry.name)
+    expect entry.rooms == held.size
+    expect millimetres(entry.before) == held.sum(room => area_before(room))
+    expect millimetres(entry.modelled) == held.sum(room => millimetres(room.area.modelled))
+  }
+}
+
+test "the written totals are those of the written rooms, for each floor and for the estate" (
+  estate: [[Tenancy; 4]; 3],
+) {
+  models = estate.map(tenancies => remodel(let_floor(tenancies), 2))
+  file = json.decode<ModelFile>(model_json(models, models.map(findings_of), 2))
+  rooms = file.floors.flat_map(floor => floor.rooms)
+  expect_totals(file.departments, rooms)
+  for floor in file.floors { expect_totals(floor.departments, floor.rooms) }
+  for room in rooms {
+    expect area_before(room) + millimetres(room.area.record_difference)
+      == millimetres(room.area.drawn)
+  }
+}
+
 test "the largest rooms and tolerance don't overflow" {
   far = max_length
   floor =
