@@ -4,6 +4,7 @@
 - **What is "the tolerance"?** SPEC.md gives no figure. It's taken to be how far an edge may move to reach the line of its wall: 150 mm, unless the user gives another. So the thickest wall that can be inferred is twice the tolerance, and a modelled area runs to the lines of the walls, not to their faces.
 - **What does a wall beside a void face?** A side has to face one space or the outside, so a void is a space of its own, with no department.
 - **What if two rooms overlap by more than the tolerance can mend?** Both are kept, and the overlap is reported. No wall is written along the ground that both claim, since its side would face two spaces.
+- **Should a notch for a column pull a wall's line into a room?** It does, if that's the only way to close the notch within the tolerance. A 100 mm wall that's 300 mm thick at a notch gets its line 150 mm from the straight face, so the notched room gives up a strip 50 mm wide, which its account lists. The alternative is to keep the line in the wall, and report each such notch as a gap or a void. That's what happens to a notch that's too deep to close.
 
 ## Rules that must always hold
 1. Every wall segment has exactly two sides, and each faces one space or the outside.
@@ -15,7 +16,8 @@
 
 ## Other rules
 - An edge moves as a whole, so that its wall stays straight, even if only part of it faces another room.
-- A wall's line is its middle for most of its length. Where its thickness varies, the line keeps inside the thinnest part if the tolerance allows.
+- A wall's line is its middle for most of its length. Where its thickness varies, the line keeps inside the thinnest part, even one of thickness 0, if the tolerance lets every face reach it there. Otherwise it comes as near as they can.
+- Walls that are lined up may have no position that's inside them all. Their line then takes the middle of most of their length, as far as the tolerance allows.
 - If one line can't close every gap along it, the longest are closed first.
 - Walls that leave a shared wall on opposite sides, within the tolerance of each other, are lined up. That also takes small steps out of a facade. Other outer edges stay where they were drawn.
 - An edge stays where it was drawn if moving it would collapse its room or make a new overlap.

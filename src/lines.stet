@@ -89,20 +89,42 @@ fn Lines.positions(self) -> Map<Edge, Int> {
 
   var positions = Map<Edge, Int>()
   for line in @lines {
-    best = line.best_position() else continue  // Its edges have joined another line.
-    for edge in line.edges { positions[edge] = line.reach.nearest_to(best) }
+    position = line.position() else continue  // Its edges have joined another line.
+    for edge in line.edges { positions[edge] = position }
   }
 
   positions
 }
 
+// Rooms that were drawn overlapping have no wall between them to keep inside.
+spec fn Line.is_inside_wall(self, position: Int) -> Bool {
+  every pair in @pairs {
+    if pair.low.at <= pair.high.at { pair.low.at <= position <= pair.high.at }
+  }
+}
+
+fn Line.position(self) -> Int? {
+  claim if result is some(at) { @reach.low <= at <= @reach.high }
+
+  // The line takes no floor from a room unless every position that its edges can reach would.
+  claim if result is some(at) {
+    every other in @reach.low..=@reach.high {
+      if @is_inside_wall(other) { @is_inside_wall(at) }
+    }
+  }
+
+  @reach.nearest_to(try @best_position())
+}
+
 // The middle of the wall for most of its length, but inside every part of the wall if that can be.
 // A line that has the outside on one side all along stays where most of it was drawn.
 fn Line.best_position(self) -> Int? {
-  middle = weighted_median(@pairs.map(pair => (pair.body().middle(), pair.span.length())))
-    else return weighted_median(@edges.map(edge => (edge.at, edge.span.length())))
+  if @pairs.is_empty() {
+    return weighted_median(@edges.map(edge => (edge.at, edge.span.length())))
+  }
 
-  walls = @pairs.filter(pair => pair.gap() > 0)
+  middle = try weighted_median(@pairs.map(pair => (pair.body().middle(), pair.span.length())))
+  walls = @pairs.filter(pair => pair.gap() >= 0)
   low = walls.map(pair => pair.low.at).max() else return middle
   high = walls.map(pair => pair.high.at).min() else return middle
   if low <= high { middle.clamp(low, high) } else { middle }

@@ -1,4 +1,4 @@
-import ./drawing { box }
+import ./drawing { box, outline }
 import ./pairs { facing_pairs }
 
 // The lines chosen for each box: its west, south, east and north.
@@ -27,6 +27,47 @@ test "a facade loses a step that's within the tolerance, and keeps a larger one"
 test "a wall whose thickness changes has one line, inside its thinnest part" {
   expect lines_for([box(0, 0, 4000, 2760), box(4100, 0, 7000, 2900), box(0, 3000, 7000, 5000)])
     == [[0, 0, 4050, 2900], [4050, 0, 7000, 2900], [0, 2900, 7000, 5000]]
+}
+
+// A straight face at x = 4000, and across from it one that's stepped 2.6 m along.
+fn stepped_wall(long_gap: Int, short_gap: Int) -> List<Shape> {
+  (long, short) = (4000 + long_gap, 4000 + short_gap)
+  [
+    box(0, 0, 4000, 3000),
+    outline([(long, 0), (8000, 0), (8000, 3000), (short, 3000), (short, 2600), (long, 2600)]),
+  ]
+}
+
+// Where the faces of a stepped wall go. There's one position if they all meet.
+fn lines_of_stepped_wall(long_gap: Int, short_gap: Int) -> List<Int> {
+  lines = lines_for(stepped_wall(long_gap, short_gap)).flatten()
+  Set.of(lines.filter(at => 3000 < at < 8000)).keys().sorted()
+}
+
+test "where rooms touch, that's the thinnest part of their wall" {
+  expect lines_of_stepped_wall(100, 0) == [4000]
+}
+
+// This is an open question in NOTES.md.
+test "a notch that the tolerance can close is closed, even if that takes the line into a room" {
+  expect lines_of_stepped_wall(100, 250) == [4100]
+  expect lines_of_stepped_wall(100, 300) == [4150]
+  expect lines_of_stepped_wall(100, 301) == [4050, 4301]
+}
+
+test "a line leaves a wall's thinnest part only as far as the tolerance makes it" {
+  for long_gap in 0..=300 by 10 {
+    for short_gap in 0..=300 by 10 {
+      allowed = List
+        .filled_by(151, offset => offset)
+        .filter(offset => [long_gap, short_gap].all(gap => (gap - offset).abs() <= 150))
+      best = allowed.min_by(offset => {
+        (max(offset - min(long_gap, short_gap), 0), (offset - long_gap / 2).abs())
+      }) else panic("150 is allowed")
+
+      expect lines_of_stepped_wall(long_gap, short_gap) == [4000 + best]
+    }
+  }
 }
 
 test "four roughly drawn rooms meet at one point" {
