@@ -4,7 +4,7 @@
 - **What is "the tolerance"?** SPEC.md gives no figure. It's taken to be how far an edge may move to reach the line of its wall: 150 mm, unless the user gives another. So the thickest wall that can be inferred is twice the tolerance, and a modelled area runs to the lines of the walls, not to their faces.
 - **What does a wall beside a void face?** A side has to face one space or the outside, so a void is a space of its own, with no department.
 - **What if two rooms overlap by more than the tolerance can mend?** Both are kept, and the overlap is reported. No wall is written along the ground that both claim, since its side would face two spaces.
-- **Should a notch for a column pull a wall's line into a room?** It does, if that's the only way to close the notch within the tolerance. A 100 mm wall that's 300 mm thick at a notch gets its line 150 mm from the straight face, so the notched room gives up a strip 50 mm wide, which its account lists. The alternative is to keep the line in the wall, and report each such notch as a gap or a void. That's what happens to a notch that's too deep to close.
+- **Should a notch for a column pull a wall's line into a room?** It does, if that's the only way to close the notch within the tolerance. A 100 mm wall that's 300 mm thick at a notch gets its line 150 mm from the straight face, so the notched room gives up a strip 50 mm wide, which its account lists. Where several notches meet, the pull can also leave a nearby wall open, which is reported. The alternative is to keep the line in the wall, and report each such notch as a gap or a void. That's what happens to a notch that's too deep to close.
 
 ## Rules that must always hold
 1. Every wall segment has exactly two sides, and each faces one space or the outside.

@@ -1,6 +1,6 @@
 // Helpers that draw rooms for the tests.
 import random
-import ./geometry { Point }
+import ./geometry { Axis, Point, Rect }
 import ./ground { Cover }
 import ./plan { DoorMarker, Floor, Room }
 import ./ring { Ring }
@@ -127,6 +127,35 @@ pub fn survey(layout: [[Int; 4]], least: Int, most: Int, edit rng: random.Rng) -
     insets = List.filled_by(4, _ => rng.between(least, most))
     box(lines[0] + insets[0], lines[1] + insets[1], lines[2] - insets[2], lines[3] - insets[3])
   })
+}
+
+// How far the second box is to the east or the north of the first. It's none if they overlap.
+pub fn gap_between(first: Shape, second: Shape, axis: Axis) -> Int? {
+  (low, high) = (first.bounds(), second.bounds())
+  gap = if axis is :x { high.x.low - low.x.high } else { high.y.low - low.y.high }
+  if gap >= 0 { gap } else { none }
+}
+
+// Cuts notches for columns out of about half of these boxes' corners. Some are shallow enough for a
+// tolerance of 150 to close, and some aren't.
+pub fn with_notches(boxes: [Shape], edit rng: random.Rng) -> List<Shape> {
+  boxes.map(room => {
+    Rect { x, y } = room.bounds()
+    outline(
+      corner_path(x.low, y.low, 1, 1, edit rng)
+        + corner_path(x.high, y.low, -1, 1, edit rng).reversed()
+        + corner_path(x.high, y.high, -1, -1, edit rng)
+        + corner_path(x.low, y.high, 1, -1, edit rng).reversed()
+    )
+  })
+}
+
+// The way round one corner, from its north-south edge to its east-west one. `east` and `north` are
+// 1 or -1, and point into the room.
+fn corner_path(x: Int, y: Int, east: Int, north: Int, edit rng: random.Rng) -> List<(Int, Int)> {
+  if rng.below(2) == 0 { return [(x, y)] }
+  (inner_x, inner_y) = (x + east * rng.between(10, 300), y + north * rng.between(10, 300))
+  [(x, inner_y), (inner_x, inner_y), (inner_x, y)]
 }
 
 // The rooms are called R0, R1 and so on, and the door markers D0, D1 and so on.

@@ -1,4 +1,7 @@
-import ./drawing { Sketch, box, floor_of, with_holes }
+import random
+import ./drawing {
+  Sketch, box, floor_of, gap_between, outline, survey, true_layout, with_holes, with_notches,
+}
 import ./model { remodel }
 import ./plan { Floor, VoidMarker }
 
@@ -82,4 +85,52 @@ test "a room has no wall against a neighbour that's drawn twice" {
   model = remodel(floor_of([office, office, box(4000, 0, 7000, 3000)]), 150)
   expect model.boundary_of(:room(2)).walls.size == 3
   expect findings_of(model)[0].ids == ["R0", "R1"]
+}
+
+fn is_parting_reported(model: Model, first: Int, second: Int) -> Bool {
+  ids = [first, second].map(room => model.spaces[room].room.id)
+  voids_between = model.neighbours_of(:room(first)).filter_map(side => {
+    :void(void) = side else return none
+    if model.neighbours_of(:room(second)).has(side) { some(model.voids[void].id) } else { none }
+  })
+
+  findings_of(model).any(found => match found.kind {
+    :gap | :overlap => found.ids.sorted() == ids.sorted()
+    :void => voids_between.has(found.ids[0])
+    else => false
+  })
+}
+
+test "on a notched storey, neighbours share a wall as thick as was drawn, or a finding says why not" (
+  seed: u64,
+) {
+  var rng = random.new(seed)
+  layout = true_layout(edit rng)
+  exact = remodel(floor_of(survey(layout, 0, 0, edit rng)), 0)
+  for (least, most) in [(40, 60), (-20, 20), (0, 100)] {
+    plain = survey(layout, least, most, edit rng)
+    model = remodel(floor_of(with_notches(plain, edit rng)), 150)
+    for true_wall in exact.walls {
+      (:room(low), :room(high)) = (true_wall.low, true_wall.high) else continue
+      is_built = model.walls.any(wall => {
+        wall.sides() == true_wall.sides()
+          and wall.thickness() == gap_between(plain[low], plain[high], true_wall.axis)
+      })
+
+      expect is_built or is_parting_reported(model, low, high)
+    }
+  }
+}
+
+// Closing both notches would pull R2's corner into R0, so edges near there are left as drawn.
+test "a wall that's left open for the sake of a notch is reported" {
+  floor = floor_of([
+    box(28, 2406, 1134, 3595),
+    outline([(50, 3659), (924, 3659), (924, 3828), (1180, 3828), (1180, 4715), (50, 4715)]),
+    box(1224, 3621, 2391, 4743),
+    outline([(1290, 2453), (2334, 2453), (2334, 3512), (1588, 3512), (1588, 3328), (1290, 3328)]),
+  ])
+
+  expect messages(floor, :gap)
+    .has("a gap of 90 mm is left open between rooms R0 and R3 near (1179, 2965)")
 }

@@ -1,4 +1,5 @@
-import ./drawing { box, outline }
+import random
+import ./drawing { box, outline, survey, true_layout, with_notches }
 import ./pairs { facing_pairs }
 
 // The lines chosen for each box: its west, south, east and north.
@@ -84,4 +85,29 @@ test "four roughly drawn rooms meet at one point" {
 test "if one line can't serve two walls, the longer one gets it" {
   lines = lines_for([box(0, 0, 2000, 3100), box(3000, 0, 7000, 2700), box(0, 3000, 7000, 5000)])
   expect lines == [[0, 0, 2000, 3100], [3000, 0, 7000, 2850], [0, 2850, 7000, 5000]]
+}
+
+test "on a notched storey, every wall gets a line, which is inside it if that can be" (seed: u64) {
+  var rng = random.new(seed)
+  layout = true_layout(edit rng)
+  for (least, most) in [(40, 60), (0, 1), (0, 100)] {
+    shapes = with_notches(survey(layout, least, most, edit rng), edit rng)
+    pairs = facing_pairs(edges_of(shapes), 300)
+    chosen = choose_lines(shapes, pairs, 150, Set())
+
+    // No notch is longer than this, so these are the walls themselves.
+    for pair in pairs.filter(each => each.span.length() > 300) {
+      expect chosen[pair.low] == chosen[pair.high]
+    }
+
+    for (_, at), edges in edges_of(shapes).group_by(edge => (edge.axis, chosen[edge])) {
+      walls = pairs.filter(pair => edges.has(pair.low) and edges.has(pair.high))
+      fitting = List.filled_by(601, step => at - 300 + step).filter(position => {
+        edges.all(edge => (edge.at - position).abs() <= 150)
+          and walls.all(wall => wall.low.at <= position <= wall.high.at)
+      })
+
+      expect fitting.is_empty() or fitting.has(at)
+    }
+  }
 }

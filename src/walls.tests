@@ -1,5 +1,7 @@
 import random
-import ./drawing { Sketch, Slack, box, flooded, sheet_high, sheet_low, survey, true_layout }
+import ./drawing {
+  Sketch, Slack, box, flooded, gap_between, sheet_high, sheet_low, survey, true_layout,
+}
 import ./geometry { Tolerance }
 import ./plan { VoidKind, VoidMarker }
 import ./settle { settle }
@@ -65,19 +67,11 @@ test "a surveyed wall is as thick as the gap between its rooms" (seed: u64) {
   for (least, most) in [(0, 150), (-75, 75), (-1, 1)] {
     drawn = survey(layout, least, most, edit rng)
     for wall in walls_of(drawn) {
-      var expected: Int? = none
       if wall.low is :room(low) and wall.high is :room(high) {
-        (first, second) = (drawn[low].bounds(), drawn[high].bounds())
-        gap = if wall.axis is :x {
-          second.x.low - first.x.high
-        } else {
-          second.y.low - first.y.high
-        }
-
-        if gap >= 0 { expected = gap }
+        expect wall.thickness() == gap_between(drawn[low], drawn[high], wall.axis)
+      } else {
+        expect wall.thickness() is none
       }
-
-      expect wall.thickness() == expected
     }
   }
 }
