@@ -21,6 +21,7 @@
 - If one line can't close every gap along it, the longest are closed first.
 - Walls that leave a shared wall on opposite sides, within the tolerance of each other, are lined up. That also takes small steps out of a facade. Other outer edges stay where they were drawn.
 - An edge stays where it was drawn if moving it would collapse its room or make a new overlap.
+- A move's reason names the rooms whose facing edges it went to meet, even if no wall is left between them. Any other move is put down to keeping a wall straight.
 - Where these rules tie, the order of the rooms and corners in the plan can decide. The same plan always gives the same model.
 - A room's edges never pair with each other, so a notch around a column or a stub wall is left as a void, or as outside.
 - Ground that meets the outside only at a corner is a void.

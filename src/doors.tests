@@ -8,7 +8,7 @@ import ./walls { build_walls }
 // Two offices with a 100 mm partition, and a corridor behind a 300 mm wall to their north.
 fn door_at(x: Int, y: Int) -> Text {
   drawn = [box(0, 0, 4000, 3000), box(4100, 0, 7000, 3000), box(0, 3300, 7000, 5000)]
-  settled = edges_of(settle(drawn, 150))
+  settled = edges_of(settle(drawn, 150).shapes)
   ground = Ground(settled)
   walls = build_walls(drawn, settled, ground, explain_voids(ground, []))
   placement = place(Point { x, y }, walls, 150)

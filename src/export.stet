@@ -109,10 +109,11 @@ spec fn shows_shape(entry: RoomEntry, space: Space, tolerance: Int) -> Bool {
   }
 }
 
-spec fn shows_move(entry: MoveEntry, move: Move) -> Bool {
+spec fn shows_move(entry: MoveEntry, move: Move, floor: Model) -> Bool {
   edge = move.edge
   middle = (edge.span.low + edge.span.high).floor_div(2)
   entry.outward == move.outward
+    and floor.is_true_cause(move, entry.reason, entry.rooms)
     and (entry.edge is :east | :west) == (edge.axis is :x)
     and (entry.edge is :east | :north) == edge.faces_high
     and entry.at == if edge.axis is :x { (edge.at, middle) } else { (middle, edge.at) }
@@ -122,7 +123,7 @@ spec fn shows_move(entry: MoveEntry, move: Move) -> Bool {
 spec fn shows_moves(entry: AreaEntry, space: Space, floor: Model) -> Bool {
   opaque
   entry.moves.size == space.ledger.moves.size and every number, move in entry.moves {
-    shows_move(move, space.ledger.moves[number])
+    shows_move(move, space.ledger.moves[number], floor)
       and -floor.tolerance <= move.outward <= floor.tolerance
   }
 }

@@ -17,7 +17,7 @@ test "an area is the number of squares covered, and a strip is its move by its l
   sketches: [Sketch; 5],
 ) {
   drawn = sketches.map(sketch => sketch.shape())
-  for room, settled in settle(drawn, 2) {
+  for room, settled in settle(drawn, 2).shapes {
     var squares = 0
     for x in sheet_low..sheet_high {
       for y in sheet_low..sheet_high {

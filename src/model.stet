@@ -5,8 +5,9 @@ import ./geometry { Tolerance }
 import ./ground { Ground }
 import ./ledger { Ledger, Move, explain, total_change }
 import ./plan { Floor, Room, VoidMarker }
-import ./settle { is_within, settle }
+import ./settle { Partners, Settlement, have_all_met, have_met, is_within, settle }
 import ./shape { Shape, edges_of }
+import ./sweep { Edge }
 import ./voids { Void, explain_voids, have_distinct_ids }
 import ./walls { Side, Wall, build_walls, faces_are_near, is_walled }
 
@@ -29,12 +30,18 @@ pub type Model {
   pub readonly walls: List<Wall>,
   pub readonly doors: List<Door>,
   boundaries: Map<Side, Boundary>,
+  partners: Partners,
 }
   claim every space in @spaces { is_within(space.room.shape, space.shape, @tolerance) }
   claim every number, space in @spaces {
     space.ledger.has_true_moves(number, space.room.shape, space.shape)
   }
   claim every wall in @walls { wall.has_faces_within(@tolerance) }
+  claim have_all_met(
+    @partners,
+    @spaces.map(space => space.room.shape),
+    @spaces.map(space => space.shape),
+  )
   claim have_distinct_ids(@voids)
   // A courtyard isn't a space, so no wall names one.
   claim every wall in @walls {
@@ -74,7 +81,7 @@ pub fn remodel(floor: Floor, tolerance: Tolerance) -> Model {
   }
 
   drawn = floor.rooms.map(room => room.shape)
-  settled = settle(drawn, tolerance)
+  Settlement { shapes: settled, partners } = settle(drawn, tolerance)
   spaces = List.filled_by(floor.rooms.size, number => Space {
     room: floor.rooms[number],
     shape: settled[number],
@@ -101,6 +108,7 @@ pub fn remodel(floor: Floor, tolerance: Tolerance) -> Model {
     walls,
     doors,
     boundaries,
+    partners,
   }
 }
 
@@ -136,22 +144,45 @@ pub table Reason | phrase: Str {
 // Why an edge moved, and the identifiers of the rooms that it moved for.
 pub data Cause { reason: Reason, rooms: List<Text> = [] }
 
-pub fn Model.cause_of(self, move: Move) -> Cause {
-  own = Side.room(move.edge.id.room)
-  var rooms = Set<Text>()
-  for number in @boundary_of(own).walls {
-    wall = @walls[number]
-    if not wall.edges.has(move.edge) { continue }
-    :room(other) = wall.across_from(own) else continue
-    is_cause = if wall.thickness() is some(gap) {
-      gap > 0 and move.outward > 0
-    } else {
-      move.outward < 0
-    }
+// The edge went out across a gap to meet an edge of this room, or came in from beyond one.
+spec fn Model.has_moved_for(self, move: Move, room: Text, reason: Reason) -> Bool {
+  own = move.edge
+  any other: Edge {
+    gap = if own.faces_high { other.at - own.at } else { own.at - other.at }
+    have_met(own, other, @spaces.map(space => space.room.shape), @spaces.map(space => space.shape))
+      and (@spaces.get(other.id.room) is some(space) and space.room.id == room)
+      and match reason {
+        :shared_wall => gap > 0 and move.outward > 0
+        :overlap => gap < 0 and move.outward < 0
+        :alignment => false
+      }
+  }
+}
 
-    if is_cause { rooms.add(@spaces[other].room.id) }
+pub spec fn Model.is_true_cause(self, move: Move, reason: Reason, rooms: [Text]) -> Bool {
+  opaque
+  (reason is :alignment) == (rooms.size == 0)
+    and every room in rooms { @has_moved_for(move, room, reason) }
+}
+
+pub fn Model.cause_of(self, move: Move) -> Cause {
+  // That no room is left out is only tested.
+  claim @is_true_cause(move, result.reason, result.rooms)
+
+  own = move.edge
+  reason: Reason = if move.outward > 0 { :shared_wall } else { :overlap }
+  partners = @partners.get(own) else return Cause { reason: :alignment }
+  var rooms = Set<Text>()
+  for other in partners {
+    invariant every room in rooms { @has_moved_for(move, room, reason) }
+
+    gap = if own.faces_high { other.at - own.at } else { own.at - other.at }
+    if gap != 0 and gap.sign() == move.outward.sign() { rooms.add(@spaces[other.id.room].room.id) }
   }
 
-  if rooms.is_empty() { return Cause { reason: :alignment } }
-  Cause { reason: if move.outward > 0 { :shared_wall } else { :overlap }, rooms: rooms.keys() }
+  if rooms.is_empty() {
+    Cause { reason: :alignment }
+  } else {
+    Cause { reason, rooms: rooms.keys() }
+  }
 }

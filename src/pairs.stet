@@ -16,6 +16,13 @@ pub fn Pair.body(self) -> Span { Span.between(@low.at, @high.at) }
 data Passage { entry: Edge, exit: Edge }
 
 fn passages_of(crossing: [Edge]) -> List<Passage> {
+  claim every passage in result {
+    crossing.has(passage.entry)
+      and crossing.has(passage.exit)
+      and not passage.entry.faces_high
+      and passage.exit.faces_high
+  }
+
   var passages = List<Passage>(), entries = Map<Int, Edge>()
   for edge in crossing {
     if edge.faces_high {
@@ -29,14 +36,47 @@ fn passages_of(crossing: [Edge]) -> List<Passage> {
   passages.sorted_by(passage => (passage.entry.at, -passage.exit.at))
 }
 
+// They belong to different rooms, look opposite ways, and are abreast for some of their length.
+pub spec fn are_opposite(first: Edge, second: Edge) -> Bool {
+  first.id.room != second.id.room
+    and are_abreast(first, second)
+    and first.faces_high != second.faces_high
+}
+
+spec fn are_abreast(first: Edge, second: Edge) -> Bool {
+  first.axis == second.axis
+    and first.span.low < second.span.high
+    and second.span.low < first.span.high
+}
+
+spec fn face_each_other(low: Edge, high: Edge, edges: [Edge]) -> Bool {
+  edges.has(low)
+    and edges.has(high)
+    and are_abreast(low, high)
+    and low.faces_high
+    and not high.faces_high
+}
+
 // Returns the pairs whose gap or overlap is at most `reach`.
 pub fn facing_pairs(edges: [Edge], reach: Int) -> List<Pair> {
+  claim every pair in result {
+    edges.has(pair.low) and edges.has(pair.high) and are_opposite(pair.low, pair.high)
+  }
+
   var runs = Runs<(Edge, Edge)>.new()
   for axis in Axis.all {
+    invariant every run in runs.found { face_each_other(run.0.0, run.0.1, edges) }
+
     var sweep = Sweep(edges, axis)
     while sweep.next_band() is some(band) {
+      invariant every run in runs.found { face_each_other(run.0.0, run.0.1, edges) }
+      invariant every edge in sweep.edges { edges.has(edge) and edge.axis == axis }
+
       var last_exit: Edge? = none
       for passage in passages_of(sweep.crossing) {
+        invariant every run in runs.found { face_each_other(run.0.0, run.0.1, edges) }
+        invariant if last_exit is some(edge) { sweep.crossing.has(edge) and edge.faces_high }
+
         if last_exit is some(exit) {
           if passage.exit.at <= exit.at { continue }  // Here this room is inside the other one.
           if (passage.entry.at - exit.at).abs() <= reach { runs.add((exit, passage.entry), band) }

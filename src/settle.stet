@@ -2,9 +2,9 @@
 import ./geometry { Point, Span, Tolerance }
 import ./lines { choose_lines }
 import ./overlaps { Overlaps, find_overlaps }
-import ./pairs { facing_pairs }
+import ./pairs { Pair, are_opposite, facing_pairs }
 import ./ring { Ring }
-import ./shape { Shape, edges_of }
+import ./shape { Shape, edges_of, is_edge_of }
 import ./sweep { Edge, EdgeId }
 
 // The shapes have the same edges, and none has moved further than the tolerance.
@@ -19,9 +19,35 @@ pub spec fn is_within(drawn: Shape, moved: Shape, tolerance: Int) -> Bool {
 // Damage that moving edges has done to these rooms.
 data Conflict { rooms: List<Int>, place: Point }
 
-pub fn settle(drawn: [Shape], tolerance: Tolerance) -> List<Shape> {
-  claim result.size == drawn.size
-  claim every room, shape in drawn { is_within(shape, result[room], tolerance) }
+// `partners` has, for each edge, the drawn edges that faced it and now share its line.
+pub data Settlement { shapes: List<Shape>, partners: Partners }
+
+pub type Partners = Map<Edge, List<Edge>>
+
+spec fn line_in(shapes: [Shape], id: EdgeId) -> Int? {
+  shape = shapes.get(id.room) else return none
+  ring = shape.rings.get(id.ring) else return none
+  ring.lines.get(id.index)
+}
+
+// These edges were drawn opposite each other, and have moved onto one line.
+pub spec fn have_met(first: Edge, second: Edge, drawn: [Shape], moved: [Shape]) -> Bool {
+  is_edge_of(first, drawn)
+    and is_edge_of(second, drawn)
+    and are_opposite(first, second)
+    and line_in(moved, first.id) == line_in(moved, second.id)
+}
+
+pub spec fn have_all_met(partners: Partners, drawn: [Shape], moved: [Shape]) -> Bool {
+  every edge, others in partners {
+    every other in others { have_met(edge, other, drawn, moved) }
+  }
+}
+
+pub fn settle(drawn: [Shape], tolerance: Tolerance) -> Settlement {
+  claim result.shapes.size == drawn.size
+  claim every room, shape in drawn { is_within(shape, result.shapes[room], tolerance) }
+  claim have_all_met(result.partners, drawn, result.shapes)
 
   pairs = facing_pairs(edges_of(drawn), 2 * tolerance)
   drawn_overlaps = find_overlaps(drawn)
@@ -32,9 +58,31 @@ pub fn settle(drawn: [Shape], tolerance: Tolerance) -> List<Shape> {
     lines = choose_lines(drawn, pairs, tolerance, pinned)
     moved = List.filled_by(drawn.size, room => move_edges(drawn[room], room, lines))
     conflicts = conflicts_in(moved, drawn_overlaps)
-    if conflicts.is_empty() { return moved }
+    if conflicts.is_empty() {
+      return Settlement { shapes: moved, partners: partners_of(pairs, moved) }
+    }
+
     for conflict in conflicts { pinned.add(edge_to_pin(conflict, drawn, lines)) }
   }
+}
+
+fn partners_of(pairs: [Pair], moved: [Shape]) -> Partners {
+  claim every edge, others in result {
+    every other in others {
+      line_in(moved, edge.id) == line_in(moved, other.id) and any pair in pairs {
+        (pair.low, pair.high) == (edge, other) or (pair.low, pair.high) == (other, edge)
+      }
+    }
+  }
+
+  var partners: Partners = Map()
+  for Pair { low, high, .. } in pairs {
+    if moved[low.id.room].edge(low.id).at != moved[high.id.room].edge(high.id).at { continue }
+    partners.get_or_insert(low, []).push(high)
+    partners.get_or_insert(high, []).push(low)
+  }
+
+  partners
 }
 
 fn move_edges(shape: Shape, room: Int, lines: Map<Edge, Int>) -> Shape {

@@ -7,28 +7,28 @@ import ./ground { Ground }
 test "a corridor and the core that it surrounds share four lines" {
   corridor = with_holes(box(0, 0, 9000, 9000), [box(2000, 2000, 7000, 7000)])
   core = box(2050, 2050, 6950, 6950)
-  expect settle([corridor, box(2100, 2100, 6900, 6900)], 150)
+  expect settle([corridor, box(2100, 2100, 6900, 6900)], 150).shapes
     == [with_holes(box(0, 0, 9000, 9000), [core]), core]
 }
 
 test "a thin room isn't squeezed out to close a gap" {
   // The long wall to the north would put both sides of the duct on one line.
   drawn = [box(0, 0, 4000, 3000), box(4050, 0, 4150, 1000), box(4200, 0, 8000, 3000)]
-  settled = settle(drawn, 150)
+  settled = settle(drawn, 150).shapes
   expect settled[1].area() >= drawn[1].area()
   expect Ground(edges_of(settled)).voids.is_empty()
 }
 
 test "a small step in an edge is taken into the wall" {
   stepped = outline([(0, 0), (4000, 0), (4000, 2000), (3980, 2000), (3980, 3000), (0, 3000)])
-  expect settle([stepped, box(4100, 0, 8000, 3000)], 150)[0].area() == 4050 * 3000
+  expect settle([stepped, box(4100, 0, 8000, 3000)], 150).shapes[0].area() == 4050 * 3000
 }
 
 test "a roughly surveyed storey closes up, with no void or overlap" (seed: u64) {
   var rng = random.new(seed)
   layout = true_layout(edit rng)
   for (least, most) in [(40, 60), (-20, 20), (0, 150), (-75, 75)] {
-    settled = settle(survey(layout, least, most, edit rng), 150)
+    settled = settle(survey(layout, least, most, edit rng), 150).shapes
     expect find_overlaps(settled).is_empty()
     expect Ground(edges_of(settled)).voids.is_empty()
   }
@@ -36,7 +36,7 @@ test "a roughly surveyed storey closes up, with no void or overlap" (seed: u64) 
 
 test "nothing moves at a tolerance of 0" (sketches: List<Sketch>) {
   drawn = sketches.map(sketch => sketch.shape())
-  expect settle(drawn, 0) == drawn
+  expect settle(drawn, 0).shapes == drawn
 }
 
 fn overlap(first: Shape, second: Shape) -> Bool {
@@ -52,7 +52,7 @@ test "no room vanishes, and rooms drawn apart stay apart" (
   tolerance: Slack,
 ) {
   drawn = sketches.map(sketch => sketch.shape())
-  settled = settle(drawn, tolerance)
+  settled = settle(drawn, tolerance).shapes
   for room, shape in settled {
     expect shape.area() > 0
     for other in 0..room {

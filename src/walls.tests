@@ -9,7 +9,7 @@ import ./shape { edges_of }
 import ./voids { explain_voids }
 
 fn walls_of(drawn: [Shape], tolerance: Tolerance = 150, markers: [VoidMarker] = []) -> List<Wall> {
-  settled = edges_of(settle(drawn, tolerance))
+  settled = edges_of(settle(drawn, tolerance).shapes)
   ground = Ground(settled)
   build_walls(drawn, settled, ground, explain_voids(ground, markers))
 }
@@ -100,7 +100,7 @@ test "each millimetre of undisputed boundary is in one wall, which names its sid
   marks: List<(u8, VoidKind)>,
 ) {
   drawn = sketches.map(sketch => sketch.shape())
-  sheet = flooded(settle(drawn, tolerance))
+  sheet = flooded(settle(drawn, tolerance).shapes)
 
   // A marker that was put just anywhere would seldom land in a void.
   enclosed = sheet.keys().filter(square => sheet[square] is :void(_))
