@@ -73,6 +73,17 @@ pub fn covers(shape: Shape, x: Int, y: Int) -> Bool {
   crossed % 2 == 1
 }
 
+pub fn shared_squares(first: Shape, second: Shape) -> Int {
+  var squares = 0
+  for x in sheet_low..sheet_high {
+    for y in sheet_low..sheet_high {
+      if covers(first, x, y) and covers(second, x, y) { squares += 1 }
+    }
+  }
+
+  squares
+}
+
 // Covers the sheet a square at a time, by flooding each empty part in turn.
 pub fn flooded(shapes: [Shape]) -> Map<(Int, Int), Cover> {
   var sheet = Map<(Int, Int), Cover>(), empty = List<(Int, Int)>()

@@ -204,6 +204,9 @@ fn floor_entry(floor: Model, findings: [Finding]) -> FloorEntry {
     every earlier in 0..number { result.voids[earlier].id != void.id }
   }
 
+  claim result.findings.map(entry => (entry.kind, entry.ids))
+    == findings.map(finding => (finding.kind, finding.ids))
+
   // The doors are the markers that were attached, each once, and each in the wall that it was
   // given.
   spec attached = floor.doors.filter(door => door.placement is :in_wall(_))

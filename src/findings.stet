@@ -31,7 +31,26 @@ const rounding_allowance = 50_000
 // Open ground that's narrower than this, between two rooms, is likelier a wall than a yard.
 const narrowest_yard = 1000
 
+spec fn is_reported(kind: Kind, id: Text, findings: [Finding]) -> Bool {
+  any finding in findings { finding.kind == kind and finding.ids == [id] }
+}
+
+spec fn has_stray_doors(findings: [Finding], model: Model) -> Bool {
+  every door in model.doors {
+    door.placement is :in_wall(_) or is_reported(:stray_door, door.marker.id, findings)
+  }
+}
+
+spec fn has_unexplained_voids(findings: [Finding], model: Model) -> Bool {
+  every void in model.voids {
+    void.kind is not none or is_reported(:void, void.id, findings)
+  }
+}
+
 pub fn findings_of(model: Model) -> List<Finding> {
+  claim has_stray_doors(result, model)
+  claim has_unexplained_voids(result, model)
+
   overlaps(model)
     + voids(model)
     + stray_void_markers(model)
@@ -65,6 +84,8 @@ fn overlaps(model: Model) -> List<Finding> {
 }
 
 fn voids(model: Model) -> List<Finding> {
+  claim has_unexplained_voids(result, model)
+
   var found = List<Finding>()
   for void in model.voids {
     if void.kind is not none { continue }
@@ -117,6 +138,8 @@ fn rooms_without_doors(model: Model) -> List<Finding> {
 }
 
 fn stray_doors(model: Model) -> List<Finding> {
+  claim has_stray_doors(result, model)
+
   var found = List<Finding>()
   for door in model.doors {
     why = match door.placement {

@@ -1,6 +1,7 @@
 import random
 import ./drawing {
-  Sketch, box, floor_of, gap_between, outline, survey, true_layout, with_holes, with_notches,
+  Sketch, Slack, box, flooded, floor_of, gap_between, outline, shared_squares, survey, true_layout,
+  with_holes, with_notches,
 }
 import ./model { remodel }
 import ./plan { Floor, VoidMarker }
@@ -79,6 +80,38 @@ test "an overlap is reported just when some room lacks a wall" (sketches: List<S
   }
 
   expect lacks_wall == findings_of(model).any(found => found.kind is :overlap)
+}
+
+test "just the overlaps and voids that the squares show are reported" (
+  sketches: [Sketch; 5],
+  tolerance: Slack,
+) {
+  drawn = sketches.map(sketch => sketch.shape())
+  model = remodel(floor_of(drawn), tolerance)
+  settled = model.spaces.map(space => space.shape)
+  var expected = List<(Kind, List<Text>, Area?)>()
+  for first in 0..drawn.size {
+    for second in first + 1..drawn.size {
+      ids: List<Text> = ["R{first}", "R{second}"]
+      at_first = shared_squares(drawn[first], drawn[second])
+      remaining = shared_squares(settled[first], settled[second])
+      if remaining > 0 {
+        expected.push((:overlap, ids, remaining))
+      } else if at_first > 0 {
+        expected.push((:mended_overlap, ids, at_first))
+      }
+    }
+  }
+
+  var void_areas = Map<Int, Int>()
+  for _, cover in flooded(settled) {
+    if cover is :void(void) { void_areas.increment(void) }
+  }
+
+  for void, area in void_areas { expected.push((:void, ["V{void + 1}"], area)) }
+
+  reported = findings_of(model).filter(found => found.kind is :overlap | :mended_overlap | :void)
+  expect reported.map(found => (found.kind, found.ids, found.area)) == expected
 }
 
 test "a room has no wall against a neighbour that's drawn twice" {

@@ -49,6 +49,9 @@ pub fn settle(drawn: [Shape], tolerance: Tolerance) -> Settlement {
   claim every room, shape in drawn { is_within(shape, result.shapes[room], tolerance) }
   claim have_all_met(result.partners, drawn, result.shapes)
 
+  // The findings rely on this. It holds because each round is checked.
+  claim every rooms, _ in find_overlaps(result.shapes) { find_overlaps(drawn).has(rooms) }
+
   pairs = facing_pairs(edges_of(drawn), 2 * tolerance)
   drawn_overlaps = find_overlaps(drawn)
 
@@ -97,6 +100,10 @@ fn move_edges(shape: Shape, room: Int, lines: Map<Edge, Int>) -> Shape {
 }
 
 fn conflicts_in(moved: [Shape], drawn_overlaps: Overlaps) -> List<Conflict> {
+  claim if result.is_empty() {
+    every rooms, _ in find_overlaps(moved) { drawn_overlaps.has(rooms) }
+  }
+
   var conflicts = List<Conflict>()
   for room, shape in moved {
     if shape.flaw() is some(place) { conflicts.push(Conflict { rooms: [room], place }) }
