@@ -103,9 +103,7 @@ fn bands_of(edges: [Edge]) -> List<Band> {
 
   var sweep = Sweep(edges, :x), last_number = 0
   var bands: List<Band> = [open_band(Int.min_value(), sweep.position)]
-  spec swept = sweep.edges
   while sweep.next_band() is some(y) {
-    invariant sweep.edges == swept
     invariant fill_up_to(bands.map(band => band.y), sweep.position)
     invariant every band in bands { is_true_band(band, edges) }
 

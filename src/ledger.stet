@@ -58,33 +58,15 @@ pub fn explain(room: Int, drawn: Shape, settled: Shape) -> Ledger {
     invariant drawn.rings[..number].sum(each => each.exact_area()) + total_change(ledger)
       == settled.rings[..number].sum(each => each.exact_area())
     invariant ledger.has_no_repeats()
-    invariant every move in ledger.moves {
-      move.edge.id.ring < number and move.is_true(room, drawn, settled)
-    }
-
-    invariant every done in 0..number {
-      every edge, at in drawn.rings[done].lines {
-        ledger.lists(done, edge) or settled.rings[done].lines.get(edge) == at
-      }
-    }
 
     shifts = ring.shifts_to(settled.rings[number])
     spec earlier = total_change(ledger)
     for index, shift in shifts.lines {
       invariant total_change(ledger) == earlier + ring.strips(shifts, index)
-      invariant ledger.has_no_repeats()
       invariant every move in ledger.moves {
         (move.edge.id.ring, move.edge.id.index) < (number, index)
           and move.is_true(room, drawn, settled)
       }
-
-      invariant every done in 0..number {
-        every edge, at in drawn.rings[done].lines {
-          ledger.lists(done, edge) or settled.rings[done].lines.get(edge) == at
-        }
-      }
-
-      invariant every edge in 0..index { ledger.lists(number, edge) or shifts.lines[edge] == 0 }
 
       if shift == 0 { continue }
       length = ring.signed_length(index)

@@ -144,7 +144,6 @@ fn first_repeat(ids: [Text]) -> Text? {
   var seen = Set<Text>()
   for number, id in ids {
     invariant every other: Text { seen.has(other) == ids[..number].has(other) }
-    invariant are_distinct(ids[..number])
 
     if seen.has(id) { return id }
     seen.add(id)

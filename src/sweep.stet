@@ -77,7 +77,6 @@ fn stops_of(edges: [Edge]) -> List<Int> {
   }
 
   var stops = edges.map(edge => edge.span.low) + edges.map(edge => edge.span.high)
-  prove every edge in edges { stops.has(edge.span.low) and stops.has(edge.span.high) }
   stops.sort()
   stops.dedup()
   prove every edge in edges { stops.has(edge.span.low) and stops.has(edge.span.high) }
@@ -100,8 +99,6 @@ pub fn Sweep.next_band(edit self) -> Span? {
   band = Span { low: @position, high: try @stops.pop() }
   @crossing.retain(edge => edge.span.high > band.low)
   while @edges.get(@started) is some(edge) and edge.span.low == band.low {
-    invariant is_in_order(@crossing)
-    invariant old @started <= @started
     invariant every number, each in @edges {
       if number < @started { each.span.low <= band.low }
     }

@@ -27,8 +27,6 @@ spec fn are_true(
 proof fn names_no_courtyard(wall: Wall, settled: [Edge], ground: Ground, voids: [Void]) {
   require wall.has_true_sides(settled, ground, voids)
   claim wall.low.is_no_courtyard(voids) and wall.high.is_no_courtyard(voids)
-
-  prove wall.section().is_true_at(wall.span.low, settled, ground, voids)
 }
 
 pub proof fn faces_are_near(
@@ -42,6 +40,4 @@ pub proof fn faces_are_near(
   require moved.size == drawn.size,
     every room, shape in drawn { is_within(shape, moved[room], tolerance) }
   claim wall.has_faces_within(tolerance)
-
-  prove wall.section().has_true_faces_at(wall.span.low, drawn, edges)
 }
