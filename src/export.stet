@@ -268,6 +268,10 @@ fn move_entry(floor: Model, move: Move) -> MoveEntry {
 }
 
 fn void_entries(floor: Model) -> List<VoidEntry> {
+  claim every void in floor.voids {
+    void.kind == :courtyard or any entry in result { entry.id == void.id }
+  }
+
   claim result.map(entry => entry.id)
     == floor.voids.filter(void => void.kind != :courtyard).map(void => void.id)
 

@@ -210,7 +210,13 @@ fn gather_voids(
   var void_of_root = Map<Int, Int>(), runs = Runs<(Int, Span)>.new()
   outside = joined.find(0)
   for edit band in bands {
+    invariant every each in bands { is_true_band(each, edges) }
+
+    spec spans = band.cells.map(cell => cell.x)
     for edit cell in band.cells {
+      invariant band.cells.map(each => each.x) == spans
+      invariant every each in band.cells { is_true_cell(each, band.y, edges) }
+
       :void(number) = cell.cover else continue
       root = joined.find(number)
       if root == outside {
