@@ -169,13 +169,12 @@ pub fn Model.cause_of(self, move: Move) -> Cause {
   // That no room is left out is only tested.
   claim @is_true_cause(move, result.reason, result.rooms)
 
-  own = move.edge
   reason: Reason = if move.outward > 0 { :shared_wall } else { :overlap }
-  partners = @partners.get(own) else return Cause { reason: :alignment }
   var rooms = Set<Text>()
-  for other in partners {
+  for (own, other) in @partners[move.edge.id.room] {
     invariant every room in rooms { @has_moved_for(move, room, reason) }
 
+    if own != move.edge { continue }
     gap = if own.faces_high { other.at - own.at } else { own.at - other.at }
     if gap != 0 and gap.sign() == move.outward.sign() { rooms.add(@spaces[other.id.room].room.id) }
   }

@@ -19,10 +19,10 @@ pub spec fn is_within(drawn: Shape, moved: Shape, tolerance: Int) -> Bool {
 // Damage that moving edges has done to these rooms.
 data Conflict { rooms: List<Int>, place: Point }
 
-// `partners` has, for each edge, the drawn edges that faced it and now share its line.
 pub data Settlement { shapes: List<Shape>, partners: Partners }
 
-pub type Partners = Map<Edge, List<Edge>>
+// For each room, its drawn edges, each with an edge that faced it and now shares its line.
+pub type Partners = List<List<(Edge, Edge)>>
 
 spec fn line_in(shapes: [Shape], id: EdgeId) -> Int? {
   shape = shapes.get(id.room) else return none
@@ -39,8 +39,8 @@ pub spec fn have_met(first: Edge, second: Edge, drawn: [Shape], moved: [Shape]) 
 }
 
 pub spec fn have_all_met(partners: Partners, drawn: [Shape], moved: [Shape]) -> Bool {
-  every edge, others in partners {
-    every other in others { have_met(edge, other, drawn, moved) }
+  every of_room in partners {
+    every edges in of_room { have_met(edges.0, edges.1, drawn, moved) }
   }
 }
 
@@ -70,19 +70,19 @@ pub fn settle(drawn: [Shape], tolerance: Tolerance) -> Settlement {
 }
 
 fn partners_of(pairs: [Pair], moved: [Shape]) -> Partners {
-  claim every edge, others in result {
-    every other in others {
-      line_in(moved, edge.id) == line_in(moved, other.id) and any pair in pairs {
-        (pair.low, pair.high) == (edge, other) or (pair.low, pair.high) == (other, edge)
+  claim every of_room in result {
+    every edges in of_room {
+      line_in(moved, edges.0.id) == line_in(moved, edges.1.id) and any pair in pairs {
+        edges == (pair.low, pair.high) or edges == (pair.high, pair.low)
       }
     }
   }
 
-  var partners: Partners = Map()
+  var partners = List.filled(moved.size, List<(Edge, Edge)>())
   for Pair { low, high, .. } in pairs {
     if moved[low.id.room].edge(low.id).at != moved[high.id.room].edge(high.id).at { continue }
-    partners.get_or_insert(low, []).push(high)
-    partners.get_or_insert(high, []).push(low)
+    partners[low.id.room].push((low, high))
+    partners[high.id.room].push((high, low))
   }
 
   partners
