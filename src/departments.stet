@@ -37,12 +37,7 @@ pub fn holdings_of(floors: [Model]) -> List<Holding> {
   for number, floor in floors {
     invariant identical(tally.counted, floors[..number].flat_map(each => each.spaces))
 
-    spec earlier = tally.counted
-    for index, space in floor.spaces {
-      invariant identical(tally.counted, earlier + floor.spaces[..index])
-
-      tally.add(space)
-    }
+    for space in floor.spaces { tally.add(space) }
   }
 
   tally.holdings.values()

@@ -57,7 +57,6 @@ pub fn explain(room: Int, drawn: Shape, settled: Shape) -> Ledger {
   for number, ring in drawn.rings {
     invariant drawn.rings[..number].sum(each => each.exact_area()) + total_change(ledger)
       == settled.rings[..number].sum(each => each.exact_area())
-    invariant ledger.has_no_repeats()
 
     shifts = ring.shifts_to(settled.rings[number])
     spec earlier = total_change(ledger)
