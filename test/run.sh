@@ -27,6 +27,14 @@ expect_exit 1 "$PROGRAM" annex.json --out model.json
 expect_text out 'room G.04 has no door'
 expect_text model.json '"thickness": 105'
 
+cp two-rooms.json plan.json
+expect_exit 2 "$PROGRAM" - --out plan.json < plan.json
+expect_text err '--out would replace the plan'
+cmp plan.json two-rooms.json
+expect_exit 0 "$PROGRAM" - --out model.json < plan.json
+expect_exit 0 "$PROGRAM" - --out new.json < plan.json
+expect_exit 3 "$PROGRAM" - --out plan.json/model.json < plan.json
+
 expect_exit 2 "$PROGRAM" missing
 expect_text err 'no such file or folder'
 
