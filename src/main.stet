@@ -29,9 +29,15 @@ fn read_plan(file: cli.FileOrDash) -> List<plan.Floor> {
   plan.read_floors(source) catch e { fail Failure.bad_input(e.message) }
 }
 
+fn is_standard_input(path: Path) -> Bool {
+  :ok(input) = Stdin.stat_file() else return false  // It's a pipe or a terminal.
+  found = io.stat(path) catch e { fail Failure.bad_input("{e}") }
+  found is some(file) and file.is_same_file(input)
+}
+
 fn would_replace_plan(options: Options) -> Bool {
   out = options.out else return false
-  plan_path = options.plan.path() else return false
+  plan_path = options.plan.path() else return is_standard_input(out.path())
   io.is_same_file(plan_path, out.path()) catch e { fail Failure.bad_input("{e}") }
 }
 
