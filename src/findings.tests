@@ -51,6 +51,14 @@ test "a gap is reported if it's too wide for a wall and too narrow for a yard" {
   expect messages(floor_of([office, box(5000, 0, 7000, 3000)]), :gap).is_empty()
 }
 
+test "a gap that opens onto a courtyard is reported" {
+  corridor = with_holes(box(-2000, -2000, 9000, 9000), [box(0, 0, 7000, 7000)])
+  var floor = floor_of([office, box(4400, 0, 7000, 3000), corridor])
+  floor.voids = [VoidMarker { kind: :courtyard, at: Point { x: 3000, y: 5000 } }]
+  expect messages(floor, :gap)
+    == ["a gap of 400 mm is left open between rooms R0 and R1 near (4200, 1500)"]
+}
+
 test "a marker that isn't attached gives no room a door" {
   floor = floor_of([office, box(4100, 0, 7000, 3000)], [(2000, 1500), (4050, 0), (7000, 1500)])
   expect messages(floor, :no_door) == ["room R0 has no door"]
