@@ -5,6 +5,7 @@ import ./drawing {
 }
 import ./model { remodel }
 import ./plan { Floor, VoidMarker }
+import ./shape { Shape }
 
 fn messages(floor: Floor, kind: Kind) -> List<Text> {
   findings_of(remodel(floor, 150)).filter(found => found.kind == kind).map(found => found.message)
@@ -57,6 +58,46 @@ test "a gap that opens onto a courtyard is reported" {
   floor.voids = [VoidMarker { kind: :courtyard, at: Point { x: 3000, y: 5000 } }]
   expect messages(floor, :gap)
     == ["a gap of 400 mm is left open between rooms R0 and R1 near (4200, 1500)"]
+}
+
+// The rooms, west or south first, whose outer walls look straight at each other.
+fn rooms_with_facing_outer_walls(model: Model) -> Set<List<Text>> {
+  var found = Set<List<Text>>()
+  for wall in model.walls {
+    (:room(low), :outside) = (wall.low, wall.high) else continue
+    for along in wall.span.low..wall.span.high {
+      beyond = model.walls.filter(other => {
+        other.axis == wall.axis and other.at > wall.at and other.span.low <= along < other.span.high
+      })
+
+      next = beyond.min_by(other => other.at) else continue
+      if next.high is :room(high) and high != low { found.add(["R{low}", "R{high}"]) }
+    }
+  }
+
+  found
+}
+
+test "rooms have a gap just if their outer walls face each other, in a courtyard or not" (
+  sketches: [Sketch; 6],
+  tolerance: Slack,
+  is_in_courtyard: Bool,
+) {
+  // Rooms that overlap lack walls, so their walls wouldn't show their gaps.
+  var drawn = List<Shape>()
+  for shape in sketches.map(sketch => sketch.shape()) {
+    if drawn.all(other => shared_squares(shape, other) == 0) { drawn.push(shape) }
+  }
+
+  if is_in_courtyard {
+    drawn.push(with_holes(box(-40, -40, 70, 70), [box(-30, -30, 60, 60)]))
+  }
+
+  var floor = floor_of(drawn)
+  floor.voids = [VoidMarker { kind: :courtyard, at: Point { x: 50, y: 50 } }]
+  model = remodel(floor, tolerance)
+  reported = findings_of(model).filter(found => found.kind is :gap)
+  expect Set.of(reported.map(found => found.ids)) == rooms_with_facing_outer_walls(model)
 }
 
 test "a marker that isn't attached gives no room a door" {
