@@ -117,7 +117,7 @@ fn gaps(model: Model) -> List<Finding> {
   var found = List<Finding>()
   for pair in facing_pairs(edges, max(narrowest_yard - 1, 2 * model.tolerance)) {
     at = pair.low.axis.point(pair.body().middle(), pair.span.middle())
-    if model.ground.cover_at(at) is not :outside { continue }
+    if not model.is_outside(at) { continue }
     ids = [pair.low, pair.high].map(edge => model.spaces[edge.id.room].room.id)
     message = "a gap of {pair.gap()} mm is left open between rooms {ids.join(" and ")} near {at}"
     found.push(Finding { kind: :gap, ids, at, message })

@@ -1,7 +1,7 @@
 // A floor as connected spaces, walls and doors, and the steps that make it from a drawing.
 import ./area { Area }
 import ./doors { Door, attach_doors, is_right }
-import ./geometry { Tolerance }
+import ./geometry { Point, Tolerance }
 import ./ground { Ground }
 import ./ledger { Ledger, Move, explain, total_change }
 import ./plan { Floor, Room, VoidMarker }
@@ -9,7 +9,7 @@ import ./settle { Partners, Settlement, have_all_met, have_met, is_within, settl
 import ./shape { Shape, edges_of }
 import ./sweep { Edge }
 import ./voids { Void, explain_voids, have_distinct_ids }
-import ./walls { Side, Wall, build_walls, faces_are_near, is_walled }
+import ./walls { Side, Wall, build_walls, faces_are_near, is_walled, side_facing }
 
 // A room as it was drawn, the shape that it has in the model, and the difference between the two.
 pub data Space { room: Room, shape: Shape, ledger: Ledger }
@@ -126,6 +126,11 @@ fn boundaries_of(walls: [Wall], doors: [Door]) -> Map<Side, Boundary> {
   }
 
   boundaries
+}
+
+// Whether the square millimetre to the north-east of this point is outside, or in a courtyard.
+pub fn Model.is_outside(self, point: Point) -> Bool {
+  side_facing(@ground.cover_at(point), @voids) == :outside
 }
 
 // This is empty for a room whose ground is all disputed.

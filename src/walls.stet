@@ -63,7 +63,7 @@ pub fn Wall.body(self) -> Rect {
   @axis.rect(Span { low, high }, @span)
 }
 
-fn side_facing(cover: Cover, voids: [Void]) -> Side? {
+pub fn side_facing(cover: Cover, voids: [Void]) -> Side? {
   match cover {
     :room(room) => :room(room)
     :void(void) => if voids[void].is_outside() { :outside } else { :void(void) }
