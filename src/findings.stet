@@ -10,6 +10,7 @@ pub type Kind =
   | overlap
   | mended_overlap
   | void
+  | open_void
   | stray_void_marker
   | gap
   | no_door

@@ -45,6 +45,25 @@ test "a marker explains the void that it's in, and is reported if it explains no
   ]
 }
 
+// An L-shaped block with 100 mm walls. The room in the crook of the L was never drawn.
+fn block_with_missing_room() -> Floor {
+  bays = [(0, 0), (1, 0), (2, 0), (0, 1), (2, 1), (0, 2), (1, 2)]
+  floor_of(bays.map(((x, y)) => box(x * 3100, y * 3100, x * 3100 + 3000, y * 3100 + 3000)))
+}
+
+test "a missing room is reported, though a crack between two corners leads to it" {
+  expect messages(block_with_missing_room(), :open_void)
+    == ["the ground near (4575, 4575) is taken as outside, but no way into it is wider than 300 mm"]
+}
+
+test "a corridor's core is reported, though it's drawn with a slit and not as a hole" {
+  corridor = outline(
+    [(0, 0), (4950, 0), (4950, 2000), (2000, 2000), (2000, 8000), (8000, 8000), (8000, 2000)]
+      + [(5050, 2000), (5050, 0), (10_000, 0), (10_000, 10_000), (0, 10_000)]
+  )
+  expect messages(floor_of([corridor]), :open_void).size == 1
+}
+
 test "a gap is reported if it's too wide for a wall and too narrow for a yard" {
   expect messages(floor_of([office, box(4301, 0, 7000, 3000)]), :gap)
     == ["a gap of 301 mm is left open between rooms R0 and R1 near (4150, 1500)"]
