@@ -64,6 +64,24 @@ test "a corridor's core is reported, though it's drawn with a slit and not as a 
   expect messages(floor_of([corridor]), :open_void).size == 1
 }
 
+test "on a storey with rooms missing, just the truly enclosed ground is questioned" (seed: u64) {
+  var rng = random.new(seed)
+  layout = true_layout(edit rng).filter(_ => rng.below(4) > 0)
+  exact = remodel(floor_of(survey(layout, 0, 0, edit rng)), 0)
+  for (least, most) in [(40, 60), (-20, 20), (0, 150)] {
+    model = remodel(floor_of(survey(layout, least, most, edit rng)), 150)
+    questioned = findings_of(model)
+      .filter(found => found.kind is :open_void)
+      .filter_map(found => found.at)
+      .map(at => exact.ground.cover_at(at))
+    expect questioned.all(cover => cover is :void(_))
+    for number, void in exact.voids {
+      is_void = model.ground.cover_at(void.region.place()) is :void(_)
+      expect is_void != questioned.has(:void(number))
+    }
+  }
+}
+
 test "a gap is reported if it's too wide for a wall and too narrow for a yard" {
   expect messages(floor_of([office, box(4301, 0, 7000, 3000)]), :gap)
     == ["a gap of 301 mm is left open between rooms R0 and R1 near (4150, 1500)"]
