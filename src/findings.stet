@@ -4,6 +4,8 @@ import ./geometry { Point }
 import ./model { Model }
 import ./overlaps { find_overlaps }
 import ./pairs { facing_pairs }
+import ./plan { VoidMarker }
+import ./pockets { Pocket, find_pockets }
 import ./shape { edges_of }
 
 pub type Kind =
@@ -52,9 +54,11 @@ pub fn findings_of(model: Model) -> List<Finding> {
   claim has_stray_doors(result, model)
   claim has_unexplained_voids(result, model)
 
+  pockets = find_pockets(model.spaces.map(space => space.shape), model.tolerance)
   overlaps(model)
     + voids(model)
-    + stray_void_markers(model)
+    + open_voids(model, pockets)
+    + stray_void_markers(model, pockets)
     + gaps(model)
     + rooms_without_doors(model)
     + stray_doors(model)
@@ -98,9 +102,29 @@ fn voids(model: Model) -> List<Finding> {
   found
 }
 
-fn stray_void_markers(model: Model) -> List<Finding> {
+fn marks_as_courtyard(marker: VoidMarker, pocket: Pocket, model: Model) -> Bool {
+  marker.kind is :courtyard and pocket.has(marker.at) and model.is_outside(marker.at)
+}
+
+// A missing room would pass for the outside if a crack led to it.
+fn open_voids(model: Model, pockets: [Pocket]) -> List<Finding> {
+  var found = List<Finding>()
+  for pocket in pockets {
+    at = pocket.place()
+    if not model.is_outside(at) { continue }
+    if model.void_markers.any(marker => marks_as_courtyard(marker, pocket, model)) { continue }
+    doubt = "no way into it is wider than {2 * model.tolerance} mm"
+    message = "the ground near {at} is taken as outside, but {doubt}"
+    found.push(Finding { kind: :open_void, ids: [], at, message })
+  }
+
+  found
+}
+
+fn stray_void_markers(model: Model, pockets: [Pocket]) -> List<Finding> {
   var found = List<Finding>()
   for marker in model.void_markers {
+    if pockets.any(pocket => marks_as_courtyard(marker, pocket, model)) { continue }
     cover = model.ground.cover_at(marker.at)
     if cover is :void(void) and model.voids[void].kind == marker.kind { continue }
     why = if cover is :void(_) { "contradicts an earlier one" } else { "isn't in a void" }

@@ -4,7 +4,7 @@ import ./drawing {
   with_holes, with_notches,
 }
 import ./model { remodel }
-import ./plan { Floor, VoidMarker }
+import ./plan { Floor, VoidKind, VoidMarker }
 import ./shape { Shape }
 
 fn messages(floor: Floor, kind: Kind) -> List<Text> {
@@ -53,7 +53,23 @@ fn block_with_missing_room() -> Floor {
 
 test "a missing room is reported, though a crack between two corners leads to it" {
   expect messages(block_with_missing_room(), :open_void)
-    == ["the ground near (4575, 4575) is taken as outside, but no way into it is wider than 300 mm"]
+    == ["the ground near (4600, 4600) is taken as outside, but no way into it is wider than 300 mm"]
+}
+
+test "only a courtyard marker explains ground that a crack leaves outside" {
+  var floor = block_with_missing_room()
+  kind = each(VoidKind.all)
+  floor.voids = [VoidMarker { kind, at: Point { x: each(3050, 6149), y: 3050 } }]
+  count = if kind is :courtyard { 0 } else { 1 }
+  expect messages(floor, :open_void).size == count
+  expect messages(floor, :stray_void_marker).size == count
+}
+
+test "a missing room isn't explained by a courtyard that a crack joins it to" {
+  cloister = with_holes(box(-9000, -9000, 20_000, 20_000), [box(-5000, -5000, 15_000, 15_000)])
+  var floor = floor_of(block_with_missing_room().rooms.map(room => room.shape) + [cloister])
+  floor.voids = [VoidMarker { kind: :courtyard, at: Point { x: -2000, y: -2000 } }]
+  expect messages(floor, :open_void) == messages(block_with_missing_room(), :open_void)
 }
 
 test "a corridor's core is reported, though it's drawn with a slit and not as a hole" {

@@ -24,6 +24,10 @@ fn common_ground(first: Shape, second: Shape) -> Region? {
   Region { patches: runs.found.map(((x, y)) => Rect { x, y }) }
 }
 
+pub fn region_of(shape: Shape) -> Region {
+  common_ground(shape, shape) else panic("a sound shape covers some ground")
+}
+
 pub fn find_overlaps(shapes: [Shape]) -> Overlaps {
   bounds = shapes.map(shape => shape.bounds())
   from_west = List.filled_by(shapes.size, room => room).sorted_by(room => bounds[room].x.low)

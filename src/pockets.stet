@@ -1,0 +1,27 @@
+// Finds the empty ground that rooms enclose, but for cracks that are no wider than a wall.
+import ./geometry { Point, Rect, Region, Tolerance }
+import ./ground { Ground }
+import ./overlaps { region_of }
+import ./ring { Ring }
+import ./shape { Shape, edges_of }
+
+// `core` is the part that's at least `margin` from every room.
+pub type Pocket { core: Region, margin: Tolerance }
+
+pub fn Pocket.place(self) -> Point { @core.place() }
+
+pub fn Pocket.has(self, point: Point) -> Bool {
+  @core.patches.any(patch => patch.distance_to(point) <= @margin)
+}
+
+// Widening every room by the tolerance seals the cracks, and so makes a void of each pocket.
+pub fn find_pockets(shapes: [Shape], tolerance: Tolerance) -> List<Pocket> {
+  patches = shapes.flat_map(shape => region_of(shape).patches)
+  sealed = Ground(edges_of(patches.map(patch => widened(patch, tolerance))))
+  sealed.voids.map(core => Pocket { core, margin: tolerance })
+}
+
+fn widened(patch: Rect, margin: Int) -> Shape {
+  Rect { x, y } = patch
+  Shape(Ring { lines: [x.low - margin, y.low - margin, x.high + margin, y.high + margin] })
+}
