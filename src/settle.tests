@@ -24,6 +24,20 @@ test "a small step in an edge is taken into the wall" {
   expect settle([stepped, box(4100, 0, 8000, 3000)], 150).shapes[0].area() == 4050 * 3000
 }
 
+test "a step that has to stay where it was drawn doesn't draw a facade to it" {
+  stepped = outline([(0, 0), (4100, 0), (4100, 2950), (4090, 2950), (4090, 3000), (0, 3000)])
+  expect settle([stepped, box(4000, 0, 8000, 3000)], 150).shapes[1].bounds().y.high == 3000
+}
+
+test "a partition's line keeps to its middle, though it runs on as a stub" {
+  corridor = outline(
+    [(0, 3100), (4000, 3100), (4000, 3600), (4100, 3600), (4100, 3100), (8100, 3100)]
+      + [(8100, 5000), (0, 5000)]
+  )
+  expect settle([box(0, 0, 4000, 3000), box(4100, 0, 8100, 3000), corridor], 150).shapes[..2]
+    == [box(0, 0, 4050, 3050), box(4050, 0, 8100, 3050)]
+}
+
 test "a roughly surveyed storey closes up, with no void or overlap" (seed: u64) {
   var rng = random.new(seed)
   layout = true_layout(edit rng)
