@@ -1,6 +1,7 @@
 import random
 import ./drawing {
   Sketch, box, covers, outline, sheet_high, sheet_low, survey, true_layout, with_holes,
+  with_notches,
 }
 import ./ground { Ground }
 
@@ -29,6 +30,11 @@ test "a step that has to stay where it was drawn doesn't draw a facade to it" {
   expect settle([stepped, box(4000, 0, 8000, 3000)], 150).shapes[1].bounds().y.high == 3000
 }
 
+test "a run of small steps doesn't draw a long facade to them" {
+  drawn = [box(0, 0, 20_000, 4000), box(20_100, 140, 22_000, 4000), box(22_100, 280, 24_000, 4000)]
+  expect settle(drawn, 150).shapes.map(shape => shape.bounds().y.low) == [0, 0, 280]
+}
+
 test "a partition's line keeps to its middle, though it runs on as a stub" {
   corridor = outline(
     [(0, 3100), (4000, 3100), (4000, 3600), (4100, 3600), (4100, 3100), (8100, 3100)]
@@ -45,6 +51,24 @@ test "a roughly surveyed storey closes up, with no void or overlap" (seed: u64) 
     settled = settle(survey(layout, least, most, edit rng), 150).shapes
     expect find_overlaps(settled).is_empty()
     expect Ground(edges_of(settled)).voids.is_empty()
+  }
+}
+
+test "edges that face no room are lined up where most of their length was drawn" (seed: u64) {
+  var rng = random.new(seed)
+  layout = true_layout(edit rng)
+  for (least, most) in [(40, 60), (-20, 20), (0, 100)] {
+    drawn = with_notches(survey(layout, least, most, edit rng), edit rng)
+    settled = settle(drawn, 150).shapes
+    paired = Set.of(facing_pairs(edges_of(drawn), 300).flat_map(pair => [pair.low, pair.high]))
+    lines = edges_of(drawn).group_by(edge => (edge.axis, settled[edge.id.room].edge(edge.id).at))
+    for (_, at), edges in lines {
+      if edges.any(edge => paired.has(edge)) { continue }
+      for way in [-1, 1] {
+        moved = edges.filter(edge => (at - edge.at).sign() == way)
+        expect 2 * moved.sum(edge => edge.span.length()) <= edges.sum(edge => edge.span.length())
+      }
+    }
   }
 }
 
