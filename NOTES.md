@@ -19,7 +19,7 @@
 - A wall's line is its middle for most of its length. Where its thickness varies, the line keeps inside the thinnest part, even one of thickness 0, if the tolerance lets every face reach it there. Otherwise it comes as near as they can.
 - Walls that are lined up may have no position that's inside them all. Their line then takes the middle of most of their length, as far as the tolerance allows.
 - If one line can't close every gap along it, the longest are closed first.
-- Walls that leave a shared wall on opposite sides, within the tolerance of each other, are lined up. That also takes small steps out of a facade. Other outer edges stay where they were drawn.
+- Walls that leave a shared wall on opposite sides, within the tolerance of each other, are lined up. That also takes steps out of a facade, as long as they add up to no more than the tolerance. Other outer edges stay where they were drawn. No wall is lined up with an edge that has been held back.
 - An edge stays where it was drawn if moving it would collapse its room or make a new overlap.
 - A move's reason names the rooms whose facing edges it went to meet, even if no wall is left between them. Any other move is put down to keeping a wall straight.
 - Where these rules tie, the order of the rooms and corners in the plan can decide. The same plan always gives the same model.

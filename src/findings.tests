@@ -267,5 +267,5 @@ test "a wall that's left open for the sake of a notch is reported" {
   ])
 
   expect messages(floor, :gap)
-    .has("a gap of 90 mm is left open between rooms R0 and R3 near (1179, 2965)")
+    .has("a gap of 156 mm is left open between rooms R0 and R3 near (1212, 2965)")
 }

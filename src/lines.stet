@@ -26,7 +26,9 @@ pub fn choose_lines(
   // line too. Otherwise a crossing would keep a speck of void or overlap, and a facade a tiny step.
   unaligned = lines.positions()
   for (first, second) in edges_across_junctions(shapes, closed) {
-    if (unaligned[first] - unaligned[second]).abs() <= tolerance { _ = lines.join(first, second) }
+    // A pinned edge would draw the other wall to it, however long that is.
+    if pinned.has(first.id) or pinned.has(second.id) { continue }
+    if (unaligned[first] - unaligned[second]).abs() <= tolerance { lines.align(first, second) }
   }
 
   lines.positions()
@@ -82,6 +84,16 @@ fn Lines.close(edit self, pair: Pair) -> Bool {
   if not @join(pair.low, pair.high) { return false }
   @lines[@line_of[pair.low]].pairs.push(pair)
   true
+}
+
+// Outer edges are lined up only if they all lie within the tolerance of each other, which leaves
+// them a reach at least that wide. Then each can go to where most of them were drawn.
+fn Lines.align(edit self, first: Edge, second: Edge) {
+  one = @lines[@line_of[first]]
+  other = @lines[@line_of[second]]
+  reach = one.reach.common(other.reach) else return
+  if one.pairs.is_empty() and other.pairs.is_empty() and reach.length() < @tolerance { return }
+  _ = @join(first, second)
 }
 
 fn Lines.positions(self) -> Map<Edge, Int> {
