@@ -257,15 +257,19 @@ test "on a notched storey, neighbours share a wall as thick as was drawn, or a f
   }
 }
 
-// Closing both notches would pull R2's corner into R0, so edges near there are left as drawn.
-test "a wall that's left open for the sake of a notch is reported" {
-  floor = floor_of([
-    box(28, 2406, 1134, 3595),
-    outline([(50, 3659), (924, 3659), (924, 3828), (1180, 3828), (1180, 4715), (50, 4715)]),
-    box(1224, 3621, 2391, 4743),
-    outline([(1290, 2453), (2334, 2453), (2334, 3512), (1588, 3512), (1588, 3328), (1290, 3328)]),
-  ])
+// Closing both notches would pull R2's corner into R0.
+test "a notch is left open for the sake of a wall, and is reported" {
+  floor = floor_of(
+    [
+      box(28, 2406, 1134, 3595),
+      outline([(50, 3659), (924, 3659), (924, 3828), (1180, 3828), (1180, 4715), (50, 4715)]),
+      box(1224, 3621, 2391, 4743),
+      outline([(1290, 2453), (2334, 2453), (2334, 3512), (1588, 3512), (1588, 3328), (1290, 3328)]),
+    ],
+    [(1134, 2900)],
+  )
 
-  expect messages(floor, :gap)
-    .has("a gap of 156 mm is left open between rooms R0 and R3 near (1212, 2965)")
+  model = remodel(floor, 150)
+  expect model.boundary_of(:room(each(0, 3))).doors == [0]
+  expect messages(floor, :gap).is_empty() and not messages(floor, :void).is_empty()
 }

@@ -1,6 +1,6 @@
 import random
 import ./drawing {
-  Sketch, Slack, box, flooded, gap_between, sheet_high, sheet_low, survey, true_layout,
+  Sketch, Slack, box, flooded, gap_between, outline, sheet_high, sheet_low, survey, true_layout,
 }
 import ./geometry { Tolerance }
 import ./plan { VoidKind, VoidMarker }
@@ -32,6 +32,20 @@ test "a corridor's wall is divided where a partition meets it" {
 test "rooms that touch have a wall of no thickness, and an overlap leaves it unknown" {
   expect shared_walls([box(0, 0, 4000, 3000), box(4000, 0, 7000, 3000)])[0].thickness() == 0
   expect shared_walls([box(0, 0, 4000, 3000), box(3990, 0, 7000, 3000)])[0].thickness() is none
+}
+
+test "a thick wall isn't given up to part two corners that would overlap by 4 mm" {
+  walls = shared_walls([
+    box(104, 104, 2903, 2907),
+    outline([(100, 3090), (2660, 3090), (2660, 3356), (2906, 3356), (2906, 5907), (100, 5907)]),
+    outline([(3106, 103), (5907, 103), (5907, 2899), (3303, 2899), (3303, 2738), (3106, 2738)]),
+    box(3093, 3090, 5896, 5896),
+  ])
+  expect walls
+      .filter(wall => wall.span.length() > 2000)
+      .filter_map(wall => wall.thickness())
+      .sorted()
+    == [183, 187, 191, 203]
 }
 
 test "a room that's drawn twice has no walls" {
