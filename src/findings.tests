@@ -222,41 +222,6 @@ test "a room has no wall against a neighbour that's drawn twice" {
   expect findings_of(model)[0].ids == ["R0", "R1"]
 }
 
-fn is_parting_reported(model: Model, first: Int, second: Int) -> Bool {
-  ids = [first, second].map(room => model.spaces[room].room.id)
-  voids_between = model.neighbours_of(:room(first)).filter_map(side => {
-    :void(void) = side else return none
-    if model.neighbours_of(:room(second)).has(side) { some(model.voids[void].id) } else { none }
-  })
-
-  findings_of(model).any(found => match found.kind {
-    :gap | :overlap => found.ids.sorted() == ids.sorted()
-    :void => voids_between.has(found.ids[0])
-    else => false
-  })
-}
-
-test "on a notched storey, neighbours share a wall as thick as was drawn, or a finding says why not" (
-  seed: u64,
-) {
-  var rng = random.new(seed)
-  layout = true_layout(edit rng)
-  exact = remodel(floor_of(survey(layout, 0, 0, edit rng)), 0)
-  for (least, most) in [(40, 60), (-20, 20), (0, 100)] {
-    plain = survey(layout, least, most, edit rng)
-    model = remodel(floor_of(with_notches(plain, edit rng)), 150)
-    for true_wall in exact.walls {
-      (:room(low), :room(high)) = (true_wall.low, true_wall.high) else continue
-      is_built = model.walls.any(wall => {
-        wall.sides() == true_wall.sides()
-          and wall.thickness() == gap_between(plain[low], plain[high], true_wall.axis)
-      })
-
-      expect is_built or is_parting_reported(model, low, high)
-    }
-  }
-}
-
 // Closing both notches would pull R2's corner into R0.
 test "a notch is left open for the sake of a wall, and is reported" {
   floor = floor_of(

@@ -1,6 +1,7 @@
 import random
 import ./drawing {
   Sketch, Slack, box, flooded, gap_between, outline, sheet_high, sheet_low, survey, true_layout,
+  with_notches,
 }
 import ./geometry { Tolerance }
 import ./plan { VoidKind, VoidMarker }
@@ -86,6 +87,23 @@ test "a surveyed wall is as thick as the gap between its rooms" (seed: u64) {
       } else {
         expect wall.thickness() is none
       }
+    }
+  }
+}
+
+test "on a notched storey, neighbours share a wall as thick as was drawn" (seed: u64) {
+  var rng = random.new(seed)
+  layout = true_layout(edit rng)
+  true_walls = walls_of(survey(layout, 0, 0, edit rng), 0)
+  for (least, most) in [(40, 60), (-20, 20), (0, 100), (90, 110)] {
+    plain = survey(layout, least, most, edit rng)
+    walls = walls_of(with_notches(plain, edit rng))
+    for true_wall in true_walls {
+      (:room(low), :room(high)) = (true_wall.low, true_wall.high) else continue
+      expect walls.any(wall => {
+        wall.sides() == true_wall.sides()
+          and wall.thickness() == gap_between(plain[low], plain[high], true_wall.axis)
+      })
     }
   }
 }
