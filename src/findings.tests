@@ -222,8 +222,8 @@ test "a room has no wall against a neighbour that's drawn twice" {
   expect findings_of(model)[0].ids == ["R0", "R1"]
 }
 
-// Closing both notches would pull R2's corner into R0.
-test "a notch is left open for the sake of a wall, and is reported" {
+// Closing every face of both notches would pull R2's corner into R0.
+test "a wall isn't left open for the sake of a notch" {
   floor = floor_of(
     [
       box(28, 2406, 1134, 3595),
@@ -236,5 +236,39 @@ test "a notch is left open for the sake of a wall, and is reported" {
 
   model = remodel(floor, 150)
   expect model.boundary_of(:room(each(0, 3))).doors == [0]
-  expect messages(floor, :gap).is_empty() and not messages(floor, :void).is_empty()
+  expect messages(floor, :gap).is_empty() and messages(floor, :void).is_empty()
+}
+
+// This is an open question in NOTES.md. The crossings at its two ends each hold one face back.
+test "a wall that's still left open is reported" {
+  floor = floor_of([
+    outline([(1212, 1449), (1483, 1449), (1483, 1196), (2407, 1196), (2407, 2405), (1212, 2405)]),
+    outline(
+      [(1198, 2550), (1267, 2550), (1267, 2407), (2104, 2407), (2104, 2674), (2381, 2674)]
+        + [(2381, 3610), (1198, 3610)]
+    ),
+    outline(
+      [(1189, 3762), (1483, 3762), (1483, 3597), (2197, 3597), (2197, 3871), (2391, 3871)]
+        + [(2391, 4790), (1189, 4790)]
+    ),
+    outline([(2403, 1181), (3620, 1181), (3620, 2420), (2561, 2420), (2561, 2205), (2403, 2205)]),
+    outline([(2407, 2383), (3580, 2383), (3580, 3596), (2407, 3596)]),
+    outline(
+      [(2381, 3606), (3586, 3606), (3586, 3896), (3609, 3896), (3609, 4815), (2561, 4815)]
+        + [(2561, 4691), (2381, 4691)]
+    ),
+    outline(
+      [(3587, 2601), (3805, 2601), (3805, 2383), (4789, 2383), (4789, 3588), (3746, 3588)]
+        + [(3746, 3444), (3587, 3444)]
+    ),
+    outline(
+      [(3615, 3907), (3728, 3907), (3728, 3610), (4656, 3610), (4656, 3652), (4792, 3652)]
+        + [(4792, 4813), (3910, 4813), (3910, 4773), (3615, 4773)]
+    ),
+  ])
+
+  model = remodel(floor, 150)
+  expect not model.neighbours_of(:room(1)).has(:room(4))
+  expect model.neighbours_of(:room(each(1, 4))).has(:void(1))
+  expect messages(floor, :void)[1].starts_with("void V2")
 }

@@ -1,20 +1,21 @@
 // Chooses the line that each edge should move to, so that rooms meet along straight, shared walls.
 import ./geometry { Span, Tolerance }
 import ./pairs { Pair }
+import ./restraints { Slacks }
 import ./shape { Shape, edges_of }
 import ./sweep { Edge, EdgeId }
 
-// Returns a position for every edge of these shapes. Those that are pinned stay where they are.
+// Returns a position for every edge of these shapes.
 pub fn choose_lines(
   shapes: [Shape],
   pairs: [Pair],
   tolerance: Tolerance,
-  pinned: Set<EdgeId>,
+  slacks: Slacks,
 ) -> Map<Edge, Int> {
   claim every edge, at in result { (at - edge.at).abs() <= tolerance }
 
   var lines = Lines { tolerance }
-  for edge in edges_of(shapes) { lines.add(edge, pinned.has(edge.id)) }
+  for edge in edges_of(shapes) { lines.add(edge, slacks.get(edge.id) else tolerance) }
 
   // If the tolerance can't close every gap, the longest walls win.
   var closed = List<Pair>()
@@ -26,8 +27,8 @@ pub fn choose_lines(
   // line too. Otherwise a crossing would keep a speck of void or overlap, and a facade a tiny step.
   unaligned = lines.positions()
   for (first, second) in edges_across_junctions(shapes, closed) {
-    // A pinned edge would draw the other wall to it, however long that is.
-    if pinned.has(first.id) or pinned.has(second.id) { continue }
+    // A restrained edge would draw the other wall to it, however long that is.
+    if slacks.has(first.id) or slacks.has(second.id) { continue }
     if (unaligned[first] - unaligned[second]).abs() <= tolerance { lines.align(first, second) }
   }
 
@@ -58,8 +59,9 @@ type Lines { tolerance: Tolerance, lines: List<Line> = [], line_of: Map<Edge, In
     every edge in line.edges { can_reach(edge, line.reach, @tolerance) }
   }
 
-fn Lines.add(edit self, edge: Edge, is_pinned: Bool) {
-  slack = if is_pinned { 0 } else { @tolerance }
+fn Lines.add(edit self, edge: Edge, slack: Int) {
+  require 0 <= slack <= @tolerance
+
   @lines.push(Line { edges: [edge], reach: Span { low: edge.at - slack, high: edge.at + slack } })
   @line_of[edge] = @lines.size - 1
 }

@@ -3,8 +3,8 @@ import ./drawing { box, outline, survey, true_layout, with_notches }
 import ./pairs { facing_pairs }
 
 // The lines chosen for each box: its west, south, east and north.
-fn lines_for(shapes: [Shape], pinned: [EdgeId] = []) -> List<List<Int>> {
-  chosen = choose_lines(shapes, facing_pairs(edges_of(shapes), 300), 150, Set.of(pinned))
+fn lines_for(shapes: [Shape], slacks: [(EdgeId, Int)] = []) -> List<List<Int>> {
+  chosen = choose_lines(shapes, facing_pairs(edges_of(shapes), 300), 150, Map.of_pairs(slacks))
   List.filled_by(shapes.size, room => shapes[room].edges(room).map(edge => chosen[edge]))
 }
 
@@ -14,10 +14,11 @@ test "facing edges meet halfway" {
     == [[0, 0, 4000 + gap / 2, 3000], [4000 + gap / 2, 0, 8000, 3000]]
 }
 
-test "a pinned edge is met where it is" {
+test "a restrained edge is met as far out as it may go" {
+  slack = each(0, 20)
   east = EdgeId { room: 0, ring: 0, index: 2 }
-  expect lines_for([box(0, 0, 4000, 3000), box(4100, 0, 8000, 3000)], [east])
-    == [[0, 0, 4000, 3000], [4000, 0, 8000, 3000]]
+  expect lines_for([box(0, 0, 4000, 3000), box(4100, 0, 8000, 3000)], [(east, slack)])
+    == [[0, 0, 4000 + slack, 3000], [4000 + slack, 0, 8000, 3000]]
 }
 
 test "a facade loses a step that's within the tolerance, and keeps a larger one" {
@@ -93,7 +94,7 @@ test "on a notched storey, every wall gets a line, which is inside it if that ca
   for (least, most) in [(40, 60), (0, 1), (0, 100)] {
     shapes = with_notches(survey(layout, least, most, edit rng), edit rng)
     pairs = facing_pairs(edges_of(shapes), 300)
-    chosen = choose_lines(shapes, pairs, 150, Set())
+    chosen = choose_lines(shapes, pairs, 150, Map())
 
     // No notch is longer than this, so these are the walls themselves.
     for pair in pairs.filter(each => each.span.length() > 300) {

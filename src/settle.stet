@@ -3,6 +3,7 @@ import ./geometry { Point, Span, Tolerance }
 import ./lines { choose_lines }
 import ./overlaps { Overlaps, find_overlaps }
 import ./pairs { Pair, are_opposite, facing_pairs }
+import ./restraints { Restraints }
 import ./ring { Ring }
 import ./shape { Shape, edges_of, is_edge_of }
 import ./sweep { Edge, EdgeId }
@@ -55,17 +56,20 @@ pub fn settle(drawn: [Shape], tolerance: Tolerance) -> Settlement {
   pairs = facing_pairs(edges_of(drawn), 2 * tolerance)
   drawn_overlaps = find_overlaps(drawn)
 
-  // Each round pins at least one more edge, and the drawing itself has no conflicts, so this ends.
-  var pinned = Set<EdgeId>()
+  // Each round holds an edge further back, and the drawing itself has no conflicts, so this ends.
+  var restraints = Restraints(pairs, tolerance)
   loop {
-    lines = choose_lines(drawn, pairs, tolerance, pinned)
+    lines = choose_lines(drawn, pairs, tolerance, restraints.slacks)
     moved = List.filled_by(drawn.size, room => move_edges(drawn[room], room, lines))
     conflicts = conflicts_in(moved, drawn_overlaps)
     if conflicts.is_empty() {
       return Settlement { shapes: moved, partners: partners_of(pairs, moved) }
     }
 
-    for conflict in conflicts { pinned.add(edge_to_pin(conflict, drawn, lines)) }
+    for conflict in conflicts {
+      edges = conflict.rooms.flat_map(room => drawn[room].edges(room))
+      restraints.hold_back(edges, conflict.place, lines)
+    }
   }
 }
 
@@ -118,17 +122,4 @@ fn conflicts_in(moved: [Shape], drawn_overlaps: Overlaps) -> List<Conflict> {
   }
 
   conflicts
-}
-
-// Of the edges that moved, this is the one that passed nearest to the conflict. A short edge is
-// preferred, because pinning it disturbs less wall.
-fn edge_to_pin(conflict: Conflict, drawn: [Shape], lines: Map<Edge, Int>) -> EdgeId {
-  suspects =
-    conflict.rooms.flat_map(room => drawn[room].edges(room)).filter(edge => lines[edge] != edge.at)
-  nearest = suspects.min_by(edge => {
-    swept = edge.axis.rect(Span.between(edge.at, lines[edge]), edge.span)
-    (swept.distance_to(conflict.place), edge.span.length())
-  }) else panic("a conflict comes from an edge that moved")
-
-  nearest.id
 }
