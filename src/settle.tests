@@ -44,6 +44,29 @@ test "a partition's line keeps to its middle, though it runs on as a stub" {
     == [box(0, 0, 4050, 3050), box(4050, 0, 8100, 3050)]
 }
 
+test "corners that overlap by a speck aren't pulled further into each other" {
+  drawn = [
+    outline([(5, 8), (2696, 8), (2696, 261), (2988, 261), (2988, 2987), (5, 2987)]),
+    box(-16, 2984, 3012, 5986),
+    box(2984, 16, 5995, 3007),
+    outline([(3012, 2997), (5708, 2997), (5708, 3290), (5994, 3290), (5994, 6006), (3012, 6006)]),
+  ]
+  expect find_overlaps(settle(drawn, 150).shapes).is_empty()
+}
+
+test "rooms that are parted in one place don't come to overlap in another" {
+  drawn = [
+    outline([(-12, 2), (3003, 2), (3003, 2851), (2739, 2851), (2739, 3018), (-12, 3018)]),
+    outline(
+      [(3, 3273), (119, 3273), (119, 2998), (2759, 2998), (2759, 3033), (2983, 3033)]
+        + [(2983, 6002), (3, 6002)]
+    ),
+    box(3001, 14, 5987, 3015),
+    box(3002, 2990, 5985, 5982),
+  ]
+  expect find_overlaps(settle(drawn, 150).shapes).is_empty()
+}
+
 test "a roughly surveyed storey closes up, with no void or overlap" (seed: u64) {
   var rng = random.new(seed)
   layout = true_layout(edit rng)
