@@ -95,6 +95,24 @@ test "edges that face no room are lined up where most of their length was drawn"
   }
 }
 
+test "an overlap that's left was drawn there, and is no deeper than the survey's error" (
+  seed: u64,
+) {
+  var rng = random.new(seed)
+  layout = true_layout(edit rng)
+  for error in [2, 20, 50] {
+    drawn = with_notches(survey(layout, -error, error, edit rng), edit rng)
+    left = find_overlaps(settle(drawn, 150).shapes)
+    expect left.all((rooms, region) => region.patches.all(patch => {
+      min(patch.x.length(), patch.y.length()) <= 2 * error and any x in patch.x.low..patch.x.high {
+        any y in patch.y.low..patch.y.high {
+          covers(drawn[rooms.0], x, y) and covers(drawn[rooms.1], x, y)
+        }
+      }
+    }))
+  }
+}
+
 test "nothing moves at a tolerance of 0" (sketches: List<Sketch>) {
   drawn = sketches.map(sketch => sketch.shape())
   expect settle(drawn, 0).shapes == drawn
