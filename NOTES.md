@@ -3,9 +3,9 @@
 ## Open questions
 - **What is "the tolerance"?** SPEC.md gives no figure. It's taken to be how far an edge may move to reach the line of its wall: 150 mm, unless the user gives another. So the thickest wall that can be inferred is twice the tolerance, and a modelled area runs to the lines of the walls, not to their faces.
 - **What does a wall beside a void face?** A side has to face one space or the outside, so a void is a space of its own, with no department.
-- **What if two rooms overlap by more than the tolerance can mend?** Both are kept, and the overlap is reported. No wall is written along the ground that both claim, since its side would face two spaces.
+- **What if two rooms overlap by more than the tolerance can mend?** Both are kept, and the overlap is reported. No wall is written along the ground that both claim, since its side would face two spaces. Their edges still go to meet other rooms, so that overlap may grow.
 - **Should a notch for a column pull a wall's line into a room?** It does, if that's the only way to close the notch within the tolerance. A 100 mm wall that's 300 mm thick at a notch gets its line 150 mm from the straight face, so the notched room gives up a strip 50 mm wide, which its account lists. The alternative is to keep the line in the wall, and report each such notch as a gap or a void. That's what happens to a notch that's too deep to close.
-- **Must every wall be closed that could be?** Edges are held back one at a time, and a choice is never undone. So where notches crowd both ends of a wall, it can be left open, and reported as a gap or a void. That happens to about 1 in 40,000 heavily notched generated storeys. The alternative is a much slower search.
+- **Must every wall be closed that could be?** Edges are held back one at a time, and a choice is never undone. So where notches crowd both ends of a wall, it can be left open, and reported as a gap or a void. That happens to about 1 in 20,000 heavily notched generated storeys. The alternative is a much slower search.
 
 ## Rules that must always hold
 1. Every wall segment has exactly two sides, and each faces one space or the outside.
@@ -21,7 +21,7 @@
 - Walls that are lined up may have no position that's inside them all. Their line then takes the middle of most of their length, as far as the tolerance allows.
 - If one line can't close every gap along it, the longest are closed first.
 - Walls that leave a shared wall on opposite sides, within the tolerance of each other, are lined up. That also takes steps out of a facade, as long as they add up to no more than the tolerance. Other outer edges stay where they were drawn. No wall is lined up with an edge that has been held back.
-- Edges are held back if moving them would collapse a room or make a new overlap. Those of nearby notches and steps, up to twice the tolerance long, are put back where they were drawn first. Longer ones give way a little at a time.
+- Edges are held back if moving them would collapse a room or make an overlap that's new or deeper. Those of nearby notches and steps, up to twice the tolerance long, are put back where they were drawn first. Longer ones give way a little at a time.
 - A move's reason names the rooms whose facing edges it went to meet, even if no wall is left between them. Any other move is put down to keeping a wall straight.
 - Where these rules tie, the order of the rooms and corners in the plan can decide. The same plan always gives the same model.
 - A room's edges never pair with each other, so a notch around a column or a stub wall is left as a void, or as outside, unless it's closed against another room's edge.

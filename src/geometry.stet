@@ -50,6 +50,13 @@ pub data Rect { x: Span, y: Span }
 
 pub fn Rect.area(self) -> Area { i128(@x.length()) * @y.length() }
 
+// The shorter of its two sides.
+pub fn Rect.breadth(self) -> Int { min(@x.length(), @y.length()) }
+
+pub fn Rect.middle(self) -> Point { Point { x: @x.middle(), y: @y.middle() } }
+
+pub fn Rect.overlaps(self, other: Rect) -> Bool { @x.overlaps(other.x) and @y.overlaps(other.y) }
+
 // The square millimetre is the one to the north-east of the point.
 pub spec fn Rect.has_square(self, square: Point) -> Bool {
   @x.low <= square.x < @x.high and @y.low <= square.y < @y.high
@@ -82,7 +89,7 @@ pub fn Region.area(self) -> Area { @patches.sum(patch => patch.area()) }
 // A point in the region, to tell a reader where to look.
 pub fn Region.place(self) -> Point {
   largest = @patches.max_by(patch => patch.area()) else panic("a region has a patch")
-  Point { x: largest.x.middle(), y: largest.y.middle() }
+  largest.middle()
 }
 
 expect Axis.y.point(1, 2) == Point { x: 2, y: 1 }

@@ -1,5 +1,5 @@
 // Moves the edges of a floor's rooms onto the lines of their walls.
-import ./geometry { Point, Span, Tolerance }
+import ./geometry { Point, Region, Span, Tolerance }
 import ./lines { choose_lines }
 import ./overlaps { Overlaps, find_overlaps }
 import ./pairs { Pair, are_opposite, facing_pairs }
@@ -61,7 +61,7 @@ pub fn settle(drawn: [Shape], tolerance: Tolerance) -> Settlement {
   loop {
     lines = choose_lines(drawn, pairs, tolerance, restraints.slacks)
     moved = List.filled_by(drawn.size, room => move_edges(drawn[room], room, lines))
-    conflicts = conflicts_in(moved, drawn_overlaps)
+    conflicts = conflicts_in(moved, drawn_overlaps, tolerance)
     if conflicts.is_empty() {
       return Settlement { shapes: moved, partners: partners_of(pairs, moved) }
     }
@@ -103,7 +103,7 @@ fn move_edges(shape: Shape, room: Int, lines: Map<Edge, Int>) -> Shape {
   Shape { rings }
 }
 
-fn conflicts_in(moved: [Shape], drawn_overlaps: Overlaps) -> List<Conflict> {
+fn conflicts_in(moved: [Shape], drawn_overlaps: Overlaps, tolerance: Tolerance) -> List<Conflict> {
   claim if result.is_empty() {
     every rooms, _ in find_overlaps(moved) { drawn_overlaps.has(rooms) }
   }
@@ -116,10 +116,28 @@ fn conflicts_in(moved: [Shape], drawn_overlaps: Overlaps) -> List<Conflict> {
   if not conflicts.is_empty() { return conflicts }  // Only sound shapes can be tried for overlaps.
 
   for (first, second), region in find_overlaps(moved) {
-    if not drawn_overlaps.has((first, second)) {
-      conflicts.push(Conflict { rooms: [first, second], place: region.place() })
+    if worsening(drawn_overlaps.get((first, second)), region, tolerance) is some(place) {
+      conflicts.push(Conflict { rooms: [first, second], place })
     }
   }
 
   conflicts
+}
+
+// Returns a place where the overlap of two rooms is new, or deeper than it was drawn. It may get
+// longer, as both rooms go to meet a third.
+fn worsening(drawn: Region?, moved: Region, tolerance: Tolerance) -> Point? {
+  claim if drawn is none { result is not none }
+
+  before = drawn else return moved.place()
+
+  // What's too deep to mend will be reported, and shouldn't cost its rooms their other walls.
+  if before.patches.any(patch => patch.breadth() > 2 * tolerance) { return none }
+
+  worse = try moved.patches.first_where(patch => {
+    not before.patches.any(earlier => earlier.overlaps(patch))
+      or before.patches.all(earlier => earlier.breadth() < patch.breadth())
+  })
+
+  worse.middle()
 }

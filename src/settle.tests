@@ -67,6 +67,11 @@ test "rooms that are parted in one place don't come to overlap in another" {
   expect find_overlaps(settle(drawn, 150).shapes).is_empty()
 }
 
+test "rooms that overlap too far to be parted still meet their corridor" {
+  drawn = [box(0, 0, 5000, 3000), box(each(0, 4000), 0, 8000, 3000), box(0, 3300, 8000, 5000)]
+  expect settle(drawn, 150).shapes[each(0, 1)].bounds().y.high == 3150
+}
+
 test "a roughly surveyed storey closes up, with no void or overlap" (seed: u64) {
   var rng = random.new(seed)
   layout = true_layout(edit rng)
