@@ -20,6 +20,21 @@ test "a thin room isn't squeezed out to close a gap" {
   expect Ground(edges_of(settled)).voids.is_empty()
 }
 
+test "a room isn't pinched in two" {
+  necked = outline(
+    [(0, 0), (3100, 0), (3100, 3000), (6000, 3000), (6000, 6000), (2900, 6000)]
+      + [(2900, 3000), (0, 3000)]
+  )
+  settled = settle([necked, box(2900, 0, 6000, 2000), box(0, 4000, 3100, 6000)], 150).shapes[0]
+  expect any x in 2900..3100 { covers(settled, x, 2999) and covers(settled, x, 3000) }
+}
+
+test "a riser isn't turned inside out" {
+  drawn = [box(-200, 50, -100, 150), box(-3000, -3000, -150, 150), box(50, -3000, 3000, 0)]
+  expect settle(drawn, 150).shapes[0].edges(0).map(edge => edge.heading())
+    == [:west, :south, :east, :north]
+}
+
 test "a small step in an edge is taken into the wall" {
   stepped = outline([(0, 0), (4000, 0), (4000, 2000), (3980, 2000), (3980, 3000), (0, 3000)])
   expect settle([stepped, box(4100, 0, 8000, 3000)], 150).shapes[0].area() == 4050 * 3000
