@@ -1,6 +1,6 @@
 import random
 import ./drawing {
-  Sketch, box, covers, outline, sheet_high, sheet_low, survey, true_layout, with_holes,
+  Form, Sketch, box, covers, outline, sheet_high, sheet_low, survey, true_layout, with_holes,
   with_notches,
 }
 import ./ground { Ground }
@@ -156,6 +156,43 @@ test "no room vanishes, and rooms drawn apart stay apart" (
     expect shape.area() > 0
     for other in 0..room {
       if overlap(shape, settled[other]) { expect overlap(drawn[room], drawn[other]) }
+    }
+  }
+}
+
+// Whether one could walk from any part of it to any other. Its lines cut it into a grid of cells.
+fn is_one_piece(shape: Shape) -> Bool {
+  lines = Set.of(shape.rings.flat_map(ring => ring.lines)).keys().sorted()
+  var unvisited = Set<(Int, Int)>()
+  for column, x in lines {
+    for row, y in lines {
+      if covers(shape, x, y) { unvisited.add((column, row)) }
+    }
+  }
+
+  var front = copy unvisited.keys()[..1]
+  while front.pop() is some((x, y)) {
+    if not unvisited.has((x, y)) { continue }
+    _ = unvisited.swap_remove((x, y))
+    front.extend([(x - 1, y), (x + 1, y), (x, y - 1), (x, y + 1)])
+  }
+
+  unvisited.is_empty()
+}
+
+test "every room stays in one piece, and the right way out" (seed: u64) {
+  var rng = random.new(seed)
+  for _ in 0..20 {
+    // The rooms are crowded, and as small as the tolerance, so edges often pass each other.
+    drawn = List.filled_by(5, _ => {
+      (x, y, width, depth) = (rng.below(8), rng.below(8), rng.between(1, 4), rng.between(1, 4))
+      forms: List<Form> = [:plain, :ell(depth, width), :cup(depth)]
+      Sketch { x, y, width, depth, form: forms[rng.below(3)] }.shape()
+    })
+
+    for room, shape in settle(drawn, 3).shapes {
+      expect is_one_piece(shape)
+      expect shape.edges(room).any(edge => edge.heading() == drawn[room].edge(edge.id).heading())
     }
   }
 }
