@@ -61,7 +61,7 @@ pub fn settle(drawn: [Shape], tolerance: Tolerance) -> Settlement {
   loop {
     lines = choose_lines(drawn, pairs, tolerance, restraints.slacks)
     moved = List.filled_by(drawn.size, room => move_edges(drawn[room], room, lines))
-    conflicts = conflicts_in(moved, drawn_overlaps, tolerance)
+    conflicts = conflicts_in(drawn, moved, drawn_overlaps, tolerance)
     if conflicts.is_empty() {
       return Settlement { shapes: moved, partners: partners_of(pairs, moved) }
     }
@@ -103,14 +103,20 @@ fn move_edges(shape: Shape, room: Int, lines: Map<Edge, Int>) -> Shape {
   Shape { rings }
 }
 
-fn conflicts_in(moved: [Shape], drawn_overlaps: Overlaps, tolerance: Tolerance) -> List<Conflict> {
+fn conflicts_in(
+  drawn: [Shape],
+  moved: [Shape],
+  drawn_overlaps: Overlaps,
+  tolerance: Tolerance,
+) -> List<Conflict> {
   claim if result.is_empty() {
     every rooms, _ in find_overlaps(moved) { drawn_overlaps.has(rooms) }
   }
 
   var conflicts = List<Conflict>()
   for room, shape in moved {
-    if shape.flaw() is some(place) { conflicts.push(Conflict { rooms: [room], place }) }
+    place = collapse(drawn[room], shape, tolerance) else continue
+    conflicts.push(Conflict { rooms: [room], place })
   }
 
   if not conflicts.is_empty() { return conflicts }  // Only sound shapes can be tried for overlaps.
@@ -122,6 +128,21 @@ fn conflicts_in(moved: [Shape], drawn_overlaps: Overlaps, tolerance: Tolerance) 
   }
 
   conflicts
+}
+
+// Returns a place where moving a room's edges has spoiled it, pinched it or turned it inside out.
+fn collapse(drawn: Shape, moved: Shape, tolerance: Tolerance) -> Point? {
+  if moved.flaw() is some(place) { return place }
+
+  is_inside_out = moved.edges(0).all(edge => {
+    edge.span.length() == 0 or edge.faces_high != drawn.edge(edge.id).faces_high
+  })
+
+  if is_inside_out { return moved.bounds().middle() }
+
+  moved.pinches().first_where(pinch => {
+    drawn.pinches().all(was => max((pinch.x - was.x).abs(), (pinch.y - was.y).abs()) > tolerance)
+  })
 }
 
 // Returns a place where the overlap of two rooms is new, or deeper than it was drawn. It may get

@@ -29,6 +29,11 @@ test "a room isn't pinched in two" {
   expect any x in 2900..3100 { covers(settled, x, 2999) and covers(settled, x, 3000) }
 }
 
+test "a room that's drawn with two corners touching still meets its neighbour" {
+  hall = with_holes(box(0, 0, 4000, 3000), [box(500, 500, 900, 900), box(900, 900, 1300, 1300)])
+  expect settle([hall, box(4300, 0, 8000, 3000)], 150).shapes[0].bounds().x.high == 4150
+}
+
 test "a riser isn't turned inside out" {
   drawn = [box(-200, 50, -100, 150), box(-3000, -3000, -150, 150), box(50, -3000, 3000, 0)]
   expect settle(drawn, 150).shapes[0].edges(0).map(edge => edge.heading())

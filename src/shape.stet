@@ -113,3 +113,9 @@ pub fn Shape.flaw(self) -> Point? {
 
   found
 }
+
+// The places where two of a sound shape's corners meet.
+pub fn Shape.pinches(self) -> List<Point> {
+  corners = @rings.flat_map(ring => ring.corners()).sorted()
+  corners.chunks_by(corner => corner).filter_map(same => same.get(1))
+}
