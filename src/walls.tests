@@ -49,6 +49,19 @@ test "a thick wall isn't given up to part two corners that would overlap by 4 mm
     == [183, 187, 191, 203]
 }
 
+test "a step that has turned round has no known thickness" {
+  walls = shared_walls([
+    outline([(0, 0), (2835, 0), (2835, 250), (2958, 250), (2958, 3000), (0, 3000)]),
+    outline(
+      [(3047, 193), (3063, 193), (3063, 0), (6000, 0), (6000, 3000), (3234, 3000)]
+        + [(3234, 2810), (3047, 2810)]
+    ),
+  ])
+
+  // The steps at y = 193 and y = 250 were both drawn facing south.
+  expect walls.filter(wall => wall.axis is :y).map(wall => wall.thickness()) == [none]
+}
+
 test "a room that's drawn twice has no walls" {
   expect walls_of([box(0, 0, 4000, 3000), box(0, 0, 4000, 3000)]).is_empty()
 }
