@@ -136,13 +136,14 @@ spec fn shows_side(name: SpaceName, side: Side, floor: Model) -> Bool {
   }
 }
 
-// A thickness is the gap that was drawn between the wall's two rooms.
+// A thickness is the gap between edges of the wall's two rooms that were drawn facing each other.
 spec fn shows_thickness(thickness: Int?, wall: Wall, tolerance: Int) -> Bool {
   (:room(first), :room(second)) = (wall.low, wall.high) else return thickness is none
   [low, high] = wall.edges else return false
+  is_gap_drawn = low.faces_high and not high.faces_high and low.at <= high.at
   low.id.room == first and high.id.room == second and match thickness {
-    some(gap) => gap == high.at - low.at and 0 <= gap <= 2 * tolerance
-    none => high.at < low.at
+    some(gap) => is_gap_drawn and gap == high.at - low.at and 0 <= gap <= 2 * tolerance
+    none => not is_gap_drawn
   }
 }
 
