@@ -26,7 +26,7 @@
 - Where these rules tie, the order of the rooms and corners in the plan can decide. The same plan always gives the same model.
 - A room's edges never pair with each other, so a notch around a column or a stub wall is left as a void, or as outside, unless it's closed against another room's edge.
 - Ground that meets the outside only at a corner is a void. If a crack leads to it, however narrow, it's outside, and is reported.
-- Rooms drawn touching share a wall of thickness 0. A wall has no known thickness if it faces the outside or a void, or its rooms were drawn overlapping.
+- Rooms drawn touching share a wall of thickness 0. A wall has no known thickness if it faces the outside or a void, its rooms were drawn overlapping, or it's a small step that turned round as the edges moved.
 - An open gap is reported if it's under 1 m wide, or at most twice the tolerance. Its walls face the outside, and so does a door in one of them.
 - A door marker's distance is measured to the ground between a wall's drawn faces and its line, along whichever axis gives more.
 - Each marker is a door of its own, even if two were drawn for one opening. A door to the outside or to a void counts as a room's door.

@@ -40,9 +40,11 @@ pub fn Wall.across_from(self, side: Side) -> Side {
   if side == @low { @high } else { @low }
 }
 
-// This is unknown if only one face was drawn, or if the two were drawn overlapping.
+// This is unknown if only one face was drawn, or if the two were drawn overlapping. So it is if one
+// is a step that has turned round, as the walls at its two ends passed each other.
 pub fn Wall.thickness(self) -> Int? {
-  if @edges is [low, high] and low.at <= high.at { high.at - low.at } else { none }
+  [low, high] = @edges else return none
+  if low.faces_high and not high.faces_high and low.at <= high.at { high.at - low.at } else { none }
 }
 
 // The ground between the wall's drawn faces and its line.
