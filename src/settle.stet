@@ -121,9 +121,18 @@ fn conflicts_in(
 
   if not conflicts.is_empty() { return conflicts }  // Only sound shapes can be tried for overlaps.
 
-  for (first, second), region in find_overlaps(moved) {
-    if worsening(drawn_overlaps.get((first, second)), region, tolerance) is some(place) {
-      conflicts.push(Conflict { rooms: [first, second], place })
+  overlap_conflicts(drawn_overlaps, find_overlaps(moved), tolerance)
+}
+
+fn overlap_conflicts(drawn: Overlaps, moved: Overlaps, tolerance: Tolerance) -> List<Conflict> {
+  claim if result.is_empty() {
+    every rooms, _ in moved { drawn.has(rooms) }
+  }
+
+  var conflicts = List<Conflict>()
+  for rooms, region in moved {
+    if worsening(drawn.get(rooms), region, tolerance) is some(place) {
+      conflicts.push(Conflict { rooms: [rooms.0, rooms.1], place })
     }
   }
 
