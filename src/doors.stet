@@ -1,6 +1,8 @@
 // Finds the wall that each door marker belongs to.
 import ./geometry { Point, Tolerance }
 import ./plan { DoorMarker }
+import ./sweep { Edge }
+import ./voids { Void }
 import ./walls { Wall }
 
 // A marker is ambiguous if its nearest walls are within the tolerance, but would connect different
@@ -24,6 +26,50 @@ spec fn is_nearest(wall: Wall, marker: Point, walls: [Wall]) -> Bool {
 spec fn has_rival(wall: Wall, marker: Point, walls: [Wall]) -> Bool {
   any other in walls {
     distance(other, marker) == distance(wall, marker) and not have_same_sides(other, wall)
+  }
+}
+
+// Someone who walks straight out through this wall, at the marker's door, crosses this edge into a
+// room, or touches one of its ends.
+spec fn is_ahead(edge: Edge, wall: Wall, marker: Point) -> Bool {
+  door = min(max(if wall.axis is :x { marker.y } else { marker.x }, wall.span.low), wall.span.high)
+  edge.axis == wall.axis
+    and edge.span.low < edge.span.high
+    and edge.span.low <= door <= edge.span.high
+    and if wall.low is :room(_) {
+      edge.at >= wall.at and not edge.faces_high
+    } else {
+      edge.at <= wall.at and edge.faces_high
+    }
+}
+
+spec fn gap_to(edge: Edge, wall: Wall) -> Int { max(edge.at - wall.at, wall.at - edge.at) }
+
+// The door would open onto the outside, or a void that isn't a shaft, and the first room ahead of
+// it is another room, which is under 1 m away or at most twice the tolerance.
+pub spec fn opens_into_gap(
+  wall: Wall,
+  marker: Point,
+  outlines: [Edge],
+  voids: [Void],
+  tolerance: Int,
+) -> Bool {
+  is_open = any side in wall.sides() {
+    match side {
+      :room(_) => false
+      :void(number) => voids.get(number) is some(void) and void.kind != :shaft
+      :outside => true
+    }
+  }
+
+  is_open and any edge in outlines {
+    gap = gap_to(edge, wall)
+    is_ahead(edge, wall, marker)
+      and not wall.sides().has(:room(edge.id.room))
+      and (gap < 1000 or gap <= 2 * tolerance)
+      and every other in outlines {
+        if is_ahead(other, wall, marker) { gap_to(other, wall) >= gap }
+      }
   }
 }
 

@@ -1,5 +1,7 @@
-import ./drawing { box }
+import ./drawing { Sketch, Slack, box, covers, floor_of, sheet_high, sheet_low }
 import ./ground { Ground }
+import ./model { Model, remodel }
+import ./plan { VoidKind, VoidMarker }
 import ./settle { settle }
 import ./shape { edges_of }
 import ./voids { explain_voids }
@@ -36,4 +38,62 @@ test "a tie is harmless if both walls connect the same spaces" {
 test "a tie beyond the tolerance is no wall, and isn't ambiguous" {
   expect door_at(3850, 2850) == "ambiguous"
   expect door_at(3849, 2849) == "no_wall"
+}
+
+// A floor with a door marker at every point, and whose voids are marked as these kinds in turn.
+fn marked_everywhere(sketches: [Sketch], kinds: [VoidKind], tolerance: Slack) -> Model {
+  var points = List<(Int, Int)>()
+  for x in sheet_low..sheet_high {
+    for y in sheet_low..sheet_high { points.push((x, y)) }
+  }
+
+  shapes = sketches.map(sketch => sketch.shape())
+  var floor = floor_of(shapes, points)
+  for number, void in remodel(floor_of(shapes), tolerance).voids.first_items(kinds.size) {
+    floor.voids.push(VoidMarker { kind: kinds[number], at: void.region.place() })
+  }
+
+  remodel(floor, tolerance)
+}
+
+// Walks out through the door a square at a time, with a foot on each side of its centre line, until
+// either foot enters a room. Every gap on a sheet is under 1 m.
+fn walks_across_gap(model: Model, wall: Wall, marker: Point) -> Bool {
+  (own, beyond, start, step) = match (wall.low, wall.high) {
+    (:room(_), :room(_)) => return false
+    (:room(_), _) => (wall.low, wall.high, wall.at, 1)
+    else => (wall.high, wall.low, wall.at - 1, -1)
+  }
+
+  if beyond is :void(void) and model.voids[void].kind == :shaft { return false }
+  door = wall.nearest_to(marker)
+  centre = if wall.axis is :x { door.y } else { door.x }
+  for pace in 0..sheet_high - sheet_low {
+    var entered = List<Int>()
+    for foot in [centre - 1, centre] {
+      here = wall.axis.point(start + step * pace, foot)
+      behind = wall.axis.point(start + step * (pace - 1), foot)
+      for room, space in model.spaces {
+        if covers(space.shape, here.x, here.y) and not covers(space.shape, behind.x, behind.y) {
+          entered.push(room)
+        }
+      }
+    }
+
+    if not entered.is_empty() { return entered.any(room => own != :room(room)) }
+  }
+
+  false
+}
+
+test "wherever a marker is, its door doesn't lead across a narrow gap to another room" (
+  sketches: [Sketch; 5],
+  kinds: List<VoidKind>,
+  tolerance: Slack,
+) {
+  model = marked_everywhere(sketches, kinds, tolerance)
+  for door in model.doors {
+    :in_wall(wall) = door.placement else continue
+    expect not walks_across_gap(model, model.walls[wall], door.marker.at)
+  }
 }

@@ -1,6 +1,6 @@
 // A floor as connected spaces, walls and doors, and the steps that make it from a drawing.
 import ./area { Area }
-import ./doors { Door, attach_doors, is_right }
+import ./doors { Door, attach_doors, is_right, opens_into_gap }
 import ./geometry { Point, Tolerance }
 import ./ground { Ground }
 import ./ledger { Ledger, Move, explain, total_change }
@@ -71,6 +71,13 @@ pub fn remodel(floor: Floor, tolerance: Tolerance) -> Model {
   claim result.doors.map(door => door.marker) == floor.doors
   claim every door in result.doors {
     is_right(door.placement, door.marker.at, result.walls, tolerance)
+  }
+
+  // No door opens into a narrow gap between two rooms, unless that's marked as a shaft.
+  claim every door in result.doors {
+    if door.placement is :in_wall(wall) {
+      not opens_into_gap(result.walls[wall], door.marker.at, outlines, result.voids, tolerance)
+    }
   }
 
   claim every space in result.spaces {
