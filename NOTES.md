@@ -7,7 +7,7 @@
 - **Should a notch for a column pull a wall's line into a room?** It does, if that's the only way to close the notch within the tolerance. A 100 mm wall that's 300 mm thick at a notch gets its line 150 mm from the straight face, so the notched room gives up a strip 50 mm wide, which its account lists. The alternative is to keep the line in the wall, and report each such notch as a gap or a void. That's what happens to a notch that's too deep to close.
 - **Must every wall be closed that could be?** Edges are held back one at a time, and a choice is never undone. So where notches crowd both ends of a wall, it can be left open, and reported as a gap or a void. That happens to about 1 in 20,000 heavily notched generated storeys. The alternative is a much slower search.
 - **Should a crack be closed, if a missing room lies behind it?** It isn't, since no two rooms' edges face each other there. The ground behind it stays outside, and is reported as an `open_void`, so it can't be marked as a shaft until the drawing is mended. The alternative is to move the crack's corners together.
-- **Should a door be attached where its real wall wasn't built?** It goes to the nearest wall that was, within the tolerance. So a door on the face of a wall that's too thick leads outside or into a void, and one in an overlap can go to a wall round the corner. The gap, void or overlap is reported, but the door isn't. The alternative is to leave such doors off, and report them.
+- **Should a door be attached where its real wall wasn't built?** It goes to the nearest wall that was, within the tolerance. So a door in an overlap can go to a wall round the corner. The overlap is reported, but the door isn't. The alternative is to leave such doors off, and report them.
 - **Should a recorded area with more than six decimal places be rounded?** The plan is refused, though a spreadsheet may well write 12.340000000000002.
 
 ## Rules that must always hold
@@ -17,6 +17,7 @@
 4. A door is never invented, and no door marker is lost: each becomes one door, or is reported.
 5. The changes listed for a room add up exactly to the change in its area.
 6. Rooms that were drawn apart never come to overlap, and no overlap or void goes unreported.
+7. No door opens into a narrow gap between two rooms, unless that's marked as a shaft.
 
 ## Other rules
 - An edge moves as a whole, so that its wall stays straight, even if only part of it faces another room.
@@ -32,7 +33,9 @@
 - Rooms drawn touching share a wall of thickness 0. A wall has no known thickness if it faces the outside or a void, its rooms were drawn overlapping, or it's a small step that turned round as the edges moved.
 - An overlap that's deeper than it's wide, such as a narrow tab, isn't mended, even within the tolerance.
 - A marker explains the whole of a shaft or structure, even a part that only a crack joins to the rest. It doesn't stop a narrow one from being closed as a wall.
-- An open gap is reported if it's under 1 m wide, or at most twice the tolerance. Its walls face the outside, and so does a door in one of them.
+- An open gap is reported if it's under 1 m wide, or at most twice the tolerance. Its walls face the outside.
+- Whether a door leads into a gap is judged from the point on its wall where it would be written. A room that only runs alongside, from that wall on, isn't ahead of it. If the door's own room and another are met at the same distance, the marker is left off.
+- A marker that's left off tries no other wall, and doesn't count as a room's door. If it's equally near to two walls between the same spaces, one that runs north is its wall.
 - A door marker's distance is measured to the ground between a wall's drawn faces and its line, along whichever axis gives more.
 - Each marker is a door of its own, even if two were drawn for one opening. A door to the outside or to a void counts as a room's door.
 - A room with no recorded area counts at its drawn area in its department's total.

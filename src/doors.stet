@@ -1,5 +1,5 @@
 // Finds the wall that each door marker belongs to.
-import ./geometry { Point, Tolerance }
+import ./geometry { Point, Tolerance, widest_gap }
 import ./plan { DoorMarker }
 import ./sweep { Edge }
 import ./voids { Void }
@@ -7,9 +7,12 @@ import ./walls { Wall }
 
 // A marker is ambiguous if its nearest walls are within the tolerance, but would connect different
 // spaces.
-pub type Placement = in_wall(Int) | no_wall | ambiguous
+pub type Placement = in_wall(Int) | no_wall | ambiguous | into_gap
 
 pub data Door { marker: DoorMarker, placement: Placement }
+
+// The floor that doors are placed on. `outlines` has the edges of the modelled rooms.
+pub data Layout { walls: [Wall], outlines: [Edge], voids: [Void], tolerance: Tolerance }
 
 fn distance(wall: Wall, marker: Point) -> Int { wall.body().distance_to(marker) }
 
@@ -47,65 +50,94 @@ spec fn gap_to(edge: Edge, wall: Wall) -> Int { max(edge.at - wall.at, wall.at -
 
 // The door would open onto the outside, or a void that isn't a shaft, and the first room ahead of
 // it is another room, which is under 1 m away or at most twice the tolerance.
-pub spec fn opens_into_gap(
-  wall: Wall,
-  marker: Point,
-  outlines: [Edge],
-  voids: [Void],
-  tolerance: Int,
-) -> Bool {
+pub spec fn opens_into_gap(wall: Wall, marker: Point, layout: Layout) -> Bool {
   is_open = any side in wall.sides() {
     match side {
       :room(_) => false
-      :void(number) => voids.get(number) is some(void) and void.kind != :shaft
+      :void(number) => layout.voids.get(number) is some(void) and void.kind != :shaft
       :outside => true
     }
   }
 
-  is_open and any edge in outlines {
+  is_open and any edge in layout.outlines {
     gap = gap_to(edge, wall)
     is_ahead(edge, wall, marker)
       and not wall.sides().has(:room(edge.id.room))
-      and (gap < 1000 or gap <= 2 * tolerance)
-      and every other in outlines {
+      and (gap < 1000 or gap <= 2 * layout.tolerance)
+      and every other in layout.outlines {
         if is_ahead(other, wall, marker) { gap_to(other, wall) >= gap }
       }
   }
 }
 
-pub spec fn is_right(placement: Placement, marker: Point, walls: [Wall], tolerance: Int) -> Bool {
+fn leads_into_gap(wall: Wall, marker: Point, layout: Layout) -> Bool {
+  claim result == opens_into_gap(wall, marker, layout)
+
+  opens_high = wall.low is :room(_)
+  (own, beyond) = if opens_high { (wall.low, wall.high) } else { (wall.high, wall.low) }
+  if beyond is :room(_) { return false }
+  if beyond is :void(void) and layout.voids[void].kind == :shaft { return false }
+
+  // The outlines are searched, and not the walls, since a room has no walls where it's overlapped.
+  door = wall.span.nearest_to(if wall.axis is :x { marker.y } else { marker.x })
+  ahead = layout.outlines.filter(edge => {
+    edge.span.low <= door <= edge.span.high
+      and edge.span.low < edge.span.high
+      and edge.axis == wall.axis
+      and edge.faces_high != opens_high
+      and if opens_high { edge.at >= wall.at } else { edge.at <= wall.at }
+  })
+
+  first = ahead.min_by(edge => (edge.at - wall.at).abs()) else return false
+  (first.at - wall.at).abs() <= widest_gap(layout.tolerance)
+    and ahead.any(edge => edge.at == first.at and own != :room(edge.id.room))
+}
+
+// This wall is within the tolerance, and no wall between other spaces is as near.
+spec fn is_wall_for(wall: Wall, marker: Point, layout: Layout) -> Bool {
+  distance(wall, marker) <= layout.tolerance
+    and is_nearest(wall, marker, layout.walls)
+    and not has_rival(wall, marker, layout.walls)
+}
+
+pub spec fn is_right(placement: Placement, marker: Point, layout: Layout) -> Bool {
+  Layout { walls, tolerance, .. } = layout
   match placement {
     :in_wall(chosen) => 0 <= chosen < walls.size
-      and distance(walls[chosen], marker) <= tolerance
-      and is_nearest(walls[chosen], marker, walls)
-      and not has_rival(walls[chosen], marker, walls)
+      and is_wall_for(walls[chosen], marker, layout)
+      and not opens_into_gap(walls[chosen], marker, layout)
     :no_wall => every wall in walls { distance(wall, marker) > tolerance }
     :ambiguous => any wall in walls {
       distance(wall, marker) <= tolerance
         and is_nearest(wall, marker, walls)
         and has_rival(wall, marker, walls)
     }
+    :into_gap => any wall in walls {
+      is_wall_for(wall, marker, layout) and opens_into_gap(wall, marker, layout)
+    }
   }
 }
 
-fn place(marker: Point, walls: [Wall], tolerance: Tolerance) -> Placement {
-  claim is_right(result, marker, walls, tolerance)
+fn place(marker: Point, layout: Layout) -> Placement {
+  claim is_right(result, marker, layout)
 
+  walls = layout.walls
   distances = walls.map(wall => distance(wall, marker))
   nearest = distances.find_min_by(each => each) else return :no_wall
-  if distances[nearest] > tolerance { return :no_wall }
+  if distances[nearest] > layout.tolerance { return :no_wall }
   for index, wall in walls {
     if distances[index] == distances[nearest] and not have_same_sides(wall, walls[nearest]) {
       return :ambiguous
     }
   }
 
+  if leads_into_gap(walls[nearest], marker, layout) { return :into_gap }
   :in_wall(nearest)
 }
 
-pub fn attach_doors(markers: [DoorMarker], walls: [Wall], tolerance: Tolerance) -> List<Door> {
+pub fn attach_doors(markers: [DoorMarker], layout: Layout) -> List<Door> {
   claim result.map(door => door.marker) == markers
-  claim every door in result { is_right(door.placement, door.marker.at, walls, tolerance) }
+  claim every door in result { is_right(door.placement, door.marker.at, layout) }
 
-  markers.map(marker => Door { marker, placement: place(marker.at, walls, tolerance) })
+  markers.map(marker => Door { marker, placement: place(marker.at, layout) })
 }

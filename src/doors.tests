@@ -1,20 +1,21 @@
-import ./drawing { Sketch, Slack, box, covers, floor_of, sheet_high, sheet_low }
-import ./ground { Ground }
+import ./drawing { Sketch, Slack, box, covers, floor_of, outline, sheet_high, sheet_low }
 import ./model { Model, remodel }
 import ./plan { VoidKind, VoidMarker }
-import ./settle { settle }
-import ./shape { edges_of }
-import ./voids { explain_voids }
-import ./walls { build_walls }
+import ./shape { Shape }
+
+// The sides that the marker's door connects, or why it has no door.
+fn door_among(drawn: [Shape], x: Int, y: Int, tolerance: Tolerance = 150) -> Text {
+  model = remodel(floor_of(drawn, [(x, y)]), tolerance)
+  placement = model.doors[0].placement
+  :in_wall(wall) = placement else return "{placement}"
+  "{model.walls[wall].low} {model.walls[wall].high}"
+}
+
+const office = box(0, 0, 4000, 3000)
 
 // Two offices with a 100 mm partition, and a corridor behind a 300 mm wall to their north.
 fn door_at(x: Int, y: Int) -> Text {
-  drawn = [box(0, 0, 4000, 3000), box(4100, 0, 7000, 3000), box(0, 3300, 7000, 5000)]
-  settled = edges_of(settle(drawn, 150).shapes)
-  ground = Ground(settled)
-  walls = build_walls(drawn, settled, ground, explain_voids(ground, []))
-  placement = place(Point { x, y }, walls, 150)
-  if placement is :in_wall(wall) { "{walls[wall].low} {walls[wall].high}" } else { "{placement}" }
+  door_among([office, box(4100, 0, 7000, 3000), box(0, 3300, 7000, 5000)], x, y)
 }
 
 test "a marker attaches from inside a wall, or from within the tolerance of either face" {
@@ -38,6 +39,40 @@ test "a tie is harmless if both walls connect the same spaces" {
 test "a tie beyond the tolerance is no wall, and isn't ambiguous" {
   expect door_at(3850, 2850) == "ambiguous"
   expect door_at(3849, 2849) == "no_wall"
+}
+
+test "a gap is measured between the modelled outlines" {
+  // The office's east edge goes 50 mm out, to share a wall with the second room.
+  drawn = [office, box(4100, 2000, 8000, 3000)]
+  expect door_among(drawn + [box(5049, 0, 8000, 1000)], 4000, 500) == "into_gap"
+  expect door_among(drawn + [box(5050, 0, 8000, 1000)], 4000, 500) == "room(0) outside"
+}
+
+test "a gap of 1 m or more is narrow if it's at most twice the tolerance" {
+  // The room on the far side is drawn twice, so it has no walls.
+  drawn = [office, box(5200, 3000, 9000, 6000), box(5200, 3000, 9000, 6000)]
+  expect door_among(drawn, 4000, 3000, 600) == "into_gap"
+  expect door_among(drawn, 4000, 3000, 599) == "room(0) outside"
+}
+
+test "a door may face its own room, even with another room close behind" {
+  slotted = outline(
+    [(0, 0), (4800, 0), (4800, 3000), (4400, 3000), (4400, 1000), (4000, 1000), (4000, 3000)]
+      + [(0, 3000)]
+  )
+  expect door_among([slotted, box(4800, 0, 8000, 3000)], 4000, 2000) == "room(0) outside"
+}
+
+test "a door in its room's inner corner is judged by what's ahead, and not by what's beside it" {
+  ell = outline([(0, 0), (8000, 0), (8000, 1000), (4000, 1000), (4000, 3000), (0, 3000)])
+  expect door_among([ell], 4000, 1000) == "room(0) outside"
+  expect door_among([ell, box(4400, 1000, 8000, 3000)], 4000, 1000) == "into_gap"
+}
+
+test "a marker that's left off tries no other wall" {
+  drawn = [office, box(4340, 0, 8000, 3000)]
+  expect door_among(drawn, each(4000, 4340), 100) == "into_gap"
+  expect door_among(drawn, 3900, 0) == "outside room(0)"
 }
 
 // A floor with a door marker at every point, and whose voids are marked as these kinds in turn.
@@ -86,14 +121,16 @@ fn walks_across_gap(model: Model, wall: Wall, marker: Point) -> Bool {
   false
 }
 
-test "wherever a marker is, its door doesn't lead across a narrow gap to another room" (
+test "wherever a marker is, it's left off just if its door would lead across a narrow gap" (
   sketches: [Sketch; 5],
   kinds: List<VoidKind>,
   tolerance: Slack,
 ) {
   model = marked_everywhere(sketches, kinds, tolerance)
-  for door in model.doors {
-    :in_wall(wall) = door.placement else continue
-    expect not walks_across_gap(model, model.walls[wall], door.marker.at)
+  for Door { marker, placement } in model.doors {
+    if placement is :no_wall | :ambiguous { continue }
+    wall = model.walls.min_by(each => distance(each, marker.at)) else panic("a wall is near")
+    expect (placement is :into_gap) == walks_across_gap(model, wall, marker.at)
+    if placement is :in_wall(chosen) { expect model.walls[chosen] == wall }
   }
 }

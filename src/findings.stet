@@ -1,6 +1,6 @@
 // What someone should look at before they trust a floor's model.
 import ./area { Area, in_square_metres }
-import ./geometry { Point }
+import ./geometry { Point, widest_gap }
 import ./model { Model }
 import ./overlaps { find_overlaps }
 import ./pairs { facing_pairs }
@@ -30,9 +30,6 @@ pub data Finding {
 
 // A record that was rounded to a tenth of a square metre can be out by this much.
 const rounding_allowance = 50_000
-
-// Open ground that's narrower than this, between two rooms, is likelier a wall than a yard.
-const narrowest_yard = 1000
 
 spec fn is_reported(kind: Kind, id: Text, findings: [Finding]) -> Bool {
   any finding in findings { finding.kind == kind and finding.ids == [id] }
@@ -140,7 +137,7 @@ fn stray_void_markers(model: Model, pockets: [Pocket]) -> List<Finding> {
 fn gaps(model: Model) -> List<Finding> {
   edges = edges_of(model.spaces.map(space => space.shape))
   var found = List<Finding>()
-  for pair in facing_pairs(edges, max(narrowest_yard - 1, 2 * model.tolerance)) {
+  for pair in facing_pairs(edges, widest_gap(model.tolerance)) {
     at = pair.low.axis.point(pair.body().middle(), pair.span.middle())
     if not model.is_outside(at) { continue }
     ids = [pair.low, pair.high].map(edge => model.spaces[edge.id.room].room.id)
@@ -171,6 +168,7 @@ fn stray_doors(model: Model) -> List<Finding> {
       :in_wall(_) => continue
       :no_wall => "no wall is within {model.tolerance} mm"
       :ambiguous => "it's equally near to different walls"
+      :into_gap => "it would lead into a gap between rooms"
     }
 
     message = "door {door.marker.id} at {door.marker.at} isn't attached: {why}"

@@ -7,6 +7,12 @@ pub const max_length = 1_000_000_000_000
 // How far an edge may move.
 pub type Tolerance = Int where 0 <= it <= max_length
 
+// Open ground that's narrower than this, between two rooms, is likelier a wall than a yard.
+const narrowest_yard = 1000
+
+// The widest ground between two rooms that may be a wall that wasn't closed.
+pub fn widest_gap(tolerance: Tolerance) -> Int { max(narrowest_yard - 1, 2 * tolerance) }
+
 pub data Point { x: Int, y: Int }
 
 pub Point is Ordered

@@ -34,10 +34,11 @@ test "a tolerance that's too small for the wall leaves findings, and exits with 
     expect run_command("plan.json --tolerance 50").exit_code == 0
     strict = run_command("plan.json -t 49")
     expect strict.exit_code == 1
-    expect strict.stdout.lines()[..3] == [
-      "Floor G: 2 rooms, 8 walls, 2 doors, 2 findings",
+    expect strict.stdout.lines()[..4] == [
+      "Floor G: 2 rooms, 8 walls, 1 door, 3 findings",
       "  ! a gap of 100 mm is left open between rooms G.01 and G.02 near (4050, 1495)",
       "  ! room G.02 has no door",
+      "  ! door D2 at (4040, 1500) isn't attached: it would lead into a gap between rooms",
     ]
 
     expect run_command("plan.json -t -1").exit_code == 2

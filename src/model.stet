@@ -1,6 +1,6 @@
 // A floor as connected spaces, walls and doors, and the steps that make it from a drawing.
 import ./area { Area }
-import ./doors { Door, attach_doors, is_right, opens_into_gap }
+import ./doors { Door, Layout, attach_doors, is_right, opens_into_gap }
 import ./geometry { Point, Tolerance }
 import ./ground { Ground }
 import ./ledger { Ledger, Move, explain, total_change }
@@ -68,15 +68,14 @@ pub fn remodel(floor: Floor, tolerance: Tolerance) -> Model {
 
   claim every edge in outlines { is_walled(edge, result.walls, result.ground) }
 
+  spec finished = Layout { walls: result.walls, outlines, voids: result.voids, tolerance }
   claim result.doors.map(door => door.marker) == floor.doors
-  claim every door in result.doors {
-    is_right(door.placement, door.marker.at, result.walls, tolerance)
-  }
+  claim every door in result.doors { is_right(door.placement, door.marker.at, finished) }
 
   // No door opens into a narrow gap between two rooms, unless that's marked as a shaft.
   claim every door in result.doors {
     if door.placement is :in_wall(wall) {
-      not opens_into_gap(result.walls[wall], door.marker.at, outlines, result.voids, tolerance)
+      not opens_into_gap(result.walls[wall], door.marker.at, finished)
     }
   }
 
@@ -103,7 +102,7 @@ pub fn remodel(floor: Floor, tolerance: Tolerance) -> Model {
     faces_are_near(wall, drawn, settled, edges, tolerance)
   }
 
-  doors = attach_doors(floor.doors, walls, tolerance)
+  doors = attach_doors(floor.doors, Layout { walls, outlines: edges, voids, tolerance })
   boundaries = boundaries_of(walls, doors)
   Model {
     id: floor.id,
