@@ -157,3 +157,18 @@ test "a narrow void between two rooms has a door only if it's a shaft" with scen
       == ["Floor G: 2 rooms, 12 walls, 2 doors, 0 findings"]
   })
 }
+
+test "a door in an overlap doesn't go round the corner" with scenarios {
+  rooms = [room_a, box_json("B", 3000, 0, 8000, 3000)]
+  doors = ["4000, 100", "4100, 100", "4101, 100", "3500, 1500"]
+  with_tool(() => {
+    expect summary_of(floor_json(rooms, doors)) == [
+      "Floor G: 2 rooms, 6 walls, 1 door, 5 findings",
+      "  ! rooms A and B overlap by 3.00 m² near (3500, 1500), so no wall is written there",
+      "  ! room A has no door",
+      "  ! door D1 at (4000, 100) isn't attached: it's where rooms overlap",
+      "  ! door D2 at (4100, 100) isn't attached: it's where rooms overlap",
+      "  ! door D4 at (3500, 1500) isn't attached: no wall is within 150 mm",
+    ]
+  })
+}
