@@ -134,3 +134,24 @@ test "wherever a marker is, it's left off just if its door would lead across a n
     if placement is :in_wall(chosen) { expect model.walls[chosen] == wall }
   }
 }
+
+// Whether two rooms cover a square that's at least as near to the marker as this wall is.
+fn is_by_overlap(model: Model, wall: Wall, marker: Point) -> Bool {
+  reach = distance(wall, marker)
+  any x in marker.x - reach - 1..=marker.x + reach {
+    any y in marker.y - reach - 1..=marker.y + reach {
+      model.spaces.count(space => covers(space.shape, x, y)) >= 2
+    }
+  }
+}
+
+test "wherever a marker is, its door's wall is nearer than any overlap" (
+  sketches: [Sketch; 5],
+  tolerance: Slack,
+) {
+  model = marked_everywhere(sketches, [], tolerance)
+  for door in model.doors {
+    :in_wall(wall) = door.placement else continue
+    expect not is_by_overlap(model, model.walls[wall], door.marker.at)
+  }
+}

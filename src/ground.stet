@@ -269,3 +269,12 @@ pub fn Ground.cover_of(self, strip: Rect) -> Cover {
   if strip.x.high > cell.x.high or strip.y.high > band.y.high { panic("a strip lies in one cell") }
   cell.cover
 }
+
+// Some square that two rooms claim is within this distance of the point, along both axes.
+pub spec fn Ground.is_disputed_within(self, reach: Int, point: Point) -> Bool {
+  any square: Point {
+    point.x - reach - 1 <= square.x <= point.x + reach
+      and point.y - reach - 1 <= square.y <= point.y + reach
+      and @cover_at(square) is :disputed
+  }
+}

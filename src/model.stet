@@ -79,6 +79,14 @@ pub fn remodel(floor: Floor, tolerance: Tolerance) -> Model {
     }
   }
 
+  // A door's wall is nearer to its marker than any ground that two rooms claim.
+  claim every door in result.doors {
+    if door.placement is :in_wall(wall) {
+      reach = result.walls[wall].body().distance_to(door.marker.at)
+      not result.ground.is_disputed_within(reach, door.marker.at)
+    }
+  }
+
   claim every space in result.spaces {
     (space.room.recorded_area else space.room.shape.area())
         + space.record_difference()
