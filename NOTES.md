@@ -7,7 +7,6 @@
 - **Should a notch for a column pull a wall's line into a room?** It does, if that's the only way to close the notch within the tolerance. A 100 mm wall that's 300 mm thick at a notch gets its line 150 mm from the straight face, so the notched room gives up a strip 50 mm wide, which its account lists. The alternative is to keep the line in the wall, and report each such notch as a gap or a void. That's what happens to a notch that's too deep to close.
 - **Must every wall be closed that could be?** Edges are held back one at a time, and a choice is never undone. So where notches crowd both ends of a wall, it can be left open, and reported as a gap or a void. That happens to about 1 in 20,000 heavily notched generated storeys. The alternative is a much slower search.
 - **Should a crack be closed, if a missing room lies behind it?** It isn't, since no two rooms' edges face each other there. The ground behind it stays outside, and is reported as an `open_void`, so it can't be marked as a shaft until the drawing is mended. The alternative is to move the crack's corners together.
-- **Should a door be attached where its real wall wasn't built?** It goes to the nearest wall that was, within the tolerance. So a door in an overlap can go to a wall round the corner. The overlap is reported, but the door isn't. The alternative is to leave such doors off, and report them.
 - **Should a recorded area with more than six decimal places be rounded?** The plan is refused, though a spreadsheet may well write 12.340000000000002.
 
 ## Rules that must always hold

@@ -1,5 +1,6 @@
 // Finds the wall that each door marker belongs to.
 import ./geometry { Point, Tolerance, widest_gap }
+import ./ground { Ground }
 import ./plan { DoorMarker }
 import ./sweep { Edge }
 import ./voids { Void }
@@ -7,12 +8,18 @@ import ./walls { Wall }
 
 // A marker is ambiguous if its nearest walls are within the tolerance, but would connect different
 // spaces.
-pub type Placement = in_wall(Int) | no_wall | ambiguous | into_gap
+pub type Placement = in_wall(Int) | no_wall | ambiguous | in_overlap | into_gap
 
 pub data Door { marker: DoorMarker, placement: Placement }
 
 // The floor that doors are placed on. `outlines` has the edges of the modelled rooms.
-pub data Layout { walls: [Wall], outlines: [Edge], voids: [Void], tolerance: Tolerance }
+pub data Layout {
+  walls: [Wall],
+  outlines: [Edge],
+  ground: read Ground,
+  voids: [Void],
+  tolerance: Tolerance,
+}
 
 fn distance(wall: Wall, marker: Point) -> Int { wall.body().distance_to(marker) }
 
@@ -93,6 +100,11 @@ fn leads_into_gap(wall: Wall, marker: Point, layout: Layout) -> Bool {
     and ahead.any(edge => edge.at == first.at and own != :room(edge.id.room))
 }
 
+// The marker's real wall may be one that wasn't built, along the ground that two rooms claim.
+spec fn is_in_overlap(wall: Wall, marker: Point, layout: Layout) -> Bool {
+  layout.ground.is_disputed_within(distance(wall, marker), marker)
+}
+
 // This wall is within the tolerance, and no wall between other spaces is as near.
 spec fn is_wall_for(wall: Wall, marker: Point, layout: Layout) -> Bool {
   distance(wall, marker) <= layout.tolerance
@@ -105,6 +117,7 @@ pub spec fn is_right(placement: Placement, marker: Point, layout: Layout) -> Boo
   match placement {
     :in_wall(chosen) => 0 <= chosen < walls.size
       and is_wall_for(walls[chosen], marker, layout)
+      and not is_in_overlap(walls[chosen], marker, layout)
       and not opens_into_gap(walls[chosen], marker, layout)
     :no_wall => every wall in walls { distance(wall, marker) > tolerance }
     :ambiguous => any wall in walls {
@@ -112,8 +125,13 @@ pub spec fn is_right(placement: Placement, marker: Point, layout: Layout) -> Boo
         and is_nearest(wall, marker, walls)
         and has_rival(wall, marker, walls)
     }
+    :in_overlap => any wall in walls {
+      is_wall_for(wall, marker, layout) and is_in_overlap(wall, marker, layout)
+    }
     :into_gap => any wall in walls {
-      is_wall_for(wall, marker, layout) and opens_into_gap(wall, marker, layout)
+      is_wall_for(wall, marker, layout)
+        and not is_in_overlap(wall, marker, layout)
+        and opens_into_gap(wall, marker, layout)
     }
   }
 }
@@ -131,6 +149,7 @@ fn place(marker: Point, layout: Layout) -> Placement {
     }
   }
 
+  if layout.ground.has_overlap_within(distances[nearest], marker) { return :in_overlap }
   if leads_into_gap(walls[nearest], marker, layout) { return :into_gap }
   :in_wall(nearest)
 }

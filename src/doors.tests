@@ -75,6 +75,17 @@ test "a marker that's left off tries no other wall" {
   expect door_among(drawn, 3900, 0) == "outside room(0)"
 }
 
+test "an overlap that was mended keeps its door" {
+  expect door_among([office, box(3800, 0, 8000, 3000)], 3900, 1500) == "room(0) room(1)"
+}
+
+test "an overlap is the reason before a gap is, but not before a tie" {
+  drawn = [office, box(3000, 0, 8000, 3000), box(0, -3000, 8000, -400)]
+  expect door_among(drawn, 4100, 100) == "in_overlap"
+  expect door_among(drawn, 4101, 100) == "into_gap"
+  expect door_among([office, box(3000, 2000, 8000, 6000)], 4000, 2000) == "ambiguous"
+}
+
 // A floor with a door marker at every point, and whose voids are marked as these kinds in turn.
 fn marked_everywhere(sketches: [Sketch], kinds: [VoidKind], tolerance: Slack) -> Model {
   var points = List<(Int, Int)>()
@@ -121,20 +132,6 @@ fn walks_across_gap(model: Model, wall: Wall, marker: Point) -> Bool {
   false
 }
 
-test "wherever a marker is, it's left off just if its door would lead across a narrow gap" (
-  sketches: [Sketch; 5],
-  kinds: List<VoidKind>,
-  tolerance: Slack,
-) {
-  model = marked_everywhere(sketches, kinds, tolerance)
-  for Door { marker, placement } in model.doors {
-    if placement is :no_wall | :ambiguous { continue }
-    wall = model.walls.min_by(each => distance(each, marker.at)) else panic("a wall is near")
-    expect (placement is :into_gap) == walks_across_gap(model, wall, marker.at)
-    if placement is :in_wall(chosen) { expect model.walls[chosen] == wall }
-  }
-}
-
 // Whether two rooms cover a square that's at least as near to the marker as this wall is.
 fn is_by_overlap(model: Model, wall: Wall, marker: Point) -> Bool {
   reach = distance(wall, marker)
@@ -145,13 +142,21 @@ fn is_by_overlap(model: Model, wall: Wall, marker: Point) -> Bool {
   }
 }
 
-test "wherever a marker is, its door's wall is nearer than any overlap" (
+test "a marker anywhere near a wall is left off just for an overlap, or else for a narrow gap" (
   sketches: [Sketch; 5],
+  kinds: List<VoidKind>,
   tolerance: Slack,
 ) {
-  model = marked_everywhere(sketches, [], tolerance)
-  for door in model.doors {
-    :in_wall(wall) = door.placement else continue
-    expect not is_by_overlap(model, model.walls[wall], door.marker.at)
+  model = marked_everywhere(sketches, kinds, tolerance)
+  for Door { marker, placement } in model.doors {
+    if placement is :no_wall | :ambiguous { continue }
+    wall = model.walls.find_min_by(each => distance(each, marker.at)) else panic("a wall is near")
+    if is_by_overlap(model, model.walls[wall], marker.at) {
+      expect placement is :in_overlap
+    } else if walks_across_gap(model, model.walls[wall], marker.at) {
+      expect placement is :into_gap
+    } else {
+      expect placement == :in_wall(wall)
+    }
   }
 }

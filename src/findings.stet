@@ -168,6 +168,7 @@ fn stray_doors(model: Model) -> List<Finding> {
       :in_wall(_) => continue
       :no_wall => "no wall is within {model.tolerance} mm"
       :ambiguous => "it's equally near to different walls"
+      :in_overlap => "it's where rooms overlap"
       :into_gap => "it would lead into a gap between rooms"
     }
 

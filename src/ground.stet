@@ -278,3 +278,32 @@ pub spec fn Ground.is_disputed_within(self, reach: Int, point: Point) -> Bool {
       and @cover_at(square) is :disputed
   }
 }
+
+pub fn Ground.has_overlap_within(self, reach: Int, point: Point) -> Bool {
+  claim result == @is_disputed_within(reach, point)
+
+  (west, east) = (point.x - reach - 1, point.x + reach + 1)
+  (south, north) = (point.y - reach - 1, point.y + reach + 1)
+  var y = south
+  while y < north {
+    invariant y >= south and every square: Point {
+      if west <= square.x < east and south <= square.y < y { @cover_at(square) is not :disputed }
+    }
+
+    band = @bands[@band_at(y)]
+    var x = west
+    while x < east {
+      invariant x >= west
+        and every passed in west..x { band.cell_at(passed).cover is not :disputed }
+
+      cell = band.cell_at(x)
+      prove cell.cover == @cover_at(Point { x, y })
+      if cell.cover is :disputed { return true }
+      x = cell.x.high
+    }
+
+    y = band.y.high
+  }
+
+  false
+}

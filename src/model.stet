@@ -68,7 +68,14 @@ pub fn remodel(floor: Floor, tolerance: Tolerance) -> Model {
 
   claim every edge in outlines { is_walled(edge, result.walls, result.ground) }
 
-  spec finished = Layout { walls: result.walls, outlines, voids: result.voids, tolerance }
+  spec finished = Layout {
+    walls: result.walls,
+    outlines,
+    ground: result.ground,
+    voids: result.voids,
+    tolerance,
+  }
+
   claim result.doors.map(door => door.marker) == floor.doors
   claim every door in result.doors { is_right(door.placement, door.marker.at, finished) }
 
@@ -110,7 +117,7 @@ pub fn remodel(floor: Floor, tolerance: Tolerance) -> Model {
     faces_are_near(wall, drawn, settled, edges, tolerance)
   }
 
-  doors = attach_doors(floor.doors, Layout { walls, outlines: edges, voids, tolerance })
+  doors = attach_doors(floor.doors, Layout { walls, outlines: edges, ground, voids, tolerance })
   boundaries = boundaries_of(walls, doors)
   Model {
     id: floor.id,
