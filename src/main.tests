@@ -172,3 +172,45 @@ test "a door in an overlap doesn't go round the corner" with scenarios {
     ]
   })
 }
+
+test "an ordinary export is read, and its rounded areas are the record" with scenarios {
+  rooms: List<Text> = [
+    `{"id": "A", "department": "", "recorded_area": 12.040000000000002, `
+      + `"outline": [[0.0, 0.0], [4000.0, 0], [4e3, 3000.00], [0, 3000]]}`,
+    `{"id": "B", "department": "  ", "recorded_area": 12.0000005, `
+      + `"outline": [[4000, 0], [8000, 0], [8000, 3000], [4000, 3000]]}`,
+  ]
+
+  stdout = """
+    Floor G: 2 rooms, 7 walls, 1 door, 0 findings
+
+      Room A
+         12.04     m²  recorded
+         -0.04     m²  the drawing differs from the record
+         12.00     m²  modelled
+
+      Room B
+         12.000001 m²  recorded
+         -0.000001 m²  the drawing differs from the record
+         12.00     m²  modelled
+
+    Department  Rooms  Before m²  Change m²  Modelled m²
+    (none)          2  24.040001  -0.040001    24.00
+
+    """
+  with_tool(() => {
+    input = plan_json([floor_json(rooms, ["4000.0, 1500.0"])])
+    expect run_command("- --out model.json", input: input) == CommandResult { stdout }
+    model = read_file("model.json") else panic("the model was saved")
+    expect model.contains(`"recorded": 12.000001,`) and not model.contains(`"department":`)
+  })
+}
+
+test "a coordinate that's a true fraction is refused" with scenarios {
+  room = room_json("A", "[0, 0], [4000.5, 0], [4000.5, 3000], [0, 3000]")
+  stderr = "remodel: \"floors[0].rooms[0].outline[1][0]\": must be a whole number\n"
+  with_tool(() => {
+    expect run_command("-", input: plan_json([floor_json([room])]))
+      == CommandResult { exit_code: 2, stderr }
+  })
+}
