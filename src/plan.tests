@@ -64,3 +64,113 @@ test "a bad field is refused, with its path" {
   expect refusal("\{\n\"floors\": [,]}").contains("line 2")
   expect refusal(plan_with(`"id": "1", "outline": [[0, 1000000000001]]`)).contains("outline[0][1]")
 }
+
+fn plan_with_area(spelling: Str) -> Text {
+  plan_with(`"id": "1", "recorded_area": ` + "{spelling}, {square}")
+}
+
+fn area_from(spelling: Str) -> Area? {
+  read_floors(plan_with_area(spelling))[0].rooms[0].recorded_area
+}
+
+// A way to spell a number: with more zeros after its digits, and its point moved by an exponent.
+data Notation { zeros: Zeros, exponent: Exponent?, is_capital: Bool }
+
+type Zeros = Int where 0 <= it <= 25
+type Exponent = Int where -25 <= it <= 25
+
+// Spells `count` divided by ten to the power `places`.
+fn Notation.spell(self, count: i128, places: Int) -> Text {
+  shift = places + (@exponent else 0)
+  after_point = max(shift, 0) + @zeros
+  significant = if count == 0 { "" } else { "{count.abs()}" + "0".repeat(after_point - shift) }
+  var text = significant.pad_start(after_point + 1, '0')
+  if after_point > 0 { text.insert(text.size - after_point, ".") }
+  if @exponent is some(power) {
+    text.add(
+      if not @is_capital { "e{power}" } else if power < 0 { "E{power}" } else { "E+{power}" }
+    )
+  }
+
+  if count < 0 { "-{text}" } else { text }
+}
+
+// In units of 10⁻¹⁸ m². With any of these added, a figure still rounds to itself.
+type Noise = Int where -500_000_000_000 <= it <= 499_999_999_999
+
+test "however it's spelled, an area is rounded to the nearest square millimetre, or up at a half" (
+  area: Size,
+  noise: Noise,
+  notation: Notation,
+) {
+  for added in [0, noise, -500_000_000_000, 499_999_999_999] {
+    exact = i128(area) * 1_000_000_000_000 + added
+    spelling = notation.spell(exact, 18)
+    if exact < 0 {
+      expect refusal(plan_with_area(spelling)).ends_with("can't be negative")
+    } else {
+      expect area_from(spelling) == i128(area)
+    }
+  }
+}
+
+// The coordinate is a room's east edge, and the x of both kinds of marker.
+fn plan_with_coordinate(x: Str) -> Text {
+  room = `"rooms": [{"id": "1", "outline": [[X, 0], [X, 9], [7, 9], [7, 0]]}]`
+  markers = `"doors": [{"id": "D", "at": [X, 0]}], "voids": [{"kind": "shaft", "at": [X, 0]}]`
+  (`{"floors": [{"id": "G", ` + "{room}, {markers}" + `}]}`).replace("X", x)
+}
+
+type Easting = Int where -1_000_000_000_000 <= it <= 1_000_000_000_000 and it != 7
+type Places = Int where 1 <= it <= 18
+
+test "however it's spelled, a coordinate is read just if it's whole" (
+  x: Easting,
+  places: Places,
+  notation: Notation,
+) {
+  floor = read_floors(plan_with_coordinate(notation.spell(x, 0)))[0]
+  expect floor.rooms[0].shape.bounds() == box(7, 0, x, 9).bounds()
+  expect floor.doors[0].at.x == x and floor.voids[0].at.x == x
+
+  fraction = notation.spell(i128(10.pow(places)) * x + 1, places)
+  expect refusal(plan_with_coordinate(fraction)).ends_with("must be a whole number")
+}
+
+table Letter     | text: Str {
+  space          | " "
+  tab            | "\t"
+  newline        | "\n"
+  no_break_space | "\u{a0}"
+  initial        | "T"
+}
+
+test "a blank department is none, and any other is kept as it's spelled" (letters: List<Letter>) {
+  name = letters.map(letter => letter.text).join("")
+  floors = read_floors(plan_with(`"id": "1", "department": ` + "{json.quote(name)}, {square}"))
+  expect floors[0].rooms[0].department == if letters.has(:initial) { some(name) } else { none }
+}
+
+test "an area may be null, in quotes, or a zero with a sign" {
+  expect area_from("null") is none
+  expect area_from(`"12.5"`) == 12_500_000
+  expect area_from(each("-0", "-0.0", "0e999999999999999999999")) == 0
+  expect area_from("9223372036854.775807") == i128(Int.max_value())
+}
+
+test "an area that isn't a number, or is too large, is refused" {
+  path = `"floors[0].rooms[0].recorded_area"`
+  expect refusal(plan_with_area(each("true", "[1]", `""`, `"NaN"`, `"+1"`)))
+    == "{path}: must be a number"
+  expect refusal(plan_with_area(each("9223372036854.775808", "1e13", "1e99999999999999999999")))
+    == "{path}: is out of range"
+}
+
+test "a coordinate that isn't a number, or is too large, is refused" {
+  path = `"floors[0].rooms[0].outline[0][0]"`
+  expect refusal(plan_with_coordinate(each("true", `"4000"`))) == "{path}: must be a whole number"
+  expect refusal(plan_with_coordinate("null")) == "{path}: is null"
+  expect refusal(plan_with_coordinate("99999999999999999999")) == "{path}: is out of range"
+  expect refusal(plan_with_coordinate(each("1000000000001", "-1000000000001")))
+    == "{path}: must be -1000000000000 to 1000000000000"
+}
