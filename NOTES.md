@@ -39,4 +39,4 @@
 - Each marker is a door of its own, even if two were drawn for one opening. A door to the outside or to a void counts as a room's door.
 - A room with no recorded area counts at its drawn area in its department's total.
 - Floor ids are unique in a plan, and room and door ids on their floor. Ids and departments are compared exactly as spelled. Wall and void ids are made afresh on each run.
-- A plan is refused whole if it has an unknown field, a repeated id, a blank id or department, an edge that isn't parallel to an axis, an outline that crosses or runs along itself, or a coordinate beyond 10¹² mm.
+- A plan is refused whole if it has an unknown field, a repeated id, a blank id, an edge that isn't parallel to an axis, an outline that crosses or runs along itself, or a coordinate beyond 10¹² mm.

@@ -48,7 +48,7 @@ data VoidEntry { kind: VoidKind, at: Position }
 data RoomEntry {
   id: Name,
   name: Text?,
-  department: Name?,
+  department: Text?,
   recorded_area: SquareMetres?,
   outline: List<Position>,
   holes: List<List<Position>> = [],
@@ -106,7 +106,8 @@ fn read_floor(entry: FloorEntry) -> Floor {
 
 fn read_room(entry: RoomEntry) -> Room {
   claim if succeeds {
-    result.id == entry.id and result.department == entry.department
+    is_blank = entry.department is some(name) and name.is_blank()
+    result.id == entry.id and result.department == if is_blank { none } else { entry.department }
   }
 
   shape = Shape(read_ring(entry.outline), entry.holes.map(hole => read_ring(hole)))
@@ -118,7 +119,7 @@ fn read_room(entry: RoomEntry) -> Room {
   Room {
     id: entry.id,
     name: entry.name,
-    department: entry.department,
+    department: if entry.department is some(name) and not name.is_blank() { name } else { none },
     recorded_area: entry.recorded_area.map(metres => Area(metres.units)),
     shape,
   }
