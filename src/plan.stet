@@ -1,7 +1,8 @@
 // The floor plans as they were drawn, and the file that they're read from.
 import json { Json }
 import ./area { Area }
-import ./geometry { Point, max_length }
+import ./geometry { Point }
+import ./numbers { Coordinate }
 import ./ring { Ring }
 import ./shape { Shape }
 
@@ -29,7 +30,6 @@ pub type VoidKind = courtyard | shaft | structure
 pub data InvalidPlan { message: Text }
 
 type Name = Text where not it.is_blank(), "can't be blank"
-type Coordinate = Int where -max_length <= it <= max_length
 type Position = (Coordinate, Coordinate)
 type SquareMetres = Decimal(6) where it >= 0, "can't be negative"
 
@@ -137,7 +137,7 @@ fn read_ring(positions: [Position]) -> Ring {
   }
 }
 
-fn point_at(position: Position) -> Point { Point { x: position.0, y: position.1 } }
+fn point_at(position: Position) -> Point { Point { x: position.0.value, y: position.1.value } }
 
 fn first_repeat(ids: [Text]) -> Text? {
   claim (result is none) == are_distinct(ids)
