@@ -7,7 +7,6 @@
 - **Should a notch for a column pull a wall's line into a room?** It does, if that's the only way to close the notch within the tolerance. A 100 mm wall that's 300 mm thick at a notch gets its line 150 mm from the straight face, so the notched room gives up a strip 50 mm wide, which its account lists. The alternative is to keep the line in the wall, and report each such notch as a gap or a void. That's what happens to a notch that's too deep to close.
 - **Must every wall be closed that could be?** Edges are held back one at a time, and a choice is never undone. So where notches crowd both ends of a wall, it can be left open, and reported as a gap or a void. That happens to about 1 in 20,000 heavily notched generated storeys. The alternative is a much slower search.
 - **Should a crack be closed, if a missing room lies behind it?** It isn't, since no two rooms' edges face each other there. The ground behind it stays outside, and is reported as an `open_void`, so it can't be marked as a shaft until the drawing is mended. The alternative is to move the crack's corners together.
-- **Should a recorded area with more than six decimal places be rounded?** The plan is refused, though a spreadsheet may well write 12.340000000000002.
 
 ## Rules that must always hold
 1. Every wall segment has exactly two sides, and each faces one space or the outside.
@@ -37,6 +36,7 @@
 - A marker that's left off tries no other wall, and doesn't count as a room's door. If it's equally near to two walls between the same spaces, one that runs north is its wall.
 - A door marker's distance is measured to the ground between a wall's drawn faces and its line, along whichever axis gives more.
 - Each marker is a door of its own, even if two were drawn for one opening. A door to the outside or to a void counts as a room's door.
+- A negative recorded area is refused, even if it would round to 0. An area may be given in quotes, but a coordinate may not.
 - A room with no recorded area counts at its drawn area in its department's total.
 - Floor ids are unique in a plan, and room and door ids on their floor. Ids and departments are compared exactly as spelled. Wall and void ids are made afresh on each run.
-- A plan is refused whole if it has an unknown field, a repeated id, a blank id, an edge that isn't parallel to an axis, an outline that crosses or runs along itself, or a coordinate beyond 10¹² mm.
+- A plan is refused whole if it has an unknown field, a repeated id, a blank id, an edge that isn't parallel to an axis, an outline that crosses or runs along itself, or a coordinate that's a true fraction or beyond 10¹² mm.

@@ -2,7 +2,7 @@
 import json { Json }
 import ./area { Area }
 import ./geometry { Point }
-import ./numbers { Coordinate }
+import ./numbers { Coordinate, RecordedArea }
 import ./ring { Ring }
 import ./shape { Shape }
 
@@ -31,7 +31,6 @@ pub data InvalidPlan { message: Text }
 
 type Name = Text where not it.is_blank(), "can't be blank"
 type Position = (Coordinate, Coordinate)
-type SquareMetres = Decimal(6) where it >= 0, "can't be negative"
 
 data PlanFile { floors: List<FloorEntry> }
 
@@ -49,7 +48,7 @@ data RoomEntry {
   id: Name,
   name: Text?,
   department: Text?,
-  recorded_area: SquareMetres?,
+  recorded_area: RecordedArea?,
   outline: List<Position>,
   holes: List<List<Position>> = [],
 }
@@ -120,7 +119,7 @@ fn read_room(entry: RoomEntry) -> Room {
     id: entry.id,
     name: entry.name,
     department: if entry.department is some(name) and not name.is_blank() { name } else { none },
-    recorded_area: entry.recorded_area.map(metres => Area(metres.units)),
+    recorded_area: entry.recorded_area.map(record => record.area),
     shape,
   }
 }

@@ -151,6 +151,16 @@ test "a blank department is none, and any other is kept as it's spelled" (letter
   expect floors[0].rooms[0].department == if letters.has(:initial) { some(name) } else { none }
 }
 
+test "an area is rounded once, from the digits that were written" {
+  expect area_from("12.340000000000002") == 12_340_000
+  expect area_from(each("0.9999995", `"0.9999995"`)) == 1_000_000
+  expect area_from("1.00000049999999999999999999999999999999999999999") == 1_000_000
+  expect area_from("5e-7") == 1
+  expect area_from(each("5e-8", "1e-400", "1e-99999999999999999999")) == 0
+  expect refusal(plan_with_area(each("-0.0000001", "-1e-400"))).ends_with("can't be negative")
+  expect refusal(plan_with_area("9223372036854.7758075")).ends_with("is out of range")
+}
+
 test "an area may be null, in quotes, or a zero with a sign" {
   expect area_from("null") is none
   expect area_from(`"12.5"`) == 12_500_000
@@ -160,7 +170,7 @@ test "an area may be null, in quotes, or a zero with a sign" {
 
 test "an area that isn't a number, or is too large, is refused" {
   path = `"floors[0].rooms[0].recorded_area"`
-  expect refusal(plan_with_area(each("true", "[1]", `""`, `"NaN"`, `"+1"`)))
+  expect refusal(plan_with_area(each("true", "[1]", `""`, `"NaN"`, `"+1"`, `"1E1"`)))
     == "{path}: must be a number"
   expect refusal(plan_with_area(each("9223372036854.775808", "1e13", "1e99999999999999999999")))
     == "{path}: is out of range"
