@@ -214,3 +214,21 @@ test "a coordinate that's a true fraction is refused" with scenarios {
       == CommandResult { exit_code: 2, stderr }
   })
 }
+
+test "two rooms with one outline are both kept" with scenarios {
+  with_tool(() => {
+    expect summary_of(floor_json([room_a, box_json("B", 0, 0, 4000, 3000)])) == [
+      "Floor G: 2 rooms, 0 walls, 0 doors, 3 findings",
+      "  ! rooms A and B overlap by 12.00 m² near (2000, 1500), so no wall is written there",
+      "  ! room A has no door",
+      "  ! room B has no door",
+    ]
+  })
+}
+
+test "two markers at one point are both doors" with scenarios {
+  with_tool(() => {
+    expect summary_of(floor_json([room_a], ["0, 1500", "0, 1500"]))
+      == ["Floor G: 1 room, 4 walls, 2 doors, 0 findings"]
+  })
+}
