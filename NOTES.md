@@ -10,9 +10,9 @@
 
 ## Rules that must always hold
 1. Every wall segment has exactly two sides, and each faces one space or the outside.
-2. Every room keeps its identifier and its department, and is never merged with another or pinched in two.
+2. Every room in the plan's file is in the model. It keeps its identifier and its department, and is never merged with another or pinched in two.
 3. No edge moves further than the tolerance.
-4. A door is never invented, and no door marker is lost: each becomes one door, or is reported.
+4. A door is never invented, and no door marker is lost: each one in the plan's file becomes one door, or is reported.
 5. The changes listed for a room add up exactly to the change in its area.
 6. Rooms that were drawn apart never come to overlap, and no overlap or void goes unreported.
 7. No door opens into a narrow gap between two rooms, unless that's marked as a shaft.

@@ -1,4 +1,5 @@
 // These tests run the real main on a simulated machine.
+import json
 import server/scenarios {
   CommandResult, check_all_or_nothing, check_concurrent, read_file, read_file_bytes, run_command,
 }
@@ -96,10 +97,10 @@ fn box_json(id: Str, west: Int, south: Int, east: Int, north: Int) -> Text {
 fn door_json(id: Str, at: Str) -> Text { `{"id": "` + id + `", "at": [` + at + `]}` }
 
 // The door markers are called D1, D2 and so on.
-fn floor_json(rooms: [Text], doors: [Str] = [], voids: Str = "") -> Text {
+fn floor_json(rooms: [Text], doors: [Str] = [], voids: Str = "", id: Str = "G") -> Text {
   markers = List.filled_by(doors.size, n => door_json("D{n + 1}", doors[n]))
   lists = `"rooms": [` + rooms.join(", ") + `], "doors": [` + markers.join(", ") + `]`
-  `{"id": "G", ` + lists + `, "voids": [` + voids + `]}`
+  `{"id": "` + id + `", ` + lists + `, "voids": [` + voids + `]}`
 }
 
 fn plan_json(floors: [Text]) -> Text { `{"floors": [` + floors.join(", ") + `]}` }
@@ -230,5 +231,54 @@ test "two markers at one point are both doors" with scenarios {
   with_tool(() => {
     expect summary_of(floor_json([room_a], ["0, 1500", "0, 1500"]))
       == ["Floor G: 1 room, 4 walls, 2 doors, 0 findings"]
+  })
+}
+
+// There are so few choices that rooms, markers and whole floors often differ only in their ids.
+type Choice = Int where 0 <= it <= 3
+data RoomChoices { bay: Choice, depth: Choice, details: Choice }
+data Storey { rooms: List<RoomChoices>, doors: List<Choice> }
+type Estate = List<Storey> where it.size <= 4
+
+const depths = [3000, 3000, 1, 90_000]
+const door_places: List<Text> = ["0, 1500", "4000, 1500", "2000, 100", "-9e6, 0"]
+
+const room_details: List<Text> = [
+  "",
+  `"name": "Store", "department": "Tax", `,
+  `"name": "", "department": " ", "recorded_area": 0, `,
+  `"recorded_area": 12.340000000000002, `,
+]
+
+fn storey_json(id: Str, storey: Storey) -> Text {
+  rooms = List.filled_by(storey.rooms.size, n => {
+    RoomChoices { bay, depth, details } = storey.rooms[n]
+    plain = box_json("R{n + 1}", 2000 * bay, 0, 2000 * bay + 4000, depths[depth])
+    plain.replace(`"outline"`, room_details[details] + `"outline"`)
+  })
+
+  floor_json(rooms, storey.doors.map(place => door_places[place][..]), id: id)
+}
+
+test "every room in the file is in the model, and every marker is one door or is reported" (
+  estate: Estate,
+) with scenarios {
+  input = plan_json(List.filled_by(estate.size, n => storey_json("F{n}", estate[n])))
+  with_tool(() => {
+    expect run_command("- --out model.json", input: input).stderr == ""
+    model = json.parse(read_file("model.json") else panic("the model was saved"))
+    expect model.at("floors").items().count() == estate.size
+    for number, storey in estate {
+      floor = model.at("floors").item(number)
+      expect floor.at("rooms").items().map(room => room.at("id").text())
+        == List.filled_by(storey.rooms.size, n => "R{n + 1}")
+
+      var doors = floor.at("doors").items().map(door => door.at("id").text())
+      for found in floor.at("findings").items() {
+        if found.at("kind").text() == "stray_door" { doors.push(found.at("ids").item(0).text()) }
+      }
+
+      expect doors.sorted() == List.filled_by(storey.doors.size, n => "D{n + 1}").sorted()
+    }
   })
 }

@@ -66,9 +66,25 @@ spec fn are_distinct(ids: [Text]) -> Bool {
   }
 }
 
+// The floor has just the entry's rooms and markers, in order, and each marker is where it was put.
+spec fn has_all_of(floor: Floor, entry: FloorEntry) -> Bool {
+  floor.id == entry.id
+    and floor.rooms.map(room => room.id) == entry.rooms.map(room => room.id)
+    and floor.doors.map(door => (door.id, door.at.x, door.at.y))
+      == entry.doors.map(door => (door.id, door.at.0.value, door.at.1.value))
+    and floor.voids.map(void => (void.kind, void.at.x, void.at.y))
+      == entry.voids.map(void => (void.kind, void.at.0.value, void.at.1.value))
+}
+
 pub fn read_floors(source: Str) -> List<Floor> {
   claim if succeeds {
     every floor in result { has_distinct_ids(floor) }
+  }
+
+  claim if succeeds {
+    decoded = json.decode_strict<PlanFile>(source)
+    result.size == decoded.floors.size
+      and every number, entry in decoded.floors { has_all_of(result[number], entry) }
   }
 
   file = json.decode_strict<PlanFile>(source) catch e { fail InvalidPlan { message: "{e}" } }
@@ -84,7 +100,7 @@ pub fn read_floors(source: Str) -> List<Floor> {
 }
 
 fn read_floor(entry: FloorEntry) -> Floor {
-  claim if succeeds { has_distinct_ids(result) }
+  claim if succeeds { has_distinct_ids(result) and has_all_of(result, entry) }
 
   if first_repeat(entry.rooms.map(room => room.id)) is some(id) {
     fail InvalidPlan { message: "two rooms have the id {id}" }
