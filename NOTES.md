@@ -1,12 +1,7 @@
 # Notes
 
 ## Open questions
-- **What is "the tolerance"?** SPEC.md gives no figure. It's taken to be how far an edge may move to reach the line of its wall: 150 mm, unless the user gives another. So the thickest wall that can be inferred is twice the tolerance, and a modelled area runs to the lines of the walls, not to their faces.
-- **What does a wall beside a void face?** A side has to face one space or the outside, so a void is a space of its own, with no department.
-- **What if two rooms overlap by more than the tolerance can mend?** Both are kept, and the overlap is reported. No wall is written along the ground that both claim, since its side would face two spaces. Their edges still go to meet other rooms, so that overlap may grow.
-- **Should a notch for a column pull a wall's line into a room?** It does, if that's the only way to close the notch within the tolerance. A 100 mm wall that's 300 mm thick at a notch gets its line 150 mm from the straight face, so the notched room gives up a strip 50 mm wide, which its account lists. The alternative is to keep the line in the wall, and report each such notch as a gap or a void. That's what happens to a notch that's too deep to close.
-- **Must every wall be closed that could be?** Edges are held back one at a time, and a choice is never undone. So where notches crowd both ends of a wall, it can be left open, and reported as a gap or a void. That happens to about 1 in 20,000 heavily notched generated storeys. The alternative is a much slower search.
-- **Should a crack be closed, if a missing room lies behind it?** It isn't, since no two rooms' edges face each other there. The ground behind it stays outside, and is reported as an `open_void`, so it can't be marked as a shaft until the drawing is mended. The alternative is to move the crack's corners together.
+There are none.
 
 ## Rules that must always hold
 1. Every wall segment has exactly two sides, and each faces one space or the outside.
@@ -18,6 +13,13 @@
 7. No door opens into a narrow gap between two rooms, unless that's marked as a shaft.
 
 ## Other rules
+- The tolerance is how far an edge may move to reach the line of its wall, and is 150 mm by default. So the thickest wall that can be inferred is twice the tolerance. A modelled area runs to the lines of the walls, not to their faces.
+- A void is a space of its own, with no department.
+- If two rooms overlap by more than the tolerance can mend, both are kept, and the overlap is reported. No wall is written along the ground that both claim. Their edges still go to meet other rooms, so the overlap may grow.
+- An overlap that's deeper than it's wide, such as a narrow tab, is only reported too, even within the tolerance.
+- A notch may pull a wall's line into a room, within the tolerance, if that's the only way to close the notch. The room's account lists the strip that it gives up. A notch that's too deep to close is reported as a gap or a void.
+- Edges are held back one at a time, and a choice is never undone. So a rare wall stays open where notches crowd both its ends, and it's reported as a gap or a void.
+- A crack in front of a missing room isn't closed. The ground behind it stays outside, and is reported as an `open_void`, so it can't be marked as a shaft until the drawing is mended.
 - An edge moves as a whole, so that its wall stays straight, even if only part of it faces another room.
 - A wall's line is its middle for most of its length. Where its thickness varies, the line keeps inside the thinnest part, even one of thickness 0, if the tolerance lets every face reach it there. Otherwise it comes as near as they can.
 - Walls that are lined up may have no position that's inside them all. Their line then takes the middle of most of their length, as far as the tolerance allows.
@@ -29,7 +31,6 @@
 - A room's edges never pair with each other, so a notch around a column or a stub wall is left as a void, or as outside, unless it's closed against another room's edge.
 - Ground that meets the outside only at a corner is a void. If a crack leads to it, however narrow, it's outside, and is reported.
 - Rooms drawn touching share a wall of thickness 0. A wall has no known thickness if it faces the outside or a void, its rooms were drawn overlapping, or it's a small step that turned round as the edges moved.
-- An overlap that's deeper than it's wide, such as a narrow tab, isn't mended, even within the tolerance.
 - A marker explains the whole of a shaft or structure, even a part that only a crack joins to the rest. It doesn't stop a narrow one from being closed as a wall.
 - An open gap is reported if it's under 1 m wide, or at most twice the tolerance. Its walls face the outside.
 - Whether a door leads into a gap is judged from the point on its wall where it would be written. A room that only runs alongside, from that wall on, isn't ahead of it. If the door's own room and another are met at the same distance, the marker is left off.

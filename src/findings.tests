@@ -239,7 +239,7 @@ test "a wall isn't left open for the sake of a notch" {
   expect messages(floor, :gap).is_empty() and messages(floor, :void).is_empty()
 }
 
-// This is an open question in NOTES.md. The crossings at its two ends each hold one face back.
+// NOTES.md allows this. The crossings at its two ends each hold one face back.
 test "a wall that's still left open is reported" {
   floor = floor_of([
     outline([(1212, 1449), (1483, 1449), (1483, 1196), (2407, 1196), (2407, 2405), (1212, 2405)]),

@@ -50,7 +50,6 @@ test "where rooms touch, that's the thinnest part of their wall" {
   expect lines_of_stepped_wall(100, 0) == [4000]
 }
 
-// This is an open question in NOTES.md.
 test "a notch that the tolerance can close is closed, even if that takes the line into a room" {
   expect lines_of_stepped_wall(100, 250) == [4100]
   expect lines_of_stepped_wall(100, 300) == [4150]

@@ -104,7 +104,7 @@ test "a surveyed wall is as thick as the gap between its rooms" (seed: u64) {
   }
 }
 
-// A long search can still find a storey that loses a wall. That's an open question in NOTES.md.
+// A long search can still find a storey that loses a wall, as NOTES.md allows.
 test "on a notched storey, neighbours share a wall as thick as was drawn" (seed: u64) {
   var rng = random.new(seed)
   layout = true_layout(edit rng)
