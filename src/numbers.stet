@@ -22,7 +22,7 @@ pub Coordinate is Json {
 }
 
 // An area that's given in square metres, rounded to the square millimetre.
-pub data RecordedArea { area: Area }
+pub data RecordedArea { area: Area } where area >= 0
 
 pub RecordedArea is Json {
   fn put_to(self, edit out: json.Out, _: format.Levels) { out.put_text(in_square_metres(@area)) }
