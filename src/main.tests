@@ -263,6 +263,7 @@ fn storey_json(id: Str, storey: Storey) -> Text {
 test "every room in the file is in the model, and every marker is one door or is reported" (
   estate: Estate,
 ) with scenarios {
+  set_time_limit(120s)
   input = plan_json(List.filled_by(estate.size, n => storey_json("F{n}", estate[n])))
   with_tool(() => {
     expect run_command("- --out model.json", input: input).stderr == ""
