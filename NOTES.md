@@ -1,7 +1,8 @@
 # Notes
 
 ## Open questions
-There are none.
+- Should a door be left off if it faces the free end of a thick wall, under 1 m away? For now it isn't. The rule for doors into gaps still looks for the first room ahead, and looks past structure.
+- Should a narrow gap between a room and structure be reported? For now it isn't, since a `gap` is between two rooms.
 
 ## Rules that must always hold
 1. Every wall segment has exactly two sides, and each faces one space or the outside.
@@ -9,11 +10,14 @@ There are none.
 3. No edge moves further than the tolerance.
 4. A door is never invented, and no door marker is lost: each one in the plan's file becomes one door, or is reported.
 5. The changes listed for a room add up exactly to the change in its area.
-6. Rooms that were drawn apart never come to overlap, and no overlap or void goes unreported.
+6. Rooms that were drawn apart never come to overlap, and no overlap or unexplained void goes unreported.
 7. No door opens into a narrow gap between two rooms, unless that's marked as a shaft.
+8. `--thickest-wall` changes no room's outline, area or account.
+9. A thick wall stands only on empty ground between its own two rooms, and no two share any ground.
+10. No door opens into a thick wall or a junction.
 
 ## Other rules
-- The tolerance is how far an edge may move to reach the line of its wall, and is 150 mm by default. So the thickest wall that can be inferred is twice the tolerance. A modelled area runs to the lines of the walls, not to their faces.
+- The tolerance is how far an edge may move to reach the line of its wall, and is 150 mm by default. So the thickest wall that moving edges can close is twice the tolerance. A modelled area runs to the lines of such walls, but stops at the faces of a thick wall.
 - A void is a space of its own, with no department.
 - If two rooms overlap by more than the tolerance can mend, both are kept, and the overlap is reported. No wall is written along the ground that both claim. Their edges still go to meet other rooms, so the overlap may grow.
 - An overlap that's deeper than it's wide, such as a narrow tab, is only reported too, even within the tolerance.
@@ -30,9 +34,13 @@ There are none.
 - Where these rules tie, the order of the rooms and corners in the plan can decide. The same plan always gives the same model.
 - A room's edges never pair with each other, so a notch around a column or a stub wall is left as a void, or as outside, unless it's closed against another room's edge.
 - Ground that meets the outside only at a corner is a void. If a crack leads to it, however narrow, it's outside, and is reported.
-- Rooms drawn touching share a wall of thickness 0. A wall has no known thickness if it faces the outside or a void, its rooms were drawn overlapping, or it's a small step that turned round as the edges moved.
-- A marker explains the whole of a shaft or structure, even a part that only a crack joins to the rest. It doesn't stop a narrow one from being closed as a wall.
-- An open gap is reported if it's under 1 m wide, or at most twice the tolerance. Its walls face the outside.
+- Rooms drawn touching share a wall of thickness 0. A wall has no known thickness if it faces the outside or a void, its rooms were drawn overlapping, or it's a small step that turned round as the edges moved, even if that's now a face of a thick wall.
+- A marker explains the whole of a shaft or structure, even a part that only a crack joins to the rest. It doesn't stop a narrow one from being closed by moving edges. But thick walls divide the ground first, so a marker explains only the piece that it's in.
+- A void marker stands for the square millimetre to its north-east. So one on a thick wall's west or south face is in its ground, and one on the other face isn't.
+- Pieces of structure are numbered from the south, and then from the west, as the other voids are.
+- A void that's `structure` only by its marker isn't counted in the report's area of structure, and takes doors as an unexplained void does.
+- No wall is written where structure meets ground that two rooms claim.
+- An open gap is reported if it's under 1 m wide, or at most twice the tolerance. Its walls face the outside. Rooms don't face each other through structure, so if structure fills part of a gap, each stretch that's left open is reported by itself.
 - Whether a door leads into a gap is judged from the point on its wall where it would be written. A room that only runs alongside, from that wall on, isn't ahead of it. If the door's own room and another are met at the same distance, the marker is left off.
 - A marker that's left off tries no other wall, and doesn't count as a room's door. If it's equally near to two walls between the same spaces, one that runs north is its wall.
 - A door marker's distance is measured to the ground between a wall's drawn faces and its line, along whichever axis gives more.
