@@ -7,6 +7,9 @@ pub const max_length = 1_000_000_000_000
 // How far an edge may move.
 pub type Tolerance = Int where 0 <= it <= max_length
 
+// The widest drawn gap that may be taken for a thick wall.
+pub type ThickestWall = Int where 0 <= it <= 2000
+
 // Open ground that's narrower than this, between two rooms, is likelier a wall than a yard.
 const narrowest_yard = 1000
 
@@ -64,7 +67,7 @@ pub fn Rect.middle(self) -> Point { Point { x: @x.middle(), y: @y.middle() } }
 pub fn Rect.overlaps(self, other: Rect) -> Bool { @x.overlaps(other.x) and @y.overlaps(other.y) }
 
 // The square millimetre is the one to the north-east of the point.
-pub spec fn Rect.has_square(self, square: Point) -> Bool {
+pub fn Rect.has_square(self, square: Point) -> Bool {
   @x.low <= square.x < @x.high and @y.low <= square.y < @y.high
 }
 

@@ -270,6 +270,29 @@ pub fn Ground.cover_of(self, strip: Rect) -> Cover {
   cell.cover
 }
 
+// A rectangle that has one cover throughout.
+pub data Plot { rect: Rect, cover: Cover }
+
+// Divides a rectangle into plots, from south to north and then from west to east.
+pub fn Ground.plots_in(self, rect: Rect) -> List<Plot> {
+  var plots = List<Plot>(), south = rect.y.low
+  while south < rect.y.high {
+    band = @bands[@band_at(south)]
+    y = Span { low: south, high: min(band.y.high, rect.y.high) }
+    var west = rect.x.low
+    while west < rect.x.high {
+      cell = band.cell_at(west)
+      x = Span { low: west, high: min(cell.x.high, rect.x.high) }
+      plots.push(Plot { rect: Rect { x, y }, cover: cell.cover })
+      west = x.high
+    }
+
+    south = y.high
+  }
+
+  plots
+}
+
 // Some square that two rooms claim is within this distance of the point, along both axes.
 pub spec fn Ground.is_disputed_within(self, reach: Int, point: Point) -> Bool {
   any square: Point {

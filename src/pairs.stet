@@ -1,5 +1,5 @@
 // Finds the edges of different rooms that face each other.
-import ./geometry { Axis, Span }
+import ./geometry { Axis, Rect, Span }
 import ./sweep { Edge, Runs, Sweep }
 
 // Along `span`, these edges face each other with no room between them. `low` belongs to the room on
@@ -11,6 +11,8 @@ pub fn Pair.gap(self) -> Int { @high.at - @low.at }
 
 // What lies between the two edges.
 pub fn Pair.body(self) -> Span { Span.between(@low.at, @high.at) }
+
+pub fn Pair.ground(self) -> Rect { @low.axis.rect(@body(), @span) }
 
 // Where a band enters a room, and where it leaves again.
 data Passage { entry: Edge, exit: Edge }

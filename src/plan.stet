@@ -27,6 +27,9 @@ pub data DoorMarker { id: Text, at: Point }
 pub data VoidMarker { kind: VoidKind, at: Point }
 pub type VoidKind = courtyard | shaft | structure
 
+// Ground that holds such a marker is never taken for a thick wall or a junction.
+pub fn VoidMarker.keeps_open(self) -> Bool { @kind is :shaft | :courtyard }
+
 pub data InvalidPlan { message: Text }
 
 type Name = Text where not it.is_blank(), "can't be blank"
