@@ -60,7 +60,7 @@ spec fn gap_to(edge: Edge, wall: Wall) -> Int { max(edge.at - wall.at, wall.at -
 pub spec fn opens_into_gap(wall: Wall, marker: Point, layout: Layout) -> Bool {
   is_open = any side in wall.sides() {
     match side {
-      :room(_) => false
+      :room(_) | :structure(_) => false
       :void(number) => layout.voids.get(number) is some(void) and void.kind != :shaft
       :outside => true
     }

@@ -73,6 +73,17 @@ pub fn covers(shape: Shape, x: Int, y: Int) -> Bool {
   crossed % 2 == 1
 }
 
+pub fn squares_of(rects: [Rect]) -> Set<(Int, Int)> {
+  var squares = Set<(Int, Int)>()
+  for Rect { x, y } in rects {
+    for east in x.low..x.high {
+      for north in y.low..y.high { squares.add((east, north)) }
+    }
+  }
+
+  squares
+}
+
 pub fn shared_squares(first: Shape, second: Shape) -> Int {
   var squares = 0
   for x in sheet_low..sheet_high {
@@ -84,8 +95,9 @@ pub fn shared_squares(first: Shape, second: Shape) -> Int {
   squares
 }
 
-// Covers the sheet a square at a time, by flooding each empty part in turn.
-pub fn flooded(shapes: [Shape]) -> Map<(Int, Int), Cover> {
+// Covers the sheet a square at a time, by flooding each empty part in turn. `solid` has the squares
+// of structure.
+pub fn flooded(shapes: [Shape], solid: Set<(Int, Int)> = Set()) -> Map<(Int, Int), Cover> {
   var sheet = Map<(Int, Int), Cover>(), empty = List<(Int, Int)>()
   for y in sheet_low..sheet_high {
     for x in sheet_low..sheet_high {
@@ -99,17 +111,20 @@ pub fn flooded(shapes: [Shape]) -> Map<(Int, Int), Cover> {
     }
   }
 
-  var floods = 0
+  var floods = 0, pieces = 0
   for start in empty {
     if sheet.has(start) { continue }
+    var cover: Cover = if floods == 0 { :outside } else { :void(floods - 1) }
+    if solid.has(start) { cover = :structure(pieces) }
     var front: List<(Int, Int)> = [start]
     while front.pop() is some((x, y)) {
       if sheet.has((x, y)) or min(x, y) < sheet_low or max(x, y) >= sheet_high { continue }
-      sheet[(x, y)] = if floods == 0 { :outside } else { :void(floods - 1) }
+      if solid.has((x, y)) != solid.has(start) { continue }
+      sheet[(x, y)] = cover
       front.extend([(x - 1, y), (x + 1, y), (x, y - 1), (x, y + 1)])
     }
 
-    floods += 1
+    if solid.has(start) { pieces += 1 } else { floods += 1 }
   }
 
   sheet

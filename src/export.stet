@@ -10,6 +10,7 @@ import ./model { Model, Reason, Space }
 import ./plan { VoidKind }
 import ./ring { Ring }
 import ./sweep { Heading }
+import ./voids { Void }
 import ./walls { Side, Wall }
 
 type Position = (Int, Int)
@@ -132,6 +133,7 @@ spec fn shows_side(name: SpaceName, side: Side, floor: Model) -> Bool {
   match side {
     :room(number) => floor.spaces.get(number) is some(space) and name == :room(space.room.id)
     :void(number) => floor.voids.get(number) is some(void) and name == :void(void.id)
+    :structure(piece) => floor.structure.get(piece) is some(void) and name == :void(void.id)
     :outside => name is :outside
   }
 }
@@ -278,17 +280,21 @@ fn void_entries(floor: Model) -> List<VoidEntry> {
 
   var entries = List<VoidEntry>()
   for number, void in floor.voids {
-    if void.is_outside() { continue }
-    entries.push(VoidEntry {
-      id: void.id,
-      kind: void.kind,
-      rectangles: void.region.patches.map(opposite_corners),
-      boundary: boundary_entry(floor, :void(number)),
-      area: square_metres(void.region.area()),
-    })
+    if not void.is_outside() { entries.push(void_entry(floor, void, :void(number))) }
   }
 
+  for piece, void in floor.structure { entries.push(void_entry(floor, void, :structure(piece))) }
   entries
+}
+
+fn void_entry(floor: Model, void: Void, space: Side) -> VoidEntry {
+  VoidEntry {
+    id: void.id,
+    kind: void.kind,
+    rectangles: void.region.patches.map(opposite_corners),
+    boundary: boundary_entry(floor, space),
+    area: square_metres(void.region.area()),
+  }
 }
 
 fn boundary_entry(floor: Model, space: Side) -> BoundaryEntry {
@@ -338,6 +344,7 @@ fn space_name(floor: Model, side: Side) -> SpaceName {
   match side {
     :room(number) => :room(floor.spaces[number].room.id)
     :void(number) => :void(floor.voids[number].id)
+    :structure(piece) => :void(floor.structure[piece].id)
     :outside => :outside
   }
 }

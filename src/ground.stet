@@ -1,12 +1,14 @@
-// Says what's at each place on a floor, and finds the voids: empty ground that rooms enclose.
+// Says what's at each place on a floor, and finds the voids: empty ground that rooms and structure
+// enclose.
 part proofs/ground
 
 import graph { UnionFind }
 import ./geometry { Point, Rect, Region, Span }
 import ./sweep { Edge, Runs, Sweep, is_in_order }
 
-// Rooms and voids are named by position. Ground is disputed if more than one room covers it.
-pub type Cover = room(Int) | void(Int) | outside | disputed
+// Rooms, voids and pieces of structure are named by position. Structure is the ground of thick
+// walls and their junctions. Ground is disputed if more than one room covers it.
+pub type Cover = room(Int) | void(Int) | structure(Int) | outside | disputed
 
 spec fn is_west_of(edge: Edge, square: Point) -> Bool {
   edge.axis is :x and edge.at <= square.x and edge.span.low <= square.y < edge.span.high
@@ -31,7 +33,7 @@ pub spec fn is_in_room(square: Point, room: Int, edges: [Edge]) -> Bool {
 pub spec fn is_true_of(cover: Cover, square: Point, edges: [Edge]) -> Bool {
   match cover {
     :room(named) => every room: Int { is_in_room(square, room, edges) == (room == named) }
-    :void(_) | :outside => every room: Int { not is_in_room(square, room, edges) }
+    :void(_) | :structure(_) | :outside => every room: Int { not is_in_room(square, room, edges) }
     :disputed => any room: Int {
       any other: Int {
         room != other and is_in_room(square, room, edges) and is_in_room(square, other, edges)
@@ -41,7 +43,11 @@ pub spec fn is_true_of(cover: Cover, square: Point, edges: [Edge]) -> Bool {
 }
 
 // Bands run from south to north without a break, and so do a band's cells from west to east.
-pub type Ground { bands: List<Band>, pub readonly voids: List<Region> }
+pub type Ground {
+  bands: List<Band>,
+  pub readonly voids: List<Region>,
+  pub readonly structure: List<Region>,
+}
   claim fill_up_to(@bands.map(band => band.y), Int.max_value())
   claim every band in @bands { fill_up_to(band.cells.map(cell => cell.x), Int.max_value()) }
 
@@ -83,25 +89,28 @@ const open_country = Cell {
 
 fn open_band(low: Int, high: Int) -> Band { Band { y: Span { low, high }, cells: [open_country] } }
 
-pub fn Ground.new(edges: [Edge]) -> Ground {
+// The patches of structure lie on empty ground, don't overlap, and end level with rooms' corners.
+pub fn Ground.new(edges: [Edge], patches: [Rect] = []) -> Ground {
   claim result.is_map_of(edges)
 
   // At first each empty cell is a void with a number of its own. Those that touch are joined, and
-  // whatever joins number 0 turns out to be the outside.
-  var bands = bands_of(edges), joined = UnionFind.new()
+  // whatever joins number 0 turns out to be the outside. Cells of structure are joined likewise.
+  var last_number = 0, joined = UnionFind.new()
+  var bands = bands_of(edges, edit last_number)
+  for patch in patches.sorted_by(each => each.x.low) { lay(patch, edit bands, edit last_number) }
   for above in 1..bands.size {
     join_touching(bands[above - 1].cells, bands[above].cells, edit joined)
   }
 
-  voids = gather_voids(edit bands, edit joined, proof_only(edges))
-  Ground { bands, voids }
+  (voids, structure) = gather(edit bands, edit joined, proof_only(edges))
+  Ground { bands, voids, structure }
 }
 
-fn bands_of(edges: [Edge]) -> List<Band> {
+fn bands_of(edges: [Edge], edit last_number: Int) -> List<Band> {
   claim fill_up_to(result.map(band => band.y), Int.max_value())
   claim every band in result { is_true_band(band, edges) }
 
-  var sweep = Sweep(edges, :x), last_number = 0
+  var sweep = Sweep(edges, :x)
   var bands: List<Band> = [open_band(Int.min_value(), sweep.position)]
   while sweep.next_band() is some(y) {
     invariant fill_up_to(bands.map(band => band.y), sweep.position)
@@ -185,29 +194,88 @@ fn cells_of(
   cells
 }
 
+// Patches are laid from west to east, so that those that touch in a band become one cell.
+fn lay(patch: Rect, edit bands: List<Band>, edit last_number: Int) {
+  var number = bands.partition_point(band => band.y.high <= patch.y.low)
+  while number < bands.size and bands[number].y.low < patch.y.high {
+    fill(patch.x, edit bands[number].cells, edit last_number)
+    number += 1
+  }
+}
+
+fn fill(x: Span, edit cells: List<Cell>, edit last_number: Int) {
+  var index = cells.partition_point(cell => cell.x.low <= x.low) - 1
+  if cells[index].cover is not :void(_) or cells[index].x.high < x.high {
+    panic("structure stands on empty ground")
+  }
+
+  if x.high < cells[index].x.high { divide(edit cells, index, x.high, edit last_number) }
+  if cells[index].x.low < x.low {
+    divide(edit cells, index, x.low, edit last_number)
+    index += 1
+  }
+
+  if cells[index - 1].cover is :structure(_) {
+    cells[index - 1].x = Span { low: cells[index - 1].x.low, high: x.high }
+    _ = cells.remove(index)
+  } else {
+    last_number += 1
+    cells[index].cover = :structure(last_number)
+  }
+}
+
+// Divides an empty cell in two. Both parts get new numbers, since either may be cut off from the
+// outside.
+fn divide(edit cells: List<Cell>, index: Int, at: Int, edit last_number: Int) {
+  Span { low, high } = cells[index].x
+  last_number += 2
+  cells[index] = Cell { x: Span { low, high: at }, cover: :void(last_number - 1) }
+  cells.insert(index + 1, Cell { x: Span { low: at, high }, cover: :void(last_number) })
+}
+
 // Cells that meet only at a corner don't touch.
 fn join_touching(below: [Cell], above: [Cell], edit joined: UnionFind) {
   var lower = 0, upper = 0
   while below.get(lower) is some(a) and above.get(upper) is some(b) {
-    if a.cover is :void(first) and b.cover is :void(second) and a.x.overlaps(b.x) {
-      _ = joined.union(first, second)
+    match (a.cover, b.cover) {
+      (:void(first), :void(second)) | (:structure(first), :structure(second)) => {
+        if a.x.overlaps(b.x) { _ = joined.union(first, second) }
+      }
+      else => {}
     }
 
     if a.x.high <= b.x.high { lower += 1 } else { upper += 1 }
   }
 }
 
-// Gives each empty cell its final cover. Voids are numbered from the south.
-fn gather_voids(
+// Gathers joined cells into regions, which are numbered as they're met.
+type Pieces { number_of_root: Map<Int, Int> = Map(), runs: Runs<(Int, Span)> = Runs.new() }
+
+// Returns the number of the cell's region.
+fn Pieces.add(edit self, root: Int, x: Span, y: Span) -> Int {
+  number = @number_of_root.get_or_insert(root, @number_of_root.size)
+  @runs.add((number, x), y)
+  number
+}
+
+fn Pieces.regions(self) -> List<Region> {
+  var patches = List.filled(@number_of_root.size, List<Rect>())
+  for ((number, x), y) in @runs.found { patches[number].push(Rect { x, y }) }
+  patches.map(of_piece => Region { patches: of_piece })
+}
+
+// Gives each empty cell its final cover. Returns the voids and the pieces of structure, which are
+// both numbered from the south.
+fn gather(
   edit bands: List<Band>,
   edit joined: UnionFind,
   edges: ProofOnly<List<Edge>>,
-) -> List<Region> {
+) -> (List<Region>, List<Region>) {
   proved require every band in bands { is_true_band(band, edges) }
   claim every band in bands { is_true_band(band, edges) }
   claim bands.map(band => band.y) == (old bands).map(band => band.y)
 
-  var void_of_root = Map<Int, Int>(), runs = Runs<(Int, Span)>.new()
+  var voids = Pieces {}, structure = Pieces {}
   outside = joined.find(0)
   for edit band in bands {
     invariant every each in bands { is_true_band(each, edges) }
@@ -217,21 +285,16 @@ fn gather_voids(
       invariant band.cells.map(each => each.x) == spans
       invariant every each in band.cells { is_true_cell(each, band.y, edges) }
 
-      :void(number) = cell.cover else continue
-      root = joined.find(number)
-      if root == outside {
-        cell.cover = :outside
-      } else {
-        void = void_of_root.get_or_insert(root, void_of_root.size)
-        cell.cover = :void(void)
-        runs.add((void, cell.x), band.y)
+      cell.cover = match cell.cover {
+        :void(number) if joined.find(number) == outside => :outside
+        :void(number) => :void(voids.add(joined.find(number), cell.x, band.y))
+        :structure(number) => :structure(structure.add(joined.find(number), cell.x, band.y))
+        else => continue
       }
     }
   }
 
-  var patches = List.filled(void_of_root.size, List<Rect>())
-  for ((void, x), y) in runs.found { patches[void].push(Rect { x, y }) }
-  patches.map(of_void => Region { patches: of_void })
+  (voids.regions(), structure.regions())
 }
 
 fn Ground.band_at(self, y: Int) -> Int { @bands.partition_point(band => band.y.low <= y) - 1 }

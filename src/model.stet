@@ -8,7 +8,7 @@ import ./plan { Floor, Room, VoidMarker }
 import ./settle { Partners, Settlement, have_all_met, have_met, is_within, settle }
 import ./shape { Shape, edges_of }
 import ./sweep { Edge }
-import ./voids { Void, explain_voids, have_distinct_ids }
+import ./voids { Void, explain_voids, have_distinct_ids, structure_of }
 import ./walls { Side, Wall, build_walls, faces_are_near, is_walled, side_facing }
 
 // A room as it was drawn, the shape that it has in the model, and the difference between the two.
@@ -26,6 +26,7 @@ pub type Model {
   pub readonly spaces: List<Space>,
   pub readonly ground: Ground,
   pub readonly voids: List<Void>,
+  pub readonly structure: List<Void>,  // of thick walls and junctions
   pub readonly void_markers: List<VoidMarker>,
   pub readonly walls: List<Wall>,
   pub readonly doors: List<Door>,
@@ -125,6 +126,7 @@ pub fn remodel(floor: Floor, tolerance: Tolerance) -> Model {
     spaces,
     ground,
     voids,
+    structure: structure_of(ground),
     void_markers: floor.voids,
     walls,
     doors,

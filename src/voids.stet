@@ -43,3 +43,12 @@ pub fn explain_voids(ground: Ground, markers: [VoidMarker]) -> List<Void> {
     Void { id: "V{void + 1}", region: ground.voids[void], kind: kinds.get(void) }
   })
 }
+
+// Each piece of structure is a void that needs no marker, and is numbered after the others.
+pub fn structure_of(ground: Ground) -> List<Void> {
+  List.filled_by(ground.structure.size, piece => Void {
+    id: "V{ground.voids.size + piece + 1}",
+    region: ground.structure[piece],
+    kind: :structure,
+  })
+}

@@ -9,7 +9,7 @@ import ./sweep { Edge, Runs, Sweep }
 import ./voids { Void }
 
 // What one side of a wall faces. Unlike a Cover, it can't be disputed.
-pub type Side = room(Int) | void(Int) | outside
+pub type Side = room(Int) | void(Int) | structure(Int) | outside
 
 // `low` is the side to the west or the south. `edges` are the one or two room edges that became
 // this wall, as they were drawn, and in the same order.
@@ -69,18 +69,20 @@ pub fn side_facing(cover: Cover, voids: [Void]) -> Side? {
   match cover {
     :room(room) => :room(room)
     :void(void) => if voids[void].is_outside() { :outside } else { :void(void) }
+    :structure(piece) => :structure(piece)
     :outside => :outside
     :disputed => none
   }
 }
 
 // A room is named if it alone covers the square. Otherwise no room covers it, and the map of the
-// ground says whether it's outside or in a void.
+// ground says whether it's outside, in a void or in structure.
 spec fn Side.faces(self, square: Point, edges: [Edge], ground: Ground, voids: [Void]) -> Bool {
   opaque
   cover = ground.cover_at(square)
   is_true_of(cover, square, edges) and match cover {
     :room(room) => self is :room(named) and named == room
+    :structure(piece) => self is :structure(named) and named == piece
     :outside => self is :outside
     :disputed => false
     :void(number) => voids.get(number) is some(void)

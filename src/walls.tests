@@ -129,6 +129,7 @@ fn sides_of_squares(sheet: Map<(Int, Int), Cover>, markers: [VoidMarker]) -> Map
     sides[Point { x, y }] = match cover {
       :disputed => continue
       :room(room) => :room(room)
+      :structure(piece) => :structure(piece)
       :outside => :outside
       :void(void) => {
         first = markers.first_where(marker => sheet[(marker.at.x, marker.at.y)] == cover)
