@@ -51,6 +51,11 @@ pub fn Span.common(self, other: Span) -> Span? {
   if low <= high { Span { low, high } } else { none }
 }
 
+// The shortest span that holds both.
+pub fn Span.hull(self, other: Span) -> Span {
+  Span { low: min(@low, other.low), high: max(@high, other.high) }
+}
+
 pub fn Span.nearest_to(self, position: Int) -> Int { position.clamp(@low, @high) }
 
 pub fn Span.distance_to(self, position: Int) -> Int { (position - @nearest_to(position)).abs() }
@@ -94,6 +99,13 @@ pub fn Rect.distance_to(self, point: Point) -> Int {
 pub data Region { patches: List<Rect> } where patches.size >= 1
 
 pub fn Region.area(self) -> Area { @patches.sum(patch => patch.area()) }
+
+// The smallest rectangle around it.
+pub fn Region.bounds(self) -> Rect {
+  var bounds = @patches[0]
+  for Rect { x, y } in @patches { bounds = Rect { x: bounds.x.hull(x), y: bounds.y.hull(y) } }
+  bounds
+}
 
 // A point in the region, to tell a reader where to look.
 pub fn Region.place(self) -> Point {

@@ -1,4 +1,5 @@
 // Finds the edges of different rooms that face each other.
+import arrays
 import ./geometry { Axis, Rect, Span }
 import ./sweep { Edge, Runs, Sweep }
 
@@ -13,6 +14,14 @@ pub fn Pair.gap(self) -> Int { @high.at - @low.at }
 pub fn Pair.body(self) -> Span { Span.between(@low.at, @high.at) }
 
 pub fn Pair.ground(self) -> Rect { @low.axis.rect(@body(), @span) }
+
+// The row of squares just beyond each end of that ground, the west or south one first.
+pub fn Pair.beyond_ends(self) -> [Rect; 2] {
+  arrays.map([@span.low - 1, @span.high], low => @low.axis.rect(@body(), Span {
+    low,
+    high: low + 1,
+  }))
+}
 
 // Where a band enters a room, and where it leaves again.
 data Passage { entry: Edge, exit: Edge }

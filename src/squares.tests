@@ -1,6 +1,6 @@
-// A slow model of thick walls, which follows the rules a square millimetre at a time.
+// A slow model of thick walls and junctions, which follows the rules a square millimetre at a time.
 import random
-import ./drawing { Sketch, box, flooded, floor_of, outline, sheet_high, sheet_low }
+import ./drawing { Sketch, box, flooded, floor_of, outline, sheet_high, sheet_low, squares_of }
 import ./geometry { Point, Span, ThickestWall, Tolerance }
 import ./pairs { Pair }
 import ./plan { Floor, VoidKind, VoidMarker }
@@ -93,4 +93,28 @@ pub fn Trial.thick_walls(self) -> List<Pair> {
   }
 
   found
+}
+
+// The squares of the thick walls and of their junctions.
+pub fn Trial.structure(self) -> Set<(Int, Int)> {
+  walled = squares_of(@thick_walls().map(pair => pair.ground()))
+  var pieces = Map<Int, List<(Int, Int)>>(), solid = copy walled
+  for square, cover in flooded(@settled(), walled) {
+    if cover is :void(number) { pieces.get_or_insert(number, []).push(square) }
+  }
+
+  for _, piece in pieces {
+    borders_wall = piece.any(((x, y)) => {
+      [(x - 1, y), (x + 1, y), (x, y - 1), (x, y + 1)].any(next => walled.has(next))
+    })
+
+    columns = Set.of(piece.map(square => square.0)).size
+    rows = Set.of(piece.map(square => square.1)).size
+    is_marked = piece.any(((x, y)) => @is_marked_open(Point { x, y }))
+    if borders_wall and (columns <= @thickest or rows <= @thickest) and not is_marked {
+      solid.extend(piece)
+    }
+  }
+
+  solid
 }
