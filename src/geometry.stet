@@ -28,6 +28,10 @@ pub Point is Shown {
 // runs east. Code that serves both calls that coordinate `at`, and the other one `along`.
 pub type Axis = x | y
 
+pub fn Axis.other(self) -> Axis {
+  if self is :x { :y } else { :x }
+}
+
 pub fn Axis.point(self, at: Int, along: Int) -> Point {
   match self {
     :x => Point { x: at, y: along }
@@ -44,6 +48,8 @@ pub fn Span.length(self) -> Int { @high - @low }
 pub fn Span.middle(self) -> Int { @low + @length() / 2 }
 
 pub fn Span.overlaps(self, other: Span) -> Bool { @low < other.high and other.low < @high }
+
+pub fn Span.holds(self, other: Span) -> Bool { @low <= other.low and other.high <= @high }
 
 // What both spans hold, which may be a single point.
 pub fn Span.common(self, other: Span) -> Span? {

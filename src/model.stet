@@ -1,13 +1,15 @@
 // A floor as connected spaces, walls and doors, and the steps that make it from a drawing.
 import ./area { Area }
 import ./doors { Door, Layout, attach_doors, is_right, opens_into_gap }
-import ./geometry { Point, Tolerance }
+import ./geometry { Point, ThickestWall, Tolerance }
 import ./ground { Ground }
 import ./ledger { Ledger, Move, explain, total_change }
 import ./plan { Floor, Room, VoidMarker }
 import ./settle { Partners, Settlement, have_all_met, have_met, is_within, settle }
 import ./shape { Shape, edges_of }
+import ./structure { structure_patches }
 import ./sweep { Edge }
+import ./thick { find_thick_walls }
 import ./voids { Void, explain_voids, have_distinct_ids, structure_of }
 import ./walls { Side, Wall, build_walls, faces_are_near, is_walled, side_facing }
 
@@ -52,7 +54,7 @@ pub type Model {
 // The walls and doors around a space, by their positions in the model.
 pub data Boundary { walls: List<Int> = [], doors: List<Int> = [] }
 
-pub fn remodel(floor: Floor, tolerance: Tolerance) -> Model {
+pub fn remodel(floor: Floor, tolerance: Tolerance, thickest: ThickestWall = 0) -> Model {
   // Each room becomes one space, with its own identifier and department.
   claim result.spaces.size == floor.rooms.size
   claim every number, room in floor.rooms { result.spaces[number].room == room }
@@ -111,9 +113,14 @@ pub fn remodel(floor: Floor, tolerance: Tolerance) -> Model {
   })
 
   edges = edges_of(settled)
-  ground = Ground(edges)
+  var ground = Ground(edges)
+  thick = find_thick_walls(drawn, edges, ground, floor.voids, tolerance, thickest)
+  if not thick.is_empty() {
+    ground = Ground(edges, structure_patches(thick, edges, floor.voids, thickest))
+  }
+
   voids = explain_voids(ground, floor.voids)
-  walls = build_walls(drawn, edges, ground, voids)
+  walls = build_walls(drawn, edges, thick, ground, voids)
   prove every wall in walls { wall.has_faces_within(tolerance) } by {
     faces_are_near(wall, drawn, settled, edges, tolerance)
   }

@@ -3,6 +3,7 @@ part proofs/walls
 
 import ./geometry { Axis, Point, Rect, Span }
 import ./ground { Cover, Ground, is_true_of }
+import ./pairs { Pair }
 import ./settle { is_within }
 import ./shape { Shape, is_edge_of }
 import ./sweep { Edge, Runs, Sweep }
@@ -11,15 +12,24 @@ import ./voids { Void }
 // What one side of a wall faces. Unlike a Cover, it can't be disputed.
 pub type Side = room(Int) | void(Int) | structure(Int) | outside
 
-// `low` is the side to the west or the south. `edges` are the one or two room edges that became
-// this wall, as they were drawn, and in the same order.
-pub data Wall { axis: Axis, at: Int, span: Span, low: Side, high: Side, edges: List<Edge> }
-  where low != high and span.low < span.high and has_edge_for_each_room(low, high, edges)
+// `low` is the side to the west or the south. `edges` are the room edges that became this wall, as
+// they were drawn, and in the same order. Only a thick wall has `faces`, which are where those
+// edges are now. In any other, they're on its line.
+pub data Wall {
+  axis: Axis,
+  at: Int,
+  span: Span,
+  low: Side,
+  high: Side,
+  edges: List<Edge>,
+  faces: Span? = none,
+} where low != high and span.low < span.high and has_edge_for_each_room(low, high, edges)
 
 fn has_edge_for_each_room(low: Side, high: Side, edges: [Edge]) -> Bool {
   match (low, high) {
     (:room(first), :room(second)) => edges is [a, b] and a.id.room == first and b.id.room == second
     (:room(only), _) | (_, :room(only)) => edges is [edge] and edge.id.room == only
+    (:structure(_), _) | (_, :structure(_)) => edges.is_empty()
     else => false
   }
 }
@@ -36,12 +46,14 @@ pub fn Wall.nearest_to(self, point: Point) -> Point {
 
 pub fn Wall.sides(self) -> [Side; 2] { [@low, @high] }
 
+pub fn Wall.is_thick(self) -> Bool { @faces is not none }
+
 pub fn Wall.across_from(self, side: Side) -> Side {
   if side == @low { @high } else { @low }
 }
 
-// This is unknown if only one face was drawn, or if the two were drawn overlapping. So it is if one
-// is a step that has turned round, as the walls at its two ends passed each other.
+// This is unknown unless both faces were drawn, and so it is if they were drawn overlapping, or if
+// one is a step that has turned round, as the walls at its two ends passed each other.
 pub fn Wall.thickness(self) -> Int? {
   [low, high] = @edges else return none
   if low.faces_high and not high.faces_high and low.at <= high.at { high.at - low.at } else { none }
@@ -168,8 +180,15 @@ pub spec fn Wall.has_faces_within(self, tolerance: Int) -> Bool {
   }
 }
 
-// `settled` has the edges of the drawn shapes, after they've moved.
-pub fn build_walls(drawn: [Shape], settled: [Edge], ground: Ground, voids: [Void]) -> List<Wall> {
+// `settled` has the edges of the drawn shapes, after they've moved, and `thick` has the pairs of
+// them that are the faces of thick walls.
+pub fn build_walls(
+  drawn: [Shape],
+  settled: [Edge],
+  thick: [Pair],
+  ground: Ground,
+  voids: [Void],
+) -> List<Wall> {
   proved require ground.is_map_of(settled)
   claim every wall in result { wall.has_true_sides(settled, ground, voids) }
   claim every wall in result { wall.has_true_faces(drawn, settled) }
@@ -180,15 +199,63 @@ pub fn build_walls(drawn: [Shape], settled: [Edge], ground: Ground, voids: [Void
     names_no_courtyard(wall, settled, ground, voids)
   }
 
-  walls = walls_of_axis(:x, drawn, settled, ground, voids)
-    + walls_of_axis(:y, drawn, settled, ground, voids)
+  walls = walls_of_axis(:x, drawn, settled, thick, ground, voids)
+    + walls_of_axis(:y, drawn, settled, thick, ground, voids)
+    + thick.map(pair => thick_wall(pair, drawn))
+    + free_ends(thick, ground, voids)
   walls.sorted_by(wall => (wall.axis is :y, wall.at, wall.span.low))
 }
 
+fn thick_wall(pair: Pair, drawn: [Shape]) -> Wall {
+  Pair { low, high, span } = pair
+  Wall {
+    axis: low.axis,
+    at: pair.body().middle(),
+    span,
+    low: :room(low.id.room),
+    high: :room(high.id.room),
+    edges: [drawn[low.id.room].edge(low.id), drawn[high.id.room].edge(high.id)],
+    faces: pair.body(),
+  }
+}
+
+// Only at the ends of thick walls does structure meet a void or the outside.
+fn free_ends(thick: [Pair], ground: Ground, voids: [Void]) -> List<Wall> {
+  var runs = Runs<Section>.new()
+  for pair in thick {
+    axis = pair.low.axis.other()
+    for end, strip in pair.beyond_ends() {
+      at = if end == 0 { pair.span.low } else { pair.span.high }
+      for plot in ground.plots_in(strip) {
+        if plot.cover is not :void(_) | :outside { continue }
+        band = if axis is :x { plot.rect.y } else { plot.rect.x }
+        (low, high) = sides_of(axis, at, band, ground, voids) else panic("both sides are empty")
+        runs.add(Section { axis, at, low, high, edges: [] }, band)
+      }
+    }
+  }
+
+  walls_of_runs(runs)
+}
+
+// The stretches of each line that are faces of thick walls.
+fn faces_by_line(axis: Axis, thick: [Pair]) -> Map<Int, List<Span>> {
+  var faces = Map<Int, List<Span>>()
+  for Pair { low, high, span } in thick {
+    if low.axis != axis { continue }
+    faces.get_or_insert(low.at, []).push(span)
+    faces.get_or_insert(high.at, []).push(span)
+  }
+
+  faces
+}
+
+// The walls along rooms' edges, apart from the faces of thick walls.
 fn walls_of_axis(
   axis: Axis,
   drawn: [Shape],
   settled: [Edge],
+  thick: [Pair],
   ground: Ground,
   voids: [Void],
 ) -> List<Wall> {
@@ -199,6 +266,7 @@ fn walls_of_axis(
     if edge.axis == axis { is_walled(edge, result, ground) }
   }
 
+  faces = faces_by_line(axis, thick)
   var sweep = Sweep(settled, axis), runs = Runs<Section>.new()
   spec swept = sweep.edges
   while sweep.next_band() is some(band) {
@@ -227,6 +295,7 @@ fn walls_of_axis(
       }
 
       at = meeting[0].at
+      if faces.get(at) is some(spans) and spans.any(span => span.holds(band)) { continue }
       (low, high) = sides_of(axis, at, band, ground, voids) else continue
       edges = meeting.map(edge => drawn[edge.id.room].edge(edge.id))
       section = Section { axis, at, low, high, edges }

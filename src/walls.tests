@@ -1,18 +1,20 @@
 import random
 import ./drawing {
-  Sketch, Slack, box, flooded, gap_between, outline, sheet_high, sheet_low, survey, true_layout,
-  with_notches,
+  Sketch, Slack, box, flooded, floor_of, gap_between, outline, sheet_high, sheet_low, survey,
+  true_layout, with_notches,
 }
 import ./geometry { Tolerance }
+import ./model { remodel }
 import ./plan { VoidKind, VoidMarker }
 import ./settle { settle }
 import ./shape { edges_of }
+import ./squares { jumble, old_building }
 import ./voids { explain_voids }
 
 fn walls_of(drawn: [Shape], tolerance: Tolerance = 150, markers: [VoidMarker] = []) -> List<Wall> {
   settled = edges_of(settle(drawn, tolerance).shapes)
   ground = Ground(settled)
-  build_walls(drawn, settled, ground, explain_voids(ground, markers))
+  build_walls(drawn, settled, [], ground, explain_voids(ground, markers))
 }
 
 fn shared_walls(drawn: [Shape]) -> List<Wall> {
@@ -141,6 +143,37 @@ fn sides_of_squares(sheet: Map<(Int, Int), Cover>, markers: [VoidMarker]) -> Map
   sides
 }
 
+// The two sides of each millimetre, by its axis, its line and its place along that line.
+type Millimetres = Map<(Axis, Int, Int), (Side, Side)>
+
+fn built_by(walls: [Wall]) -> Millimetres {
+  var built: Millimetres = Map()
+  for wall in walls {
+    for along in wall.span.low..wall.span.high {
+      expect not built.has((wall.axis, wall.at, along))
+      built[(wall.axis, wall.at, along)] = (wall.low, wall.high)
+    }
+  }
+
+  built
+}
+
+fn boundaries_on(sheet: Map<(Int, Int), Cover>, markers: [VoidMarker]) -> Millimetres {
+  sides = sides_of_squares(sheet, markers)
+  var expected: Millimetres = Map()
+  for axis in Axis.all {
+    for at in sheet_low..sheet_high {
+      for along in sheet_low..sheet_high {
+        low = sides.get(axis.point(at - 1, along)) else continue
+        high = sides.get(axis.point(at, along)) else continue
+        if low != high { expected[(axis, at, along)] = (low, high) }
+      }
+    }
+  }
+
+  expected
+}
+
 test "each millimetre of undisputed boundary is in one wall, which names its sides" (
   sketches: [Sketch; 5],
   tolerance: Slack,
@@ -156,27 +189,7 @@ test "each millimetre of undisputed boundary is in one wall, which names its sid
     VoidMarker { kind, at: Point { x, y } }
   })
 
-  var built = Map<(Axis, Int, Int), (Side, Side)>()
-  for wall in walls_of(drawn, tolerance, markers) {
-    for along in wall.span.low..wall.span.high {
-      expect not built.has((wall.axis, wall.at, along))
-      built[(wall.axis, wall.at, along)] = (wall.low, wall.high)
-    }
-  }
-
-  sides = sides_of_squares(sheet, markers)
-  var expected = Map<(Axis, Int, Int), (Side, Side)>()
-  for axis in Axis.all {
-    for at in sheet_low..sheet_high {
-      for along in sheet_low..sheet_high {
-        low = sides.get(axis.point(at - 1, along)) else continue
-        high = sides.get(axis.point(at, along)) else continue
-        if low != high { expected[(axis, at, along)] = (low, high) }
-      }
-    }
-  }
-
-  expect built == expected
+  expect built_by(walls_of(drawn, tolerance, markers)) == boundaries_on(sheet, markers)
 }
 
 test "one edge can face the outside, a courtyard and two voids in turn" {
@@ -185,4 +198,52 @@ test "one edge can face the outside, a courtyard and two voids in turn" {
   walls = walls_of([box(0, 0, 8, 1), box(0, 2, 8, 3)] + comb, 0, [courtyard])
   expect walls.filter(wall => wall.axis is :y and wall.at == 1).map(wall => wall.high)
     == [:outside, :room(2), :void(0), :room(3), :outside, :room(4), :void(2), :room(5)]
+}
+
+test "a thick wall is one wall, and another runs across each of its free ends" {
+  walls = remodel(floor_of([box(-8000, 0, -4341, 3000), box(-4000, 0, 0, 3000)]), 150, 500).walls
+  expect walls.size == 9
+  expect walls
+      .filter(wall => wall.edges.size != 1)
+      .map(wall => ("{wall.start()} {wall.end()} {wall.low} {wall.high}", wall.thickness()))
+    == [
+      ("(-4171, 0) (-4171, 3000) room(0) room(1)", 341),
+      ("(-4341, 0) (-4000, 0) outside structure(0)", none),
+      ("(-4341, 3000) (-4000, 3000) structure(0) outside", none),
+    ]
+  expect walls.filter_map(wall => wall.faces) == [Span { low: -4341, high: -4000 }]
+}
+
+test "a thick wall's thickness is the drawn gap, though a face has moved" {
+  drawn = [box(0, 0, 4000, 3000), box(4100, 2000, 8000, 3000), box(4400, 0, 8000, 1000)]
+  thick = remodel(floor_of(drawn), 150, 500).walls.filter(wall => wall.is_thick())
+  expect thick.map(wall => (wall.faces, wall.at, wall.thickness()))
+    == [(Span { low: 4050, high: 4400 }, 4225, 400)]
+}
+
+test "a thick wall stands for both its faces, and every other boundary has an ordinary wall" (
+  seed: u64,
+  sketches: [Sketch; 5],
+) {
+  for trial in [old_building(seed, sketches), jumble(seed, sketches)] {
+    var expected = boundaries_on(flooded(trial.settled(), trial.structure()), trial.floor.voids)
+    for Pair { low, high, span } in trial.thick_walls() {
+      line = (low.at + high.at).floor_div(2)
+      for along in span.low..span.high {
+        for face in [low, high] { _ = expected.swap_remove((low.axis, face.at, along)) }
+        expected[(low.axis, line, along)] = (:room(low.id.room), :room(high.id.room))
+      }
+    }
+
+    walls = remodel(trial.floor, trial.tolerance, trial.thickest).walls
+    expect built_by(walls) == expected
+    expect walls.count(wall => wall.is_thick()) == trial.thick_walls().size
+
+    // A wall is divided only where something about it changes.
+    for wall in walls {
+      expect not walls.any(next => {
+        next.start() == wall.end() and Wall { ..next, span: wall.span } == wall
+      })
+    }
+  }
 }
