@@ -8,7 +8,7 @@ import ./walls { Wall }
 
 // A marker is ambiguous if its nearest walls are within the tolerance, but would connect different
 // spaces.
-pub type Placement = in_wall(Int) | no_wall | ambiguous | in_overlap | into_gap
+pub type Placement = in_wall(Int) | no_wall | ambiguous | in_overlap | into_structure | into_gap
 
 pub data Door { marker: DoorMarker, placement: Placement }
 
@@ -55,14 +55,14 @@ spec fn is_ahead(edge: Edge, wall: Wall, marker: Point) -> Bool {
 
 spec fn gap_to(edge: Edge, wall: Wall) -> Int { max(edge.at - wall.at, wall.at - edge.at) }
 
-// The door would open onto the outside, or a void that isn't a shaft, and the first room ahead of
-// it is another room, which is under 1 m away or at most twice the tolerance.
+// The door would open onto the outside, structure or a void that isn't a shaft, and the first room
+// ahead of it is another room, which is under 1 m away or at most twice the tolerance.
 pub spec fn opens_into_gap(wall: Wall, marker: Point, layout: Layout) -> Bool {
   is_open = any side in wall.sides() {
     match side {
-      :room(_) | :structure(_) => false
+      :room(_) => false
       :void(number) => layout.voids.get(number) is some(void) and void.kind != :shaft
-      :outside => true
+      :structure(_) | :outside => true
     }
   }
 
@@ -105,6 +105,10 @@ spec fn is_in_overlap(wall: Wall, marker: Point, layout: Layout) -> Bool {
   layout.ground.is_disputed_within(distance(wall, marker), marker)
 }
 
+spec fn opens_into_structure(wall: Wall) -> Bool {
+  any side in wall.sides() { side is :structure(_) }
+}
+
 // This wall is within the tolerance, and no wall between other spaces is as near.
 spec fn is_wall_for(wall: Wall, marker: Point, layout: Layout) -> Bool {
   distance(wall, marker) <= layout.tolerance
@@ -118,6 +122,7 @@ pub spec fn is_right(placement: Placement, marker: Point, layout: Layout) -> Boo
     :in_wall(chosen) => 0 <= chosen < walls.size
       and is_wall_for(walls[chosen], marker, layout)
       and not is_in_overlap(walls[chosen], marker, layout)
+      and not opens_into_structure(walls[chosen])
       and not opens_into_gap(walls[chosen], marker, layout)
     :no_wall => every wall in walls { distance(wall, marker) > tolerance }
     :ambiguous => any wall in walls {
@@ -128,9 +133,15 @@ pub spec fn is_right(placement: Placement, marker: Point, layout: Layout) -> Boo
     :in_overlap => any wall in walls {
       is_wall_for(wall, marker, layout) and is_in_overlap(wall, marker, layout)
     }
+    :into_structure => any wall in walls {
+      is_wall_for(wall, marker, layout)
+        and not is_in_overlap(wall, marker, layout)
+        and opens_into_structure(wall)
+    }
     :into_gap => any wall in walls {
       is_wall_for(wall, marker, layout)
         and not is_in_overlap(wall, marker, layout)
+        and not opens_into_structure(wall)
         and opens_into_gap(wall, marker, layout)
     }
   }
@@ -150,6 +161,7 @@ fn place(marker: Point, layout: Layout) -> Placement {
   }
 
   if layout.ground.has_overlap_within(distances[nearest], marker) { return :in_overlap }
+  if walls[nearest].sides().any(side => side is :structure(_)) { return :into_structure }
   if leads_into_gap(walls[nearest], marker, layout) { return :into_gap }
   :in_wall(nearest)
 }

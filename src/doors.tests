@@ -1,11 +1,19 @@
 import ./drawing { Sketch, Slack, box, covers, floor_of, outline, sheet_high, sheet_low }
+import ./geometry { Span, ThickestWall }
 import ./model { Model, remodel }
 import ./plan { VoidKind, VoidMarker }
 import ./shape { Shape }
+import ./squares { old_building }
 
 // The sides that the marker's door connects, or why it has no door.
-fn door_among(drawn: [Shape], x: Int, y: Int, tolerance: Tolerance = 150) -> Text {
-  model = remodel(floor_of(drawn, [(x, y)]), tolerance)
+fn door_among(
+  drawn: [Shape],
+  x: Int,
+  y: Int,
+  tolerance: Tolerance = 150,
+  thickest: ThickestWall = 0,
+) -> Text {
+  model = remodel(floor_of(drawn, [(x, y)]), tolerance, thickest)
   placement = model.doors[0].placement
   :in_wall(wall) = placement else return "{placement}"
   "{model.walls[wall].low} {model.walls[wall].high}"
@@ -86,15 +94,48 @@ test "an overlap is the reason before a gap is, but not before a tie" {
   expect door_among([office, box(3000, 2000, 8000, 6000)], 4000, 2000) == "ambiguous"
 }
 
-// A floor with a door marker at every point, and whose voids are marked as these kinds in turn.
-fn marked_everywhere(sketches: [Sketch], kinds: [VoidKind], tolerance: Slack) -> Model {
+test "a thick wall takes a marker from inside it, or from within the tolerance of either face" {
+  drawn = [office, box(4450, 0, 8000, 3000)]
+  expect door_among(drawn, each(3850, 4000, 4225, 4450, 4600), 1500, thickest: 450)
+    == "room(0) room(1)"
+  expect door_among(drawn, each(3849, 4601), 1500, thickest: 450) == "no_wall"
+}
+
+test "a marker is left off beside a junction, and at a thick wall's end, where two walls tie" {
+  drawn = [office, box(4340, 0, 8000, 3000), box(0, 3450, 8000, 5250)]
+  expect door_among(drawn, 4170, 3450, thickest: 450) == "into_structure"
+  expect door_among(drawn, 4170, each(-1, 0), thickest: 450) == "ambiguous"
+}
+
+test "an overlap is the reason before structure is, and structure before a gap" {
+  // The last 400 mm of the gap are too short for a thick wall, and so are a junction.
+  stepped = outline([(4400, 0), (8000, 0), (8000, 3000), (4450, 3000), (4450, 2600), (4400, 2600)])
+  drawn = [office, stepped, box(0, 3000, 8000, 5000)]
+  expect door_among(drawn, 3900, 2800) == "into_gap"
+  expect door_among(drawn, 3900, 2800, thickest: 450) == "into_structure"
+  expect door_among(drawn + [box(3700, 2700, 3800, 2900)], 3900, 2800, thickest: 450)
+    == "in_overlap"
+}
+
+test "a door that faces a thick wall's end is judged by the first room ahead" {
+  drawn = [office, box(4400, 0, 8000, 3000), box(0, 3600, 8000, 6000)]
+  expect door_among(drawn, 4000, 3600, thickest: 450) == "into_gap"
+  expect door_among(drawn, 4200, 3600, thickest: 450) == "outside room(2)"
+}
+
+fn every_point() -> List<(Int, Int)> {
   var points = List<(Int, Int)>()
   for x in sheet_low..sheet_high {
     for y in sheet_low..sheet_high { points.push((x, y)) }
   }
 
+  points
+}
+
+// A floor with a door marker at every point, and whose voids are marked as these kinds in turn.
+fn marked_everywhere(sketches: [Sketch], kinds: [VoidKind], tolerance: Slack) -> Model {
   shapes = sketches.map(sketch => sketch.shape())
-  var floor = floor_of(shapes, points)
+  var floor = floor_of(shapes, every_point())
   for number, void in remodel(floor_of(shapes), tolerance).voids.first_items(kinds.size) {
     floor.voids.push(VoidMarker { kind: kinds[number], at: void.region.place() })
   }
@@ -157,6 +198,31 @@ test "a marker anywhere near a wall is left off just for an overlap, or else for
       expect placement is :into_gap
     } else {
       expect placement == :in_wall(wall)
+    }
+  }
+}
+
+test "wherever its marker is, no door opens into a thick wall or a junction" (
+  seed: u64,
+  sketches: [Sketch; 2],
+) {
+  var trial = old_building(seed, sketches)
+  trial.floor.doors = floor_of([], every_point()).doors
+  (model, solid) = (remodel(trial.floor, trial.tolerance, trial.thickest), trial.structure())
+  for Door { marker, placement } in model.doors {
+    if placement is :no_wall | :ambiguous { continue }
+    number = model.walls.find_min_by(each => distance(each, marker.at)) else panic("a wall is near")
+    wall = model.walls[number]
+    faces = wall.faces else Span { low: wall.at, high: wall.at }
+    beside = [faces.low - 1, faces.high].map(at => wall.axis.point(at, wall.span.low))
+    if is_by_overlap(model, wall, marker.at) {
+      expect placement is :in_overlap
+    } else if beside.any(square => solid.has((square.x, square.y))) {
+      expect placement is :into_structure
+    } else if walks_across_gap(model, wall, marker.at) {
+      expect placement is :into_gap
+    } else {
+      expect placement == :in_wall(number)
     }
   }
 }

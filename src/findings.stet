@@ -169,6 +169,7 @@ fn stray_doors(model: Model) -> List<Finding> {
       :no_wall => "no wall is within {model.tolerance} mm"
       :ambiguous => "it's equally near to different walls"
       :in_overlap => "it's where rooms overlap"
+      :into_structure => "it would lead into a thick wall"
       :into_gap => "it would lead into a gap between rooms"
     }
 
