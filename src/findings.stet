@@ -1,12 +1,13 @@
 // What someone should look at before they trust a floor's model.
 import ./area { Area, in_square_metres }
-import ./geometry { Point, widest_gap }
+import ./geometry { Point, Rect, widest_gap }
 import ./model { Model }
 import ./overlaps { find_overlaps }
 import ./pairs { facing_pairs }
 import ./plan { VoidMarker }
 import ./pockets { Pocket, find_pockets }
-import ./shape { edges_of }
+import ./ring { Ring }
+import ./shape { Shape, edges_of }
 
 pub type Kind =
   | overlap
@@ -51,15 +52,24 @@ pub fn findings_of(model: Model) -> List<Finding> {
   claim has_stray_doors(result, model)
   claim has_unexplained_voids(result, model)
 
-  pockets = find_pockets(model.spaces.map(space => space.shape), model.tolerance)
+  solids = solids_of(model)
+  pockets = find_pockets(solids, model.tolerance)
   overlaps(model)
     + voids(model)
     + open_voids(model, pockets)
     + stray_void_markers(model, pockets)
-    + gaps(model)
+    + gaps(model, solids)
     + rooms_without_doors(model)
     + stray_doors(model)
     + area_differences(model)
+}
+
+// What bounds the outside and the voids: the rooms, in their order, and then the patches of
+// structure.
+fn solids_of(model: Model) -> List<Shape> {
+  patches = model.structure.flat_map(void => void.region.patches)
+  model.spaces.map(space => space.shape)
+    + patches.map((Rect { x, y }) => Shape(Ring { lines: [x.low, y.low, x.high, y.high] }))
 }
 
 fn overlaps(model: Model) -> List<Finding> {
@@ -124,6 +134,7 @@ fn stray_void_markers(model: Model, pockets: [Pocket]) -> List<Finding> {
     if pockets.any(pocket => marks_as_courtyard(marker, pocket, model)) { continue }
     cover = model.ground.cover_at(marker.at)
     if cover is :void(void) and model.voids[void].kind == marker.kind { continue }
+    if cover is :structure(_) and marker.kind is :structure { continue }
     why = if cover is :void(_) { "contradicts an earlier one" } else { "isn't in a void" }
     message = "the {marker.kind} marker at {marker.at} {why}"
     found.push(Finding { kind: :stray_void_marker, ids: [], at: marker.at, message })
@@ -134,10 +145,11 @@ fn stray_void_markers(model: Model, pockets: [Pocket]) -> List<Finding> {
 
 // A gap that couldn't be closed is no void if it's open at one end. It would pass for two outer
 // walls.
-fn gaps(model: Model) -> List<Finding> {
-  edges = edges_of(model.spaces.map(space => space.shape))
+fn gaps(model: Model, solids: [Shape]) -> List<Finding> {
   var found = List<Finding>()
-  for pair in facing_pairs(edges, widest_gap(model.tolerance)) {
+  for pair in facing_pairs(edges_of(solids), widest_gap(model.tolerance)) {
+    // One is structure.
+    if max(pair.low.id.room, pair.high.id.room) >= model.spaces.size { continue }
     at = pair.low.axis.point(pair.body().middle(), pair.span.middle())
     if not model.is_outside(at) { continue }
     ids = [pair.low, pair.high].map(edge => model.spaces[edge.id.room].room.id)

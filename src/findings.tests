@@ -3,12 +3,16 @@ import ./drawing {
   Sketch, Slack, box, flooded, floor_of, gap_between, outline, shared_squares, survey, true_layout,
   with_holes, with_notches,
 }
+import ./geometry { ThickestWall }
 import ./model { remodel }
 import ./plan { Floor, VoidKind, VoidMarker }
 import ./shape { Shape }
+import ./squares { jumble, old_building }
 
-fn messages(floor: Floor, kind: Kind) -> List<Text> {
-  findings_of(remodel(floor, 150)).filter(found => found.kind == kind).map(found => found.message)
+fn messages(floor: Floor, kind: Kind, thickest: ThickestWall = 0) -> List<Text> {
+  findings_of(remodel(floor, 150, thickest))
+    .filter(found => found.kind == kind)
+    .map(found => found.message)
 }
 
 const office = box(0, 0, 4000, 3000)
@@ -271,4 +275,59 @@ test "a wall that's still left open is reported" {
   expect not model.neighbours_of(:room(1)).has(:room(4))
   expect model.neighbours_of(:room(each(1, 4))).has(:void(1))
   expect messages(floor, :void)[1].starts_with("void V2")
+}
+
+test "structure needs no marker, and a marker of its own kind isn't stray" {
+  var floor = floor_of([office, box(4340, 0, 8000, 3000)], [(4000, 1500)])
+  floor.voids = each([], [VoidMarker { kind: :structure, at: Point { x: 4100, y: 100 } }])
+  expect findings_of(remodel(floor, 150, 340)).is_empty()
+}
+
+test "a marker in a thick wall doesn't explain the void beside it" {
+  corridor = with_holes(box(-2000, -2000, 9000, 9000), [box(0, 0, 7000, 7000)])
+  var floor = floor_of([office, box(4400, 0, 7000, 3000), corridor])
+  floor.voids = [VoidMarker { kind: :structure, at: Point { x: 4200, y: 1500 } }]
+  expect messages(floor, :void).is_empty()
+  expect messages(floor, :void, 400) == ["void V1, of 28.00 m² near (3500, 5000), is unexplained"]
+}
+
+test "a missing room among thick walls is reported, though a crack leads to it" {
+  // The middle room is missing, and so is the corner to its north-east.
+  bays = [(0, 0), (1, 0), (2, 0), (0, 1), (0, 2)]
+  rooms = bays.map(((x, y)) => box(x * 3400, y * 3400, x * 3400 + 3000, y * 3400 + 3000))
+  floor = floor_of(rooms + [box(6800, 3400, 9800, 6700), box(3400, 6800, 6700, 9800)])
+  expect messages(floor, :open_void).is_empty()
+  expect messages(floor, :open_void, 400)
+    == ["the ground near (4900, 4900) is taken as outside, but no way into it is wider than 300 mm"]
+}
+
+test "if a thick wall fills part of a gap, just the rest is reported" {
+  floor = floor_of([office, box(4400, 0, 8000, 3000), box(3000, 2000, 4000, 3000)])
+  expect messages(floor, :gap, 400)
+    == ["a gap of 400 mm is left open between rooms R0 and R1 near (4200, 2500)"]
+}
+
+test "the voids and gaps that are reported are those that structure leaves" (
+  seed: u64,
+  sketches: [Sketch; 5],
+) {
+  for trial in [old_building(seed, sketches), jumble(seed, sketches)] {
+    sheet = flooded(trial.settled(), trial.structure())
+    marked = trial.floor.voids.map(marker => sheet[(marker.at.x, marker.at.y)])
+    var expected = Map<Text, Int>()
+    for _, cover in sheet {
+      if cover is :void(void) and not marked.has(cover) { expected.increment("V{void + 1}") }
+    }
+
+    model = remodel(trial.floor, trial.tolerance, trial.thickest)
+    findings = findings_of(model)
+    voids = findings.filter(found => found.kind is :void)
+    expect Map.of(voids, found => (found.ids[0], Int(found.area else 0))) == expected
+
+    gaps = findings.filter(found => found.kind is :gap)
+    expect gaps.filter_map(gap => gap.at).all(at => sheet[(at.x, at.y)] is :void(_) | :outside)
+    if findings.all(found => found.kind is not :overlap) {
+      expect Set.of(gaps.map(gap => gap.ids)) == rooms_with_facing_outer_walls(model)
+    }
+  }
 }

@@ -1,11 +1,12 @@
-// Finds the empty ground that rooms enclose, but for cracks that are no wider than a wall.
+// Finds the empty ground that rooms and structure enclose, but for cracks that are no wider than a
+// wall.
 import ./geometry { Point, Rect, Region, Tolerance }
 import ./ground { Ground }
 import ./overlaps { region_of }
 import ./ring { Ring }
 import ./shape { Shape, edges_of }
 
-// `core` is the part that's at least `margin` from every room.
+// `core` is the part that's at least `margin` from every room, and from structure.
 pub type Pocket { core: Region, margin: Tolerance }
 
 pub fn Pocket.place(self) -> Point { @core.place() }
