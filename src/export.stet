@@ -4,7 +4,7 @@ import ./area { Area, in_square_metres }
 import ./departments { holdings_of }
 import ./doors { Door }
 import ./findings { Finding, Kind }
-import ./geometry { Point, Rect, Tolerance }
+import ./geometry { Point, Rect, ThickestWall, Tolerance }
 import ./ledger { Move }
 import ./model { Model, Reason, Space }
 import ./plan { VoidKind }
@@ -18,7 +18,12 @@ type Position = (Int, Int)
 // An exact number of square metres. A Decimal couldn't hold the largest.
 type SquareMetres = RawJson
 
-data ModelFile { tolerance: Int, floors: List<FloorEntry>, departments: List<DepartmentEntry> }
+data ModelFile {
+  tolerance: Int,
+  thickest_wall: Int?,
+  floors: List<FloorEntry>,
+  departments: List<DepartmentEntry>,
+}
 
 data FloorEntry {
   id: Text,
@@ -70,7 +75,15 @@ data VoidEntry {
   area: SquareMetres,
 }
 
-data WallEntry { id: Text, start: Position, end: Position, thickness: Int?, sides: [SpaceName; 2] }
+data WallEntry {
+  id: Text,
+  start: Position,
+  end: Position,
+  thickness: Int?,
+  faces: (Int, Int)?,
+  sides: [SpaceName; 2],
+}
+
 data DoorEntry { id: Text, wall: Text, at: Position, connects: [SpaceName; 2] }
 data DepartmentEntry { name: Text?, rooms: Int, before: SquareMetres, modelled: SquareMetres }
 data FindingEntry { kind: Kind, ids: List<Text>, at: Position?, area: SquareMetres?, message: Text }
@@ -78,9 +91,15 @@ data FindingEntry { kind: Kind, ids: List<Text>, at: Position?, area: SquareMetr
 ModelFile is Json
 
 // `findings` has a list for each floor.
-pub fn model_json(floors: [Model], findings: [List<Finding>], tolerance: Tolerance) -> Text {
+pub fn model_json(
+  floors: [Model],
+  findings: [List<Finding>],
+  tolerance: Tolerance,
+  thickest: ThickestWall = 0,
+) -> Text {
   file = ModelFile {
     tolerance,
+    thickest_wall: if thickest > 0 { thickest } else { none },
     floors: List.filled_by(floors.size, number => floor_entry(floors[number], findings[number])),
     departments: department_entries(floors),
   }
@@ -313,6 +332,7 @@ fn wall_entry(floor: Model, number: Int) -> WallEntry {
     start: position(wall.start()),
     end: position(wall.end()),
     thickness: wall.thickness(),
+    faces: wall.faces.map(faces => (faces.low, faces.high)),
     sides: [space_name(floor, wall.low), space_name(floor, wall.high)],
   }
 }

@@ -5,11 +5,12 @@ import ./findings { findings_of }
 import ./geometry { Span, max_length }
 import ./model { remodel }
 import ./plan { Floor, VoidMarker }
+import ./squares { old_building }
 
 // The floor as the facilities system would read it.
-fn written(floor: Floor, tolerance: Tolerance) -> FloorEntry {
-  model = remodel(floor, tolerance)
-  json.decode<ModelFile>(model_json([model], [findings_of(model)], tolerance)).floors[0]
+fn written(floor: Floor, tolerance: Tolerance, thickest: ThickestWall = 0) -> FloorEntry {
+  model = remodel(floor, tolerance, thickest)
+  json.decode<ModelFile>(model_json([model], [findings_of(model)], tolerance, thickest)).floors[0]
 }
 
 type Exact = Decimal(6)
@@ -54,14 +55,17 @@ test "a written door lies on its written wall, near its marker, and connects tha
   }
 }
 
-test "the walls name just the spaces that are written" (sketches: List<Sketch>) {
-  floor = written(floor_of(sketches.map(sketch => sketch.shape())), 1)
+fn expect_true_boundaries(floor: FloorEntry) {
   var boundaries = Map.of(floor.rooms, room => (SpaceName.room(room.id), room.boundary))
   for void in floor.voids { boundaries[:void(void.id)] = void.boundary }
   expect floor.walls.all(wall => wall.sides.all(side => side is :outside or boundaries.has(side)))
   for space, boundary in boundaries {
     expect boundary.walls == floor.walls.filter(wall => wall.sides.has(space)).map(wall => wall.id)
   }
+}
+
+test "the walls name just the spaces that are written" (sketches: List<Sketch>) {
+  expect_true_boundaries(written(floor_of(sketches.map(sketch => sketch.shape())), 1))
 }
 
 test "the written areas add up to that of the written outline" (sketches: [Sketch; 6]) {
@@ -192,4 +196,37 @@ test "a shaft is a space, and a courtyard is the outside" {
   expect floor.rooms[0].boundary.adjoins == [:outside, :void("V2")]
   expect floor.voids.size == 1 and floor.voids[0].kind == :shaft
   expect json.encode(floor.voids[0].rectangles) == "[[[50,10],[80,40]]]"
+}
+
+test "a thick wall is written with its faces, and its structure after the other voids" {
+  holed = with_holes(box(0, 0, 4000, 3000), [box(1000, 1000, 2000, 2000)])
+  floor = written(floor_of([holed, box(4341, 0, 8000, 3000)], [(4000, 1500)]), 150, 450)
+  text =
+    json.encode(ModelFile { tolerance: 150, thickest_wall: 450, floors: [floor], departments: [] })
+  rooms = `[{"room":"R0"},{"room":"R1"}]`
+  expect text.count(`"faces"`) == 1
+  expect text.contains(
+    `{"id":"W4","start":[4170,0],"end":[4170,3000],"thickness":341,"faces":[4000,4341],"sides":`
+      + rooms
+  )
+  expect text.contains(`{"id":"D0","wall":"W4","at":[4170,1500],"connects":` + rooms)
+  expect text.contains(
+    `{"id":"V2","kind":"structure","rectangles":[[[4000,0],[4341,3000]]],`
+      + `"boundary":{"walls":["W7","W12"],"doors":[],"adjoins":["outside"]},"area":1.023}`
+  )
+  expect floor.rooms[1].boundary.adjoins == [:room("R0"), :outside]
+}
+
+test "thick walls change no room's outline, area or account, and structure has its boundary" (
+  seed: u64,
+  sketches: [Sketch; 2],
+) {
+  trial = old_building(seed, sketches)
+  plain = written(trial.floor, trial.tolerance)
+  floor = written(trial.floor, trial.tolerance, trial.thickest)
+  expect_true_boundaries(floor)
+  expect floor.departments == plain.departments
+  for number, room in floor.rooms {
+    expect RoomEntry { ..room, boundary: plain.rooms[number].boundary } == plain.rooms[number]
+  }
 }

@@ -4,20 +4,24 @@ import io
 import system
 import ./export { model_json }
 import ./findings { findings_of }
-import ./geometry { Tolerance }
+import ./geometry { ThickestWall, Tolerance }
 import ./model { remodel }
 import ./plan
 import ./report { report }
 
 // Remodels separately drawn room outlines into shared walls, doors and adjoining spaces.
 data Options {
-  plan: cli.FileOrDash,        // the floor plans, as JSON, or - for standard input
-  out: cli.File?,              // write the building model here, as JSON
-  tolerance: Tolerance = 150,  // how far an edge may move, in millimetres
+  plan: cli.FileOrDash,             // the floor plans, as JSON, or - for standard input
+  out: cli.File?,                   // write the building model here, as JSON
+  tolerance: Tolerance = 150,       // how far an edge may move, in millimetres
+  thickest_wall: ThickestWall = 0,  // take wider gaps, up to this many millimetres, for thick walls
 }
 
 Options is cli.Cli {
-  plan as "PLAN", out as "-o --out MODEL", tolerance as "-t --tolerance MM"
+  plan as "PLAN",
+  out as "-o --out MODEL",
+  tolerance as "-t --tolerance MM",
+  thickest_wall as "--thickest-wall MM"
 }
 
 // Each holds the message for the user.
@@ -45,10 +49,11 @@ fn would_replace_plan(options: Options) -> Bool {
 fn run(options: Options) -> u8 {
   if would_replace_plan(options) { fail Failure.bad_input("--out would replace the plan") }
 
-  floors = read_plan(options.plan).map(floor => remodel(floor, options.tolerance))
+  floors =
+    read_plan(options.plan).map(floor => remodel(floor, options.tolerance, options.thickest_wall))
   findings = floors.map(floor => findings_of(floor))
   if options.out is some(out) {
-    contents = model_json(floors, findings, options.tolerance)
+    contents = model_json(floors, findings, options.tolerance, options.thickest_wall)
     io.save_or_print(out.path(), add => add(contents)) catch e {
       fail Failure.write_failed("the model may not have been saved: {e}")
     }

@@ -31,6 +31,12 @@ fn summary(floor: Model, findings: [Finding]) -> Text {
   ]
 
   var text = line("Floor {floor.id}: {counts.join(", ")}")
+  thick = floor.walls.count(wall => wall.is_thick())
+  if thick > 0 {
+    area = in_square_metres(floor.structure.sum(void => void.region.area()))
+    text.add(line("  {thick.with_noun("thick wall", "thick walls")}, in {area} m² of structure"))
+  }
+
   for finding in findings { text.add(line("  ! {finding.message}")) }
   text
 }
