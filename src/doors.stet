@@ -55,14 +55,14 @@ spec fn is_ahead(edge: Edge, wall: Wall, marker: Point) -> Bool {
 
 spec fn gap_to(edge: Edge, wall: Wall) -> Int { max(edge.at - wall.at, wall.at - edge.at) }
 
-// The door would open onto the outside, structure or a void that isn't a shaft, and the first room
-// ahead of it is another room, which is under 1 m away or at most twice the tolerance.
+// The door would open onto the outside, or a void that isn't a shaft, and the first room ahead of
+// it is another room, which is under 1 m away or at most twice the tolerance.
 pub spec fn opens_into_gap(wall: Wall, marker: Point, layout: Layout) -> Bool {
   is_open = any side in wall.sides() {
     match side {
-      :room(_) => false
+      :room(_) | :structure(_) => false
       :void(number) => layout.voids.get(number) is some(void) and void.kind != :shaft
-      :structure(_) | :outside => true
+      :outside => true
     }
   }
 
@@ -78,6 +78,7 @@ pub spec fn opens_into_gap(wall: Wall, marker: Point, layout: Layout) -> Bool {
 }
 
 fn leads_into_gap(wall: Wall, marker: Point, layout: Layout) -> Bool {
+  proved require not opens_into_structure(wall)
   claim result == opens_into_gap(wall, marker, layout)
 
   opens_high = wall.low is :room(_)

@@ -158,12 +158,18 @@ spec fn shows_side(name: SpaceName, side: Side, floor: Model) -> Bool {
 }
 
 // A thickness is the gap between edges of the wall's two rooms that were drawn facing each other.
-spec fn shows_thickness(thickness: Int?, wall: Wall, tolerance: Int) -> Bool {
+spec fn shows_thickness(thickness: Int?, wall: Wall, floor: Model) -> Bool {
   (:room(first), :room(second)) = (wall.low, wall.high) else return thickness is none
   [low, high] = wall.edges else return false
   is_gap_drawn = low.faces_high and not high.faces_high and low.at <= high.at
   low.id.room == first and high.id.room == second and match thickness {
-    some(gap) => is_gap_drawn and gap == high.at - low.at and 0 <= gap <= 2 * tolerance
+    some(gap) => is_gap_drawn
+      and gap == high.at - low.at
+      and if wall.faces is none {
+        0 <= gap <= 2 * floor.tolerance
+      } else {
+        2 * floor.tolerance < gap <= floor.thickest
+      }
     none => not is_gap_drawn
   }
 }
@@ -174,7 +180,11 @@ spec fn shows_wall(entry: WallEntry, wall: Wall, floor: Model) -> Bool {
       == (if wall.axis is :x { ((at, low), (at, high)) } else { ((low, at), (high, at)) })
     and shows_side(entry.sides[0], wall.low, floor)
     and shows_side(entry.sides[1], wall.high, floor)
-    and shows_thickness(entry.thickness, wall, floor.tolerance)
+    and shows_thickness(entry.thickness, wall, floor)
+    and match wall.faces {
+      some(faces) => entry.faces == (faces.low, faces.high)
+      none => entry.faces is none
+    }
 }
 
 spec fn is_written(name: SpaceName, floor: FloorEntry) -> Bool {
@@ -294,8 +304,13 @@ fn void_entries(floor: Model) -> List<VoidEntry> {
     void.kind == :courtyard or any entry in result { entry.id == void.id }
   }
 
+  claim every void in floor.structure {
+    any entry in result { entry.id == void.id }
+  }
+
   claim result.map(entry => entry.id)
     == floor.voids.filter(void => void.kind != :courtyard).map(void => void.id)
+      + floor.structure.map(void => void.id)
 
   var entries = List<VoidEntry>()
   for number, void in floor.voids {

@@ -82,6 +82,12 @@ pub spec fn Ground.is_map_of(self, edges: [Edge]) -> Bool {
   every band in @bands { is_true_band(band, edges) }
 }
 
+pub spec fn Ground.is_structure(self, rect: Rect) -> Bool {
+  every square: Point {
+    if rect.has_square(square) { @cover_at(square) is :structure(_) }
+  }
+}
+
 const open_country = Cell {
   x: Span { low: Int.min_value(), high: Int.max_value() },
   cover: :void(0),
@@ -92,18 +98,32 @@ fn open_band(low: Int, high: Int) -> Band { Band { y: Span { low, high }, cells:
 // The patches of structure lie on empty ground, don't overlap, and end level with rooms' corners.
 pub fn Ground.new(edges: [Edge], patches: [Rect] = []) -> Ground {
   claim result.is_map_of(edges)
+  claim every patch in patches { result.is_structure(patch) }
 
   // At first each empty cell is a void with a number of its own. Those that touch are joined, and
   // whatever joins number 0 turns out to be the outside. Cells of structure are joined likewise.
   var last_number = 0, joined = UnionFind.new()
   var bands = bands_of(edges, edit last_number)
-  for patch in patches.sorted_by(each => each.x.low) { lay(patch, edit bands, edit last_number) }
+  from_west = patches.sorted_by(patch => patch.x.low)
+  for done, patch in from_west {
+    invariant fill_up_to(bands.map(band => band.y), Int.max_value())
+    invariant every band in bands { is_true_band(band, edges) }
+    invariant every earlier in 0..done { is_laid(from_west[earlier], bands) }
+
+    lay(patch, edit bands, edit last_number, proof_only(edges))
+  }
+
   for above in 1..bands.size {
     join_touching(bands[above - 1].cells, bands[above].cells, edit joined)
   }
 
   (voids, structure) = gather(edit bands, edit joined, proof_only(edges))
-  Ground { bands, voids, structure }
+  ground = Ground { bands, voids, structure }
+  prove every patch in patches { ground.is_structure(patch) } by {
+    laid_is_structure(patch, ground)
+  }
+
+  ground
 }
 
 fn bands_of(edges: [Edge], edit last_number: Int) -> List<Band> {
@@ -195,15 +215,32 @@ fn cells_of(
 }
 
 // Patches are laid from west to east, so that those that touch in a band become one cell.
-fn lay(patch: Rect, edit bands: List<Band>, edit last_number: Int) {
+fn lay(patch: Rect, edit bands: List<Band>, edit last_number: Int, edges: ProofOnly<List<Edge>>) {
+  proved require fill_up_to(bands.map(band => band.y), Int.max_value())
+  proved require every band in bands { is_true_band(band, edges) }
+  claim every band in bands { is_true_band(band, edges) }
+  claim keeps_structure(old bands, bands) and is_laid(patch, bands)
+
   var number = bands.partition_point(band => band.y.high <= patch.y.low)
   while number < bands.size and bands[number].y.low < patch.y.high {
+    invariant every band in bands { is_true_band(band, edges) }
+    invariant keeps_structure(old bands, bands)
+    invariant every done in 0..number {
+      if bands[done].y.overlaps(patch.y) { is_filled(patch.x, bands[done].cells) }
+    }
+
+    spec before = bands[number]
     fill(patch.x, edit bands[number].cells, edit last_number)
+    proof refining_keeps_facts(before, bands[number], edges)
     number += 1
   }
 }
 
 fn fill(x: Span, edit cells: List<Cell>, edit last_number: Int) {
+  proved require fill_up_to(cells.map(cell => cell.x), Int.max_value())
+  claim fill_up_to(cells.map(cell => cell.x), Int.max_value())
+  claim refines(old cells, cells) and is_filled(x, cells)
+
   var index = cells.partition_point(cell => cell.x.low <= x.low) - 1
   if cells[index].cover is not :void(_) or cells[index].x.high < x.high {
     panic("structure stands on empty ground")
@@ -227,6 +264,9 @@ fn fill(x: Span, edit cells: List<Cell>, edit last_number: Int) {
 // Divides an empty cell in two. Both parts get new numbers, since either may be cut off from the
 // outside.
 fn divide(edit cells: List<Cell>, index: Int, at: Int, edit last_number: Int) {
+  proved require fill_up_to(cells.map(cell => cell.x), Int.max_value())
+  claim fill_up_to(cells.map(cell => cell.x), Int.max_value())
+
   Span { low, high } = cells[index].x
   last_number += 2
   cells[index] = Cell { x: Span { low, high: at }, cover: :void(last_number - 1) }
@@ -273,16 +313,21 @@ fn gather(
 ) -> (List<Region>, List<Region>) {
   proved require every band in bands { is_true_band(band, edges) }
   claim every band in bands { is_true_band(band, edges) }
-  claim bands.map(band => band.y) == (old bands).map(band => band.y)
+  claim keeps_structure(old bands, bands)
 
   var voids = Pieces {}, structure = Pieces {}
   outside = joined.find(0)
   for edit band in bands {
     invariant every each in bands { is_true_band(each, edges) }
+    invariant keeps_structure(old bands, bands)
 
-    spec spans = band.cells.map(cell => cell.x)
+    spec before = band.cells
     for edit cell in band.cells {
-      invariant band.cells.map(each => each.x) == spans
+      invariant band.cells.map(each => each.x) == before.map(each => each.x)
+      invariant every number, each in before {
+        if each.cover is :structure(_) { band.cells[number].cover is :structure(_) }
+      }
+
       invariant every each in band.cells { is_true_cell(each, band.y, edges) }
 
       cell.cover = match cell.cover {
@@ -338,12 +383,37 @@ pub data Plot { rect: Rect, cover: Cover }
 
 // Divides a rectangle into plots, from south to north and then from west to east.
 pub fn Ground.plots_in(self, rect: Rect) -> List<Plot> {
+  claim every square: Point {
+    if rect.has_square(square) {
+      any plot in result {
+        plot.rect.has_square(square) and plot.cover == @cover_at(square)
+      }
+    }
+  }
+
   var plots = List<Plot>(), south = rect.y.low
   while south < rect.y.high {
+    invariant every square: Point {
+      if rect.has_square(square) and square.y < south {
+        any plot in plots {
+          plot.rect.has_square(square) and plot.cover == @cover_at(square)
+        }
+      }
+    }
+
     band = @bands[@band_at(south)]
     y = Span { low: south, high: min(band.y.high, rect.y.high) }
     var west = rect.x.low
     while west < rect.x.high {
+      invariant every square: Point {
+        if rect.has_square(square)
+            and (square.y < south or (square.y < y.high and square.x < west)) {
+          any plot in plots {
+            plot.rect.has_square(square) and plot.cover == @cover_at(square)
+          }
+        }
+      }
+
       cell = band.cell_at(west)
       x = Span { low: west, high: min(cell.x.high, rect.x.high) }
       plots.push(Plot { rect: Rect { x, y }, cover: cell.cover })

@@ -11,7 +11,10 @@ import ./structure { structure_patches }
 import ./sweep { Edge }
 import ./thick { find_thick_walls }
 import ./voids { Void, explain_voids, have_distinct_ids, structure_of }
-import ./walls { Side, Wall, build_walls, faces_are_near, is_walled, side_facing }
+import ./walls {
+  Side, Wall, build_walls, faces_are_near, have_separate_ground, is_walled, side_facing,
+  sides_show_structure,
+}
 
 // A room as it was drawn, the shape that it has in the model, and the difference between the two.
 pub data Space { room: Room, shape: Shape, ledger: Ledger }
@@ -25,6 +28,7 @@ pub fn Space.record_difference(self) -> Area { @room.shape.area() - @former_area
 pub type Model {
   pub readonly id: Text,
   pub readonly tolerance: Tolerance,
+  pub readonly thickest: ThickestWall,
   pub readonly spaces: List<Space>,
   pub readonly ground: Ground,
   pub readonly voids: List<Void>,
@@ -40,12 +44,13 @@ pub type Model {
     space.ledger.has_true_moves(number, space.room.shape, space.shape)
   }
   claim every wall in @walls { wall.has_faces_within(@tolerance) }
+  claim every wall in @walls { wall.is_thick_within(@tolerance, @thickest) }
   claim have_all_met(
     @partners,
     @spaces.map(space => space.room.shape),
     @spaces.map(space => space.shape),
   )
-  claim have_distinct_ids(@voids)
+  claim have_distinct_ids(@voids + @structure)
   // A courtyard isn't a space, so no wall names one.
   claim every wall in @walls {
     wall.low.is_no_courtyard(@voids) and wall.high.is_no_courtyard(@voids)
@@ -59,7 +64,15 @@ pub fn remodel(floor: Floor, tolerance: Tolerance, thickest: ThickestWall = 0) -
   claim result.spaces.size == floor.rooms.size
   claim every number, room in floor.rooms { result.spaces[number].room == room }
 
-  claim result.tolerance == tolerance
+  claim result.tolerance == tolerance and result.thickest == thickest
+
+  // Thick walls play no part in a room's outline, its account or the reasons for its moves.
+  spec settlement = settle(floor.rooms.map(room => room.shape), tolerance)
+  claim result.partners == settlement.partners
+  claim every number, space in result.spaces {
+    space.shape == settlement.shapes[number]
+      and space.ledger == explain(number, space.room.shape, space.shape)
+  }
 
   // Each side of a wall names what's there, and each edge has a wall unless its ground is disputed.
   spec outlines = edges_of(result.spaces.map(space => space.shape))
@@ -70,6 +83,22 @@ pub fn remodel(floor: Floor, tolerance: Tolerance, thickest: ThickestWall = 0) -
   }
 
   claim every edge in outlines { is_walled(edge, result.walls, result.ground) }
+
+  // A thick wall stands only on empty ground, which it shares with no other, and is structure.
+  claim every wall in result.walls { wall.stands_on_empty_ground(outlines) }
+  claim have_separate_ground(result.walls)
+  claim every wall in result.walls {
+    if wall.faces is some(faces) { result.ground.is_structure(wall.axis.rect(faces, wall.span)) }
+  }
+
+  // It's longer than it's wide, and covers no shaft or courtyard marker.
+  claim every wall in result.walls {
+    if wall.faces is some(faces) {
+      wall.span.length() > faces.length() and every marker in floor.voids {
+        marker.kind is :structure or not wall.axis.rect(faces, wall.span).has_square(marker.at)
+      }
+    }
+  }
 
   spec finished = Layout {
     walls: result.walls,
@@ -87,6 +116,11 @@ pub fn remodel(floor: Floor, tolerance: Tolerance, thickest: ThickestWall = 0) -
     if door.placement is :in_wall(wall) {
       not opens_into_gap(result.walls[wall], door.marker.at, finished)
     }
+  }
+
+  // No door opens into a thick wall or a junction.
+  claim every door in result.doors {
+    if door.placement is :in_wall(wall) { result.walls[wall].is_clear_of_structure(result.ground) }
   }
 
   // A door's wall is nearer to its marker than any ground that two rooms claim.
@@ -120,20 +154,28 @@ pub fn remodel(floor: Floor, tolerance: Tolerance, thickest: ThickestWall = 0) -
   }
 
   voids = explain_voids(ground, floor.voids)
+  structure = structure_of(ground, voids)
   walls = build_walls(drawn, edges, thick, ground, voids)
   prove every wall in walls { wall.has_faces_within(tolerance) } by {
     faces_are_near(wall, drawn, settled, edges, tolerance)
   }
 
   doors = attach_doors(floor.doors, Layout { walls, outlines: edges, ground, voids, tolerance })
+  prove every door in doors {
+    if door.placement is :in_wall(wall) { walls[wall].is_clear_of_structure(ground) }
+  } by {
+    if door.placement is :in_wall(wall) { sides_show_structure(walls[wall], edges, ground, voids) }
+  }
+
   boundaries = boundaries_of(walls, doors)
   Model {
     id: floor.id,
     tolerance,
+    thickest,
     spaces,
     ground,
     voids,
-    structure: structure_of(ground),
+    structure,
     void_markers: floor.voids,
     walls,
     doors,

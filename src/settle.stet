@@ -25,7 +25,7 @@ pub data Settlement { shapes: List<Shape>, partners: Partners }
 // For each room, its drawn edges, each with an edge that faced it and now shares its line.
 pub type Partners = List<List<(Edge, Edge)>>
 
-spec fn line_in(shapes: [Shape], id: EdgeId) -> Int? {
+pub spec fn line_in(shapes: [Shape], id: EdgeId) -> Int? {
   shape = shapes.get(id.room) else return none
   ring = shape.rings.get(id.ring) else return none
   ring.lines.get(id.index)

@@ -12,6 +12,8 @@ pub fn structure_patches(
   markers: [VoidMarker],
   thickest: ThickestWall,
 ) -> List<Rect> {
+  claim every pair in thick { result.has(pair.ground()) }
+
   var patches = thick.map(pair => pair.ground())
   ground = Ground(settled, patches)
 

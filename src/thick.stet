@@ -1,10 +1,55 @@
 // Finds the walls that are too thick to close by moving edges. Their faces stay where they are.
-import ./geometry { Axis, Span, ThickestWall, Tolerance }
-import ./ground { Ground }
+part proofs/thick
+
+import ./geometry { Axis, Point, Span, ThickestWall, Tolerance }
+import ./ground { Ground, is_in_room, is_true_of }
 import ./pairs { Pair }
 import ./plan { VoidMarker }
-import ./shape { Shape }
+import ./settle { line_in }
+import ./shape { Shape, is_edge_of }
 import ./sweep { Edge, Runs, Sweep }
+
+// The edges face each other for the whole span, and no room covers the ground between them.
+// Behind each is its own room, and no other.
+pub spec fn stands_clear(pair: Pair, settled: [Edge]) -> Bool {
+  Pair { low, high, span } = pair
+  settled.has(low)
+    and settled.has(high)
+    and low.axis == high.axis
+    and Int.min_value() < low.at < high.at < Int.max_value()
+    and span.low < span.high
+    and every along in span.low..span.high { is_clear_at(low, high, along, settled) }
+}
+
+pub spec fn is_clear_at(low: Edge, high: Edge, along: Int, settled: [Edge]) -> Bool {
+  opaque
+  low.span.low <= along < low.span.high
+    and high.span.low <= along < high.span.high
+    and Int.min_value() < low.at
+    and is_true_of(:room(low.id.room), low.axis.point(low.at - 1, along), settled)
+    and is_true_of(:room(high.id.room), low.axis.point(high.at, along), settled)
+    and every at in low.at..high.at { is_vacant(low.axis, at, along, settled) }
+}
+
+pub spec fn is_vacant(axis: Axis, at: Int, along: Int, settled: [Edge]) -> Bool {
+  opaque
+  Int.min_value() <= at <= Int.max_value()
+    and Int.min_value() <= along <= Int.max_value()
+    and every room: Int { not is_in_room(axis.point(at, along), room, settled) }
+}
+
+// The edges were drawn at least `least` apart, and at most `most`.
+pub spec fn is_drawn_apart(low: Edge, high: Edge, drawn: [Shape], least: Int, most: Int) -> Bool {
+  first = line_in(drawn, low.id) else return false
+  second = line_in(drawn, high.id) else return false
+  least <= second - first <= most
+}
+
+pub spec fn share_no_ground(pairs: [Pair]) -> Bool {
+  every later, pair in pairs {
+    every earlier in 0..later { not pairs[earlier].ground().overlaps(pair.ground()) }
+  }
+}
 
 // `settled` has the edges of the drawn shapes after they've moved, and so do the pairs.
 pub fn find_thick_walls(
@@ -15,11 +60,35 @@ pub fn find_thick_walls(
   tolerance: Tolerance,
   thickest: ThickestWall,
 ) -> List<Pair> {
+  proved require ground.is_map_of(settled)
+  claim every pair in result { stands_clear(pair, settled) }
+  claim every pair in result {
+    is_drawn_apart(pair.low, pair.high, drawn, 2 * tolerance + 1, thickest)
+      and pair.span.length() > pair.gap()
+      and every marker in markers {
+        marker.kind is :structure or not pair.ground().has_square(marker.at)
+      }
+  }
+
+  claim share_no_ground(result)
+
   if thickest <= 2 * tolerance { return [] }
 
   gaps = Span { low: 2 * tolerance + 1, high: thickest }
-  stretches =
-    stretches_of(:x, drawn, settled, ground, gaps) + stretches_of(:y, drawn, settled, ground, gaps)
+  northward = walls_among(stretches_of(:x, drawn, settled, ground, gaps), markers)
+  eastward = walls_among(stretches_of(:y, drawn, settled, ground, gaps), markers)
+  prove every first in northward {
+    every second in eastward { not first.ground().overlaps(second.ground()) }
+  } by {
+    never_cross(first, second, settled)
+  }
+
+  northward + eastward
+}
+
+fn walls_among(stretches: [Pair], markers: [VoidMarker]) -> List<Pair> {
+  claim if share_no_ground(stretches) { share_no_ground(result) }
+
   stretches.filter(pair => {
     site = pair.ground()
     pair.span.length() > pair.gap()
@@ -35,9 +104,29 @@ fn stretches_of(
   ground: Ground,
   gaps: Span,
 ) -> List<Pair> {
+  proved require ground.is_map_of(settled)
+  claim every pair in result {
+    pair.low.axis == axis
+      and stands_clear(pair, settled)
+      and is_drawn_apart(pair.low, pair.high, drawn, gaps.low, gaps.high)
+  }
+
+  claim share_no_ground(result)
+
   var sweep = Sweep(settled, axis), runs = Runs<(Edge, Edge)>.new()
   while sweep.next_band() is some(band) {
+    invariant every edge in sweep.edges { settled.has(edge) and edge.axis == axis }
+    invariant are_clear(runs.found, axis, drawn, settled, gaps)
+    invariant are_apart(runs.found) and every run in runs.found { run.1.high <= sweep.position }
+
     for turn in 1..sweep.crossing.size {
+      invariant are_clear(runs.found, axis, drawn, settled, gaps)
+      invariant are_apart(runs.found)
+      invariant every run in runs.found {
+        run.1.high <= band.low
+          or (run.1.high == band.high and run.0.1.at <= sweep.crossing[turn - 1].at)
+      }
+
       (low, high) = (sweep.crossing[turn - 1], sweep.crossing[turn])
       if not low.faces_high or high.faces_high or low.at == high.at { continue }
       if low.id.room == high.id.room { continue }
@@ -53,10 +142,42 @@ fn stretches_of(
 
 // The ground between the faces is empty, and neither of them borders an overlap.
 fn is_clear(pair: Pair, ground: Ground) -> Bool {
+  claim every settled: List<Edge> {
+    if result
+        and ground.is_map_of(settled)
+        and pair.low.span.holds(pair.span)
+        and pair.high.span.holds(pair.span) {
+      every along in pair.span.low..pair.span.high {
+        is_clear_at(pair.low, pair.high, along, settled)
+      }
+    }
+  }
+
   Pair { low, high, span } = pair
   behind_low = low.axis.rect(Span { low: low.at - 1, high: low.at }, span)
   behind_high = low.axis.rect(Span { low: high.at, high: high.at + 1 }, span)
   ground.cover_of(behind_low) == :room(low.id.room)
     and ground.cover_of(behind_high) == :room(high.id.room)
-    and ground.plots_in(pair.ground()).all(plot => plot.cover is :void(_) | :outside)
+    and has_no_room_between(pair, ground)
+}
+
+fn has_no_room_between(pair: Pair, ground: Ground) -> Bool {
+  claim every settled: List<Edge> {
+    every along in pair.span.low..pair.span.high {
+      every at in pair.low.at..pair.high.at {
+        if result and ground.is_map_of(settled) { is_vacant(pair.low.axis, at, along, settled) }
+      }
+    }
+  }
+
+  is_empty = ground.plots_in(pair.ground()).all(plot => plot.cover is :void(_) | :outside)
+  prove every along in pair.span.low..pair.span.high {
+    every at in pair.low.at..pair.high.at {
+      if is_empty {
+        ground.cover_at(pair.low.axis.point(at, along)) is :void(_) | :outside
+      }
+    }
+  }
+
+  is_empty
 }

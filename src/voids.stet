@@ -15,6 +15,8 @@ pub spec fn have_distinct_ids(voids: [Void]) -> Bool {
   }
 }
 
+fn void_id(number: Size) -> Text { "V{number + 1}" }
+
 // The kind of the first marker that's in this void.
 spec fn first_kind(markers: [VoidMarker], void: Int, ground: Ground) -> VoidKind? {
   last = markers.last() else return none
@@ -26,6 +28,7 @@ spec fn first_kind(markers: [VoidMarker], void: Int, ground: Ground) -> VoidKind
 pub fn explain_voids(ground: Ground, markers: [VoidMarker]) -> List<Void> {
   claim result.map(void => void.region) == ground.voids
   claim have_distinct_ids(result)
+  claim every number, void in result { void.id == void_id(number) }
   claim every number, void in result { void.kind == first_kind(markers, number, ground) }
 
   var kinds = Map<Int, VoidKind>()
@@ -40,14 +43,17 @@ pub fn explain_voids(ground: Ground, markers: [VoidMarker]) -> List<Void> {
   }
 
   List.filled_by(ground.voids.size, void => {
-    Void { id: "V{void + 1}", region: ground.voids[void], kind: kinds.get(void) }
+    Void { id: void_id(void), region: ground.voids[void], kind: kinds.get(void) }
   })
 }
 
 // Each piece of structure is a void that needs no marker, and is numbered after the others.
-pub fn structure_of(ground: Ground) -> List<Void> {
+pub fn structure_of(ground: Ground, others: [Void]) -> List<Void> {
+  proved require every number, void in others { void.id == void_id(number) }
+  claim have_distinct_ids(others + result)
+
   List.filled_by(ground.structure.size, piece => Void {
-    id: "V{ground.voids.size + piece + 1}",
+    id: void_id(others.size + piece),
     region: ground.structure[piece],
     kind: :structure,
   })

@@ -2,11 +2,12 @@
 part proofs/walls
 
 import ./geometry { Axis, Point, Rect, Span }
-import ./ground { Cover, Ground, is_true_of }
+import ./ground { Cover, Ground, is_in_room, is_true_of }
 import ./pairs { Pair }
 import ./settle { is_within }
 import ./shape { Shape, is_edge_of }
 import ./sweep { Edge, Runs, Sweep }
+import ./thick { is_clear_at, is_vacant, share_no_ground, stands_clear }
 import ./voids { Void }
 
 // What one side of a wall faces. Unlike a Cover, it can't be disputed.
@@ -111,23 +112,39 @@ pub spec fn Side.is_no_courtyard(self, voids: [Void]) -> Bool {
 }
 
 // A cut through a wall. A segment runs for as long as this stays the same.
-data Section { axis: Axis, at: Int, low: Side, high: Side, edges: List<Edge> }
+data Section { axis: Axis, at: Int, low: Side, high: Side, edges: List<Edge>, faces: Span? = none }
 
 spec fn Section.is_true_at(self, along: Int, edges: [Edge], ground: Ground, voids: [Void]) -> Bool {
   opaque
-  @at > Int.min_value()
+  (first, last) = if @faces is some(faces) { (faces.low, faces.high) } else { (@at, @at) }
+  first > Int.min_value()
     and Int.min_value() <= along <= Int.max_value()
-    and @low.faces(@axis.point(@at - 1, along), edges, ground, voids)
-    and @high.faces(@axis.point(@at, along), edges, ground, voids)
+    and @low.faces(@axis.point(first - 1, along), edges, ground, voids)
+    and @high.faces(@axis.point(last, along), edges, ground, voids)
 }
 
 spec fn Wall.section(self) -> Section {
-  Section { axis: @axis, at: @at, low: @low, high: @high, edges: @edges }
+  Section { axis: @axis, at: @at, low: @low, high: @high, edges: @edges, faces: @faces }
 }
 
-// At every millimetre of the wall, each side names what's there.
+// At every millimetre of the wall, each side names what's there. In a thick wall, that's behind its
+// face.
 pub spec fn Wall.has_true_sides(self, edges: [Edge], ground: Ground, voids: [Void]) -> Bool {
   every along in @span.low..@span.high { @section().is_true_at(along, edges, ground, voids) }
+}
+
+// No ground on either side of the wall is structure.
+pub spec fn Wall.is_clear_of_structure(self, ground: Ground) -> Bool {
+  every along in @span.low..@span.high { @section().is_clear_of_structure_at(along, ground) }
+}
+
+spec fn Section.is_clear_of_structure_at(self, along: Int, ground: Ground) -> Bool {
+  opaque
+  (first, last) = if @faces is some(faces) { (faces.low, faces.high) } else { (@at, @at) }
+  first > Int.min_value()
+    and Int.min_value() <= along <= Int.max_value()
+    and ground.cover_at(@axis.point(first - 1, along)) is not :structure(_)
+    and ground.cover_at(@axis.point(last, along)) is not :structure(_)
 }
 
 spec fn is_beside_dispute(axis: Axis, at: Int, along: Int, ground: Ground) -> Bool {
@@ -138,13 +155,23 @@ spec fn is_beside_dispute(axis: Axis, at: Int, along: Int, ground: Ground) -> Bo
       or ground.cover_at(axis.point(at, along)) is :disputed)
 }
 
+spec fn Wall.has_face_at(self, axis: Axis, at: Int, along: Int) -> Bool {
+  @axis == axis
+    and @span.low <= along < @span.high
+    and if @faces is some(faces) { at == faces.low or at == faces.high } else { at == @at }
+}
+
 // Every millimetre of the edge is in a wall, unless the ground beside it is disputed.
 pub spec fn is_walled(edge: Edge, walls: [Wall], ground: Ground) -> Bool {
   every along in edge.span.low..edge.span.high {
-    is_beside_dispute(edge.axis, edge.at, along, ground) or any wall in walls {
-      wall.axis == edge.axis and wall.at == edge.at and wall.span.low <= along < wall.span.high
-    }
+    is_beside_dispute(edge.axis, edge.at, along, ground)
+      or any wall in walls { wall.has_face_at(edge.axis, edge.at, along) }
   }
+}
+
+spec fn place_of_face(number: Int, line: Int, faces: Span?) -> Int {
+  apart = faces else return line
+  if number == 0 { apart.low } else { apart.high }
 }
 
 // The drawn edge has moved onto this line, and passes this place on it.
@@ -164,19 +191,51 @@ spec fn has_settled_at(
   }
 }
 
-// For all of its length, the wall's faces are drawn edges that have moved onto its line.
+// For all of its length, the wall's faces are drawn edges that have moved onto its line, or in a
+// thick wall to where it says they are.
 pub spec fn Wall.has_true_faces(self, drawn: [Shape], settled: [Edge]) -> Bool {
   every along in @span.low..@span.high { @section().has_true_faces_at(along, drawn, settled) }
 }
 
 spec fn Section.has_true_faces_at(self, along: Int, drawn: [Shape], settled: [Edge]) -> Bool {
   opaque
-  every face in @edges { has_settled_at(face, @axis, @at, along, drawn, settled) }
+  every number, face in @edges {
+    has_settled_at(face, @axis, place_of_face(number, @at, @faces), along, drawn, settled)
+  }
 }
 
 pub spec fn Wall.has_faces_within(self, tolerance: Int) -> Bool {
-  every face in @edges {
-    face.axis == @axis and @at - tolerance <= face.at <= @at + tolerance
+  every number, face in @edges {
+    at = place_of_face(number, @at, @faces)
+    face.axis == @axis and at - tolerance <= face.at <= at + tolerance
+  }
+}
+
+// A thick wall is between two rooms, with its line in the middle, and no room covers its ground.
+pub spec fn Wall.stands_on_empty_ground(self, settled: [Edge]) -> Bool {
+  faces = @faces else return true
+  @low is :room(_)
+    and @high is :room(_)
+    and faces.low < faces.high
+    and @at == (faces.low + faces.high).floor_div(2)
+    and every along in @span.low..@span.high {
+      every at in faces.low..faces.high { is_vacant(@axis, at, along, settled) }
+    }
+}
+
+// A thick wall's edges were drawn more than twice the tolerance apart, and at most `thickest`.
+pub spec fn Wall.is_thick_within(self, tolerance: Int, thickest: Int) -> Bool {
+  @faces is none or (@edges is [low, high] and 2 * tolerance < high.at - low.at <= thickest)
+}
+
+spec fn Wall.shares_ground_with(self, other: Wall) -> Bool {
+  (some(own), some(theirs)) = (@faces, other.faces) else return false
+  @axis.rect(own, @span).overlaps(other.axis.rect(theirs, other.span))
+}
+
+pub spec fn have_separate_ground(walls: [Wall]) -> Bool {
+  every later, wall in walls {
+    every earlier in 0..later { not walls[earlier].shares_ground_with(wall) }
   }
 }
 
@@ -190,8 +249,17 @@ pub fn build_walls(
   voids: [Void],
 ) -> List<Wall> {
   proved require ground.is_map_of(settled)
+  proved require every pair in thick { stands_clear(pair, settled) }
   claim every wall in result { wall.has_true_sides(settled, ground, voids) }
   claim every wall in result { wall.has_true_faces(drawn, settled) }
+  claim every wall in result { wall.stands_on_empty_ground(settled) }
+  claim every wall in result {
+    if wall.faces is not none {
+      any pair in thick { wall.is_made_of(pair, drawn) }
+    }
+  }
+
+  claim if share_no_ground(thick) { have_separate_ground(result) }
   claim every edge in settled { is_walled(edge, result, ground) }
   claim every wall in result {
     wall.low.is_no_courtyard(voids) and wall.high.is_no_courtyard(voids)
@@ -199,14 +267,41 @@ pub fn build_walls(
     names_no_courtyard(wall, settled, ground, voids)
   }
 
+  thick_walls = thick.map(pair => thick_wall(pair, drawn))
+  prove every number, wall in thick_walls {
+    wall.has_true_sides(settled, ground, voids)
+      and wall.has_true_faces(drawn, settled)
+      and wall.stands_on_empty_ground(settled)
+  } by {
+    thick_wall_is_true(wall, thick[number], drawn, settled, ground, voids)
+  }
+
   walls = walls_of_axis(:x, drawn, settled, thick, ground, voids)
     + walls_of_axis(:y, drawn, settled, thick, ground, voids)
-    + thick.map(pair => thick_wall(pair, drawn))
-    + free_ends(thick, ground, voids)
+    + thick_walls
+    + free_ends(thick, ground, voids, proof_only(drawn), proof_only(settled))
+  prove if share_no_ground(thick) { have_separate_ground(walls) }
   walls.sorted_by(wall => (wall.axis is :y, wall.at, wall.span.low))
 }
 
+pub spec fn Wall.is_made_of(self, pair: Pair, drawn: [Shape]) -> Bool {
+  Pair { low, high, span } = pair
+  @axis == low.axis
+    and @span == span
+    and @faces == Span.between(low.at, high.at)
+    and @at == (low.at + high.at).floor_div(2)
+    and @low == :room(low.id.room)
+    and @high == :room(high.id.room)
+    and @edges is [first, second]
+    and first.id == low.id
+    and is_edge_of(first, drawn)
+    and second.id == high.id
+    and is_edge_of(second, drawn)
+}
+
 fn thick_wall(pair: Pair, drawn: [Shape]) -> Wall {
+  claim result.is_made_of(pair, drawn)
+
   Pair { low, high, span } = pair
   Wall {
     axis: low.axis,
@@ -220,17 +315,42 @@ fn thick_wall(pair: Pair, drawn: [Shape]) -> Wall {
 }
 
 // Only at the ends of thick walls does structure meet a void or the outside.
-fn free_ends(thick: [Pair], ground: Ground, voids: [Void]) -> List<Wall> {
+fn free_ends(
+  thick: [Pair],
+  ground: Ground,
+  voids: [Void],
+  drawn: ProofOnly<List<Shape>>,
+  settled: ProofOnly<List<Edge>>,
+) -> List<Wall> {
+  proved require ground.is_map_of(settled)
+  claim every wall in result { wall.has_true_sides(settled, ground, voids) }
+  claim every wall in result { wall.has_true_faces(drawn, settled) and wall.faces is none }
+
   var runs = Runs<Section>.new()
   for pair in thick {
+    invariant are_true(runs, drawn, settled, ground, voids)
+
     axis = pair.low.axis.other()
     for end, strip in pair.beyond_ends() {
+      invariant are_true(runs, drawn, settled, ground, voids)
+
       at = if end == 0 { pair.span.low } else { pair.span.high }
       for plot in ground.plots_in(strip) {
+        invariant are_true(runs, drawn, settled, ground, voids)
+
         if plot.cover is not :void(_) | :outside { continue }
         band = if axis is :x { plot.rect.y } else { plot.rect.x }
         (low, high) = sides_of(axis, at, band, ground, voids) else panic("both sides are empty")
-        runs.add(Section { axis, at, low, high, edges: [] }, band)
+        section = Section { axis, at, low, high, edges: [] }
+        prove every along in band.low..band.high {
+          section.is_true_at(along, settled, ground, voids)
+        }
+
+        prove every along in band.low..band.high {
+          section.has_true_faces_at(along, drawn, settled)
+        }
+
+        runs.add(section, band)
       }
     }
   }
@@ -240,6 +360,12 @@ fn free_ends(thick: [Pair], ground: Ground, voids: [Void]) -> List<Wall> {
 
 // The stretches of each line that are faces of thick walls.
 fn faces_by_line(axis: Axis, thick: [Pair]) -> Map<Int, List<Span>> {
+  claim every at, spans in result {
+    every span in spans {
+      every along in span.low..span.high { is_thick_face(axis, at, along, thick) }
+    }
+  }
+
   var faces = Map<Int, List<Span>>()
   for Pair { low, high, span } in thick {
     if low.axis != axis { continue }
@@ -261,9 +387,9 @@ fn walls_of_axis(
 ) -> List<Wall> {
   proved require ground.is_map_of(settled)
   claim every wall in result { wall.has_true_sides(settled, ground, voids) }
-  claim every wall in result { wall.has_true_faces(drawn, settled) }
+  claim every wall in result { wall.has_true_faces(drawn, settled) and wall.faces is none }
   claim every edge in settled {
-    if edge.axis == axis { is_walled(edge, result, ground) }
+    if edge.axis == axis { is_walled_or_thick(edge, result, thick, ground) }
   }
 
   faces = faces_by_line(axis, thick)
@@ -274,7 +400,7 @@ fn walls_of_axis(
     invariant are_true(runs, drawn, settled, ground, voids)
     invariant every edge in swept {
       every along in edge.span.low..min(edge.span.high, sweep.position) {
-        is_done(axis, edge.at, along, runs, ground)
+        is_done(axis, edge.at, along, runs, thick, ground)
       }
     }
 
@@ -290,7 +416,7 @@ fn walls_of_axis(
 
       invariant every done in 0..number {
         every along in band.low..band.high {
-          is_done(axis, meetings[done][0].at, along, runs, ground)
+          is_done(axis, meetings[done][0].at, along, runs, thick, ground)
         }
       }
 
@@ -303,7 +429,7 @@ fn walls_of_axis(
       prove every along in band.low..band.high { section.has_true_faces_at(along, drawn, settled) }
       runs.add(section, band)
       prove every along in band.low..band.high {
-        runs.has(section, along) and is_done(axis, at, along, runs, ground)
+        runs.has(section, along) and is_done(axis, at, along, runs, thick, ground)
       }
     }
   }
@@ -359,12 +485,13 @@ fn walls_of_runs(runs: Runs<Section>) -> List<Wall> {
     }
   }
 
-  runs.found.map(((Section { axis, at, low, high, edges }, span)) => Wall {
+  runs.found.map(((Section { axis, at, low, high, edges, faces }, span)) => Wall {
     axis,
     at,
     span,
     low,
     high,
     edges,
+    faces,
   })
 }

@@ -1,10 +1,36 @@
 // What's known of the sections that a sweep has found so far.
 part of walls
 
-spec fn is_done(axis: Axis, at: Int, along: Int, runs: Runs<Section>, ground: Ground) -> Bool {
-  is_beside_dispute(axis, at, along, ground) or any section: Section {
-    runs.has(section, along) and section.axis == axis and section.at == at
+spec fn is_thick_face(axis: Axis, at: Int, along: Int, thick: [Pair]) -> Bool {
+  opaque
+  any pair in thick {
+    pair.low.axis == axis
+      and (at == pair.low.at or at == pair.high.at)
+      and pair.span.low <= along < pair.span.high
   }
+}
+
+spec fn is_walled_or_thick(edge: Edge, walls: [Wall], thick: [Pair], ground: Ground) -> Bool {
+  every along in edge.span.low..edge.span.high {
+    is_beside_dispute(edge.axis, edge.at, along, ground)
+      or is_thick_face(edge.axis, edge.at, along, thick)
+      or any wall in walls { wall.has_face_at(edge.axis, edge.at, along) }
+  }
+}
+
+spec fn is_done(
+  axis: Axis,
+  at: Int,
+  along: Int,
+  runs: Runs<Section>,
+  thick: [Pair],
+  ground: Ground,
+) -> Bool {
+  is_beside_dispute(axis, at, along, ground)
+    or is_thick_face(axis, at, along, thick)
+    or any section: Section {
+      runs.has(section, along) and section.axis == axis and section.at == at
+    }
 }
 
 spec fn are_true(
@@ -17,11 +43,56 @@ spec fn are_true(
   every section: Section {
     every along: Int {
       if runs.has(section, along) {
-        section.is_true_at(along, settled, ground, voids)
+        section.faces is none
+          and section.is_true_at(along, settled, ground, voids)
           and section.has_true_faces_at(along, drawn, settled)
       }
     }
   }
+}
+
+proof fn thick_wall_is_true(
+  wall: Wall,
+  pair: Pair,
+  drawn: [Shape],
+  settled: [Edge],
+  ground: Ground,
+  voids: [Void],
+) {
+  require wall.is_made_of(pair, drawn), stands_clear(pair, settled), ground.is_map_of(settled)
+  claim wall.has_true_sides(settled, ground, voids)
+  claim wall.has_true_faces(drawn, settled)
+  claim wall.stands_on_empty_ground(settled)
+
+  prove every along in wall.span.low..wall.span.high {
+    wall.section().is_true_at(along, settled, ground, voids)
+  } by {
+    prove is_clear_at(pair.low, pair.high, along, settled)
+    faces_its_room(
+      pair.low.id.room,
+      wall.axis.point(pair.low.at - 1, along),
+      settled,
+      ground,
+      voids,
+    )
+    faces_its_room(pair.high.id.room, wall.axis.point(pair.high.at, along), settled, ground, voids)
+  }
+
+  prove every along in wall.span.low..wall.span.high {
+    wall.section().has_true_faces_at(along, drawn, settled)
+  } by {
+    prove is_clear_at(pair.low, pair.high, along, settled)
+  }
+}
+
+proof fn faces_its_room(room: Int, square: Point, settled: [Edge], ground: Ground, voids: [Void]) {
+  require ground.is_map_of(settled), is_true_of(:room(room), square, settled)
+  require max(square.x, square.y) < Int.max_value()
+  claim Side.room(room).faces(square, settled, ground, voids)
+
+  prove is_in_room(square, room, settled)
+  prove is_true_of(ground.cover_at(square), square, settled)
+  prove ground.cover_at(square) == :room(room)
 }
 
 proof fn names_no_courtyard(wall: Wall, settled: [Edge], ground: Ground, voids: [Void]) {
@@ -40,4 +111,16 @@ pub proof fn faces_are_near(
   require moved.size == drawn.size,
     every room, shape in drawn { is_within(shape, moved[room], tolerance) }
   claim wall.has_faces_within(tolerance)
+}
+
+pub proof fn sides_show_structure(wall: Wall, settled: [Edge], ground: Ground, voids: [Void]) {
+  require wall.has_true_sides(settled, ground, voids)
+  require wall.low is not :structure(_), wall.high is not :structure(_)
+  claim wall.is_clear_of_structure(ground)
+
+  prove every along in wall.span.low..wall.span.high {
+    wall.section().is_clear_of_structure_at(along, ground)
+  } by {
+    prove wall.section().is_true_at(along, settled, ground, voids)
+  }
 }
