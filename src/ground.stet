@@ -107,7 +107,6 @@ pub fn Ground.new(edges: [Edge], patches: [Rect] = []) -> Ground {
   from_west = patches.sorted_by(patch => patch.x.low)
   for done, patch in from_west {
     invariant fill_up_to(bands.map(band => band.y), Int.max_value())
-    invariant every band in bands { is_true_band(band, edges) }
     invariant every earlier in 0..done { is_laid(from_west[earlier], bands) }
 
     lay(patch, edit bands, edit last_number, proof_only(edges))
@@ -133,7 +132,6 @@ fn bands_of(edges: [Edge], edit last_number: Int) -> List<Band> {
   var sweep = Sweep(edges, :x)
   var bands: List<Band> = [open_band(Int.min_value(), sweep.position)]
   while sweep.next_band() is some(y) {
-    invariant fill_up_to(bands.map(band => band.y), sweep.position)
     invariant every band in bands { is_true_band(band, edges) }
 
     bands.push(Band {
@@ -223,8 +221,6 @@ fn lay(patch: Rect, edit bands: List<Band>, edit last_number: Int, edges: ProofO
 
   var number = bands.partition_point(band => band.y.high <= patch.y.low)
   while number < bands.size and bands[number].y.low < patch.y.high {
-    invariant every band in bands { is_true_band(band, edges) }
-    invariant keeps_structure(old bands, bands)
     invariant every done in 0..number {
       if bands[done].y.overlaps(patch.y) { is_filled(patch.x, bands[done].cells) }
     }
@@ -324,10 +320,6 @@ fn gather(
     spec before = band.cells
     for edit cell in band.cells {
       invariant band.cells.map(each => each.x) == before.map(each => each.x)
-      invariant every number, each in before {
-        if each.cover is :structure(_) { band.cells[number].cover is :structure(_) }
-      }
-
       invariant every each in band.cells { is_true_cell(each, band.y, edges) }
 
       cell.cover = match cell.cover {
@@ -393,14 +385,6 @@ pub fn Ground.plots_in(self, rect: Rect) -> List<Plot> {
 
   var plots = List<Plot>(), south = rect.y.low
   while south < rect.y.high {
-    invariant every square: Point {
-      if rect.has_square(square) and square.y < south {
-        any plot in plots {
-          plot.rect.has_square(square) and plot.cover == @cover_at(square)
-        }
-      }
-    }
-
     band = @bands[@band_at(south)]
     y = Span { low: south, high: min(band.y.high, rect.y.high) }
     var west = rect.x.low

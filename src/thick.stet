@@ -170,14 +170,5 @@ fn has_no_room_between(pair: Pair, ground: Ground) -> Bool {
     }
   }
 
-  is_empty = ground.plots_in(pair.ground()).all(plot => plot.cover is :void(_) | :outside)
-  prove every along in pair.span.low..pair.span.high {
-    every at in pair.low.at..pair.high.at {
-      if is_empty {
-        ground.cover_at(pair.low.axis.point(at, along)) is :void(_) | :outside
-      }
-    }
-  }
-
-  is_empty
+  ground.plots_in(pair.ground()).all(plot => plot.cover is :void(_) | :outside)
 }

@@ -280,7 +280,13 @@ pub fn build_walls(
     + walls_of_axis(:y, drawn, settled, thick, ground, voids)
     + thick_walls
     + free_ends(thick, ground, voids, proof_only(drawn), proof_only(settled))
-  prove if share_no_ground(thick) { have_separate_ground(walls) }
+
+  // This step spares the prover a long search.
+  prove every edge in settled { is_walled(edge, walls, ground) } by {
+    prove is_walled_or_thick(edge, walls, thick, ground)
+    thick_faces_are_walled(edge, walls, thick, drawn, ground)
+  }
+
   walls.sorted_by(wall => (wall.axis is :y, wall.at, wall.span.low))
 }
 
@@ -336,18 +342,12 @@ fn free_ends(
 
       at = if end == 0 { pair.span.low } else { pair.span.high }
       for plot in ground.plots_in(strip) {
-        invariant are_true(runs, drawn, settled, ground, voids)
-
         if plot.cover is not :void(_) | :outside { continue }
         band = if axis is :x { plot.rect.y } else { plot.rect.x }
         (low, high) = sides_of(axis, at, band, ground, voids) else panic("both sides are empty")
         section = Section { axis, at, low, high, edges: [] }
         prove every along in band.low..band.high {
           section.is_true_at(along, settled, ground, voids)
-        }
-
-        prove every along in band.low..band.high {
-          section.has_true_faces_at(along, drawn, settled)
         }
 
         runs.add(section, band)

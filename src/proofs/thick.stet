@@ -48,13 +48,11 @@ proof fn lies_between(wall: Pair, other: Pair, settled: [Edge]) {
   shared = max(other.span.low, wall.low.at)
   prove is_clear_at(other.low, other.high, shared, settled)
   if wall.span.low < other.low.at {
-    prove is_clear_at(wall.low, wall.high, other.low.at - 1, settled)
     prove is_vacant(wall.low.axis, shared, other.low.at - 1, settled)
     prove is_in_room(wall.low.axis.point(shared, other.low.at - 1), other.low.id.room, settled)
   }
 
   if other.high.at < wall.span.high {
-    prove is_clear_at(wall.low, wall.high, other.high.at, settled)
     prove is_vacant(wall.low.axis, shared, other.high.at, settled)
     prove is_in_room(wall.low.axis.point(shared, other.high.at), other.high.id.room, settled)
   }

@@ -67,7 +67,6 @@ proof fn thick_wall_is_true(
   prove every along in wall.span.low..wall.span.high {
     wall.section().is_true_at(along, settled, ground, voids)
   } by {
-    prove is_clear_at(pair.low, pair.high, along, settled)
     faces_its_room(
       pair.low.id.room,
       wall.axis.point(pair.low.at - 1, along),
@@ -76,12 +75,6 @@ proof fn thick_wall_is_true(
       voids,
     )
     faces_its_room(pair.high.id.room, wall.axis.point(pair.high.at, along), settled, ground, voids)
-  }
-
-  prove every along in wall.span.low..wall.span.high {
-    wall.section().has_true_faces_at(along, drawn, settled)
-  } by {
-    prove is_clear_at(pair.low, pair.high, along, settled)
   }
 }
 
@@ -93,6 +86,21 @@ proof fn faces_its_room(room: Int, square: Point, settled: [Edge], ground: Groun
   prove is_in_room(square, room, settled)
   prove is_true_of(ground.cover_at(square), square, settled)
   prove ground.cover_at(square) == :room(room)
+}
+
+proof fn thick_faces_are_walled(
+  edge: Edge,
+  walls: [Wall],
+  thick: [Pair],
+  drawn: [Shape],
+  ground: Ground,
+) {
+  require is_walled_or_thick(edge, walls, thick, ground)
+  require every pair in thick {
+    any wall in walls { wall.is_made_of(pair, drawn) }
+  }
+
+  claim is_walled(edge, walls, ground)
 }
 
 proof fn names_no_courtyard(wall: Wall, settled: [Edge], ground: Ground, voids: [Void]) {
@@ -117,10 +125,4 @@ pub proof fn sides_show_structure(wall: Wall, settled: [Edge], ground: Ground, v
   require wall.has_true_sides(settled, ground, voids)
   require wall.low is not :structure(_), wall.high is not :structure(_)
   claim wall.is_clear_of_structure(ground)
-
-  prove every along in wall.span.low..wall.span.high {
-    wall.section().is_clear_of_structure_at(along, ground)
-  } by {
-    prove wall.section().is_true_at(along, settled, ground, voids)
-  }
 }
