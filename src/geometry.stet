@@ -78,7 +78,7 @@ pub fn Rect.middle(self) -> Point { Point { x: @x.middle(), y: @y.middle() } }
 pub fn Rect.overlaps(self, other: Rect) -> Bool { @x.overlaps(other.x) and @y.overlaps(other.y) }
 
 // The square millimetre is the one to the north-east of the point.
-pub fn Rect.has_square(self, square: Point) -> Bool {
+pub spec fn Rect.has_square(self, square: Point) -> Bool {
   @x.low <= square.x < @x.high and @y.low <= square.y < @y.high
 }
 

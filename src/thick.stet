@@ -1,7 +1,7 @@
 // Finds the walls that are too thick to close by moving edges. Their faces stay where they are.
 part proofs/thick
 
-import ./geometry { Axis, Point, Span, ThickestWall, Tolerance }
+import ./geometry { Axis, Rect, Span, ThickestWall, Tolerance }
 import ./ground { Ground, is_in_room, is_true_of }
 import ./pairs { Pair }
 import ./plan { VoidMarker }
@@ -90,9 +90,10 @@ fn walls_among(stretches: [Pair], markers: [VoidMarker]) -> List<Pair> {
   claim if share_no_ground(stretches) { share_no_ground(result) }
 
   stretches.filter(pair => {
-    site = pair.ground()
-    pair.span.length() > pair.gap()
-      and not markers.any(marker => marker.keeps_open() and site.has_square(marker.at))
+    Rect { x, y } = pair.ground()
+    pair.span.length() > pair.gap() and not markers.any(marker => {
+      marker.keeps_open() and x.low <= marker.at.x < x.high and y.low <= marker.at.y < y.high
+    })
   })
 }
 
