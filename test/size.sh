@@ -1,11 +1,12 @@
 #!/bin/sh
-# Runs the built program, $PROGRAM, on a large estate and on one very large floor.
+# Runs the built program, $PROGRAM, on a large estate and on very large floors.
 set -eu
 
 # Prints a plan of $1 floors, each a grid of $2 by $2 roughly drawn rooms with a door apiece.
+# Its walls are about $3 mm thick.
 estate() {
-  awk -v floors="$1" -v side="$2" '
-    function inset() { return 40 + int(rand() * 21) }
+  awk -v floors="$1" -v side="$2" -v wall="$3" '
+    function inset() { return wall / 2 - 10 + int(rand() * 21) }
     BEGIN {
       srand(1)
       printf "{\"floors\": ["
@@ -21,7 +22,7 @@ estate() {
         printf "], \"doors\": ["
         for (n = 0; n < side * side; n++) {
           printf "%s{\"id\": \"D%d\", \"at\": [%d,%d]}\n",
-            (n ? "," : ""), n, n % side * 4000 + 2000, int(n / side) * 3000
+            (n ? "," : ""), n, n % side * 4000 + 2000, int(n / side) * 3000 + wall / 2 - 50
         }
         printf "]}"
       }
@@ -29,8 +30,12 @@ estate() {
     }'
 }
 
-estate 200 15 | "$PROGRAM" - --out model.json > report
+estate 200 15 100 | "$PROGRAM" - --out model.json > report
 test "$(grep -c '^Floor .*: 225 rooms, 480 walls, 225 doors, 0 findings$' report)" = 200
 
-estate 1 100 | "$PROGRAM" - --out model.json > report
+estate 1 100 100 | "$PROGRAM" - --out model.json > report
 grep -qx 'Floor 0: 10,000 rooms, 20,200 walls, 10,000 doors, 0 findings' report
+
+estate 1 100 400 | "$PROGRAM" - --thickest-wall 2000 --out model.json > report
+grep -qx 'Floor 0: 10,000 rooms, [0-9,]* walls, 10,000 doors, 0 findings' report
+grep -q '^  19,800 thick walls, in ' report
