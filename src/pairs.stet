@@ -1,5 +1,4 @@
 // Finds the edges of different rooms that face each other.
-import arrays
 import ./geometry { Axis, Rect, Span }
 import ./sweep { Edge, Runs, Sweep }
 
@@ -17,10 +16,9 @@ pub fn Pair.ground(self) -> Rect { @low.axis.rect(@body(), @span) }
 
 // The row of squares just beyond each end of that ground, the west or south one first.
 pub fn Pair.beyond_ends(self) -> [Rect; 2] {
-  arrays.map([@span.low - 1, @span.high], low => @low.axis.rect(@body(), Span {
-    low,
-    high: low + 1,
-  }))
+  before = Span { low: @span.low - 1, high: @span.low }
+  after = Span { low: @span.high, high: @span.high + 1 }
+  [@low.axis.rect(@body(), before), @low.axis.rect(@body(), after)]
 }
 
 // Where a band enters a room, and where it leaves again.

@@ -1,5 +1,5 @@
 // Finds the junctions between thick walls. The ground of both is structure.
-import ./geometry { Axis, Rect, Region, Span, ThickestWall }
+import ./geometry { Rect, ThickestWall }
 import ./ground { Cover, Ground }
 import ./pairs { Pair }
 import ./plan { VoidMarker }

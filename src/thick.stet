@@ -6,7 +6,7 @@ import ./ground { Ground, is_in_room, is_true_of }
 import ./pairs { Pair }
 import ./plan { VoidMarker }
 import ./settle { line_in }
-import ./shape { Shape, is_edge_of }
+import ./shape { Shape }
 import ./sweep { Edge, Runs, Sweep }
 
 // The edges face each other for the whole span, and no room covers the ground between them.
@@ -21,7 +21,7 @@ pub spec fn stands_clear(pair: Pair, settled: [Edge]) -> Bool {
     and every along in span.low..span.high { is_clear_at(low, high, along, settled) }
 }
 
-pub spec fn is_clear_at(low: Edge, high: Edge, along: Int, settled: [Edge]) -> Bool {
+spec fn is_clear_at(low: Edge, high: Edge, along: Int, settled: [Edge]) -> Bool {
   opaque
   low.span.low <= along < low.span.high
     and high.span.low <= along < high.span.high
@@ -39,7 +39,7 @@ pub spec fn is_vacant(axis: Axis, at: Int, along: Int, settled: [Edge]) -> Bool 
 }
 
 // The edges were drawn at least `least` apart, and at most `most`.
-pub spec fn is_drawn_apart(low: Edge, high: Edge, drawn: [Shape], least: Int, most: Int) -> Bool {
+spec fn is_drawn_apart(low: Edge, high: Edge, drawn: [Shape], least: Int, most: Int) -> Bool {
   first = line_in(drawn, low.id) else return false
   second = line_in(drawn, high.id) else return false
   least <= second - first <= most

@@ -7,7 +7,7 @@ import ./pairs { Pair }
 import ./settle { is_within }
 import ./shape { Shape, is_edge_of }
 import ./sweep { Edge, Runs, Sweep }
-import ./thick { is_clear_at, is_vacant, share_no_ground, stands_clear }
+import ./thick { is_vacant, share_no_ground, stands_clear }
 import ./voids { Void }
 
 // What one side of a wall faces. Unlike a Cover, it can't be disputed.
