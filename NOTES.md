@@ -1,20 +1,20 @@
 # Notes
 
 ## Open questions
-- Should a door be left off if it faces the free end of a thick wall, under 1 m away? For now it isn't. The rule for doors into gaps still looks for the first room ahead, and looks past structure.
-- Should a narrow gap between a room and structure be reported? For now it isn't, since a `gap` is between two rooms.
+- Should a common room take the whole of a wall that's thicker than the tolerance? For now it doesn't, since its edge would break rule 3. By default it takes 150 mm of a 200 mm wall, and the ordinary room gains the other 50. With `--tolerance 200` it takes it all.
 
 ## Rules that must always hold
 1. Every wall segment has exactly two sides, and each faces one space or the outside.
 2. Every room in the plan's file is in the model. It keeps its identifier and its department, and is never merged with another or pinched in two.
 3. No edge moves further than the tolerance.
 4. A door is never invented, and no door marker is lost: each one in the plan's file becomes one door, or is reported.
-5. The changes listed for a room add up exactly to the change in its area.
+5. The changes listed for a room add up exactly to the change in its area. They include the wall area that a common room takes.
 6. Rooms that were drawn apart never come to overlap, and no overlap or unexplained void goes unreported.
 7. No door opens into a narrow gap between two rooms, unless that's marked as a shaft.
 8. `--thickest-wall` changes no room's outline, area or account.
 9. A thick wall stands only on empty ground between its own two rooms, and no two share any ground.
 10. No door opens into a thick wall or a junction.
+11. The rules for common rooms change nothing in the report or the model of a plan that has none.
 
 ## Other rules
 - The tolerance is how far an edge may move to reach the line of its wall, and is 150 mm by default. So the thickest wall that moving edges can close is twice the tolerance. A modelled area runs to the lines of such walls, but stops at the faces of a thick wall.
@@ -25,8 +25,10 @@
 - Edges are held back one at a time, and a choice is never undone. So a rare wall stays open where notches crowd both its ends, and it's reported as a gap or a void.
 - A crack in front of a missing room isn't closed. The ground behind it stays outside, and is reported as an `open_void`, so it can't be marked as a shaft until the drawing is mended.
 - An edge moves as a whole, so that its wall stays straight, even if only part of it faces another room.
-- A wall's line is its middle for most of its length. Where its thickness varies, the line keeps inside the thinnest part, even one of thickness 0, if the tolerance lets every face reach it there. Otherwise it comes as near as they can.
-- Walls that are lined up may have no position that's inside them all. Their line then takes the middle of most of their length, as far as the tolerance allows.
+- Each stretch of a wall would have the line at its middle, or at the ordinary room's drawn face if a common room was drawn apart from it there. That holds even if those two rooms overlap somewhere else.
+- A common room's edge comes no further than the tolerance, or than it may if it's held back. The ordinary room's edge comes the rest of the way.
+- A wall's line goes where most of its length would have it, or failing that to the median by length, and to the west or south in a tie. Where its thickness varies, the line keeps inside the thinnest part, even one of thickness 0, if the tolerance lets every face reach it there. Otherwise it comes as near as they can.
+- Walls that are lined up may have no position that's inside them all. Their line then goes where most of their length would have it, as far as the tolerance allows.
 - If one line can't close every gap along it, the longest are closed first.
 - Walls that leave a shared wall on opposite sides, within the tolerance of each other, are lined up. That also takes steps out of a facade, as long as they add up to no more than the tolerance. Other outer edges stay where they were drawn. No wall is lined up with an edge that has been held back.
 - Edges are held back if moving them would collapse a room or make an overlap that's new or deeper. Those of nearby notches and steps, up to twice the tolerance long, are put back where they were drawn first. Longer ones give way a little at a time.
@@ -41,7 +43,9 @@
 - A void that's `structure` only by its marker isn't counted in the report's area of structure, and takes doors as an unexplained void does.
 - No wall is written where structure meets ground that two rooms claim.
 - An open gap is reported if it's under 1 m wide, or at most twice the tolerance. Its walls face the outside. Rooms don't face each other through structure, so if structure fills part of a gap, each stretch that's left open is reported by itself.
+- A gap between a room and structure isn't reported, however narrow.
 - Whether a door leads into a gap is judged from the point on its wall where it would be written. A room that only runs alongside, from that wall on, isn't ahead of it. If the door's own room and another are met at the same distance, the marker is left off.
+- A door that faces a thick wall's free end is judged by the first room ahead, however near the structure is.
 - A marker that's left off tries no other wall, and doesn't count as a room's door. If it's equally near to two walls between the same spaces, one that runs north is its wall.
 - A door marker's distance is measured to the ground between a wall's drawn faces and its line, along whichever axis gives more.
 - Each marker is a door of its own, even if two were drawn for one opening. A door to the outside or to a void counts as a room's door.
