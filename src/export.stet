@@ -39,6 +39,7 @@ data RoomEntry {
   id: Text,
   name: Text?,
   department: Text?,
+  common: Bool?,
   outline: List<Position>,
   holes: List<List<Position>>,
   boundary: BoundaryEntry,
@@ -266,6 +267,7 @@ fn room_entry(floor: Model, number: Int) -> RoomEntry {
     id: space.room.id,
     name: space.room.name,
     department: space.room.department,
+    common: if space.room.is_common { true } else { none },
     outline: rings[0],
     holes: rings[1..],
     boundary: boundary_entry(floor, :room(number)),

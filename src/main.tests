@@ -328,8 +328,8 @@ test "three thick walls meet at a junction, which takes no door" with scenarios 
 
 test "a thick wall runs as far as the line of a thin one" with scenarios {
   rooms = [
-    room_a.replace(`"outline"`, `"department": "Revenue", "recorded_area": 12, "outline"`),
-    box_json("B", 4450, 0, 8000, 3000).replace(`"outline"`, `"department": "Health", "outline"`),
+    revenue_office,
+    with_fields(box_json("B", 4450, 0, 8000, 3000), `"department": "Health"`),
     box_json("C", 0, 3100, 8000, 5000),
   ]
 
@@ -428,6 +428,35 @@ test "the model records --thickest-wall after the tolerance, unless it's 0" with
       expect run_command("plan.json --thickest-wall {thickest} --out model.json")
         == CommandResult { stdout: two_rooms_report }
       expect read_file("model.json") == two_rooms_model.replace(tolerance, tolerance + entry)
+    }
+  })
+}
+
+// `fields` are spelled as they are in the plan.
+fn with_fields(room: Text, fields: Str) -> Text {
+  room.replace(`"outline"`, fields + `, "outline"`)
+}
+
+fn as_common(room: Text) -> Text { with_fields(room, `"common": true`) }
+
+const revenue_office = with_fields(room_a, `"department": "Revenue", "recorded_area": 12`)
+
+test "a plan is refused if common isn't true, false or null" with scenarios {
+  input = plan_json([floor_json([with_fields(revenue_office, `"common": "yes"`)], ["0, 1500"])])
+  stderr = "remodel: \"floors[0].rooms[0].common\": must be true or false\n"
+  with_tool(() => {
+    expect run_command("-", input: input) == CommandResult { exit_code: 2, stderr }
+  })
+}
+
+test "the model says that a room is common just before its outline, or not at all" with scenarios {
+  outline = "          \"outline\""
+  with_tool(() => {
+    for (value, entry) in [("true", "          \"common\": true,\n"), ("false", ""), ("null", "")] {
+      input = with_fields(two_rooms.utf8_lossy(), `"common": ` + value)
+      expect run_command("- --out model.json", input: input)
+        == CommandResult { stdout: two_rooms_report }
+      expect read_file("model.json") == two_rooms_model.replace(outline, entry + outline)
     }
   })
 }

@@ -18,6 +18,7 @@ pub data Room {
   name: Text? = none,
   department: Text? = none,
   recorded_area: Area? = none,
+  is_common: Bool = false,  // a corridor or a lobby, which takes its walls with ordinary rooms
   shape: Shape,
 }
 
@@ -52,6 +53,7 @@ data RoomEntry {
   name: Text?,
   department: Text?,
   recorded_area: RecordedArea?,
+  common: Bool?,
   outline: List<Position>,
   holes: List<List<Position>> = [],
 }
@@ -139,6 +141,7 @@ fn read_room(entry: RoomEntry) -> Room {
     name: entry.name,
     department: if entry.department is some(name) and not name.is_blank() { name } else { none },
     recorded_area: entry.recorded_area.map(record => record.area),
+    is_common: entry.common else false,
     shape,
   }
 }

@@ -17,6 +17,21 @@ test "a room is read with its department and its recorded area" {
   ]
 }
 
+fn plan_with_common(spelling: Str) -> Text {
+  plan_with(`"id": "1", "common": ` + "{spelling}, {square}")
+}
+
+test "a room is common only if the plan says so" {
+  expect read_floors(plan_with_common("true"))[0].rooms[0].is_common
+  expect not read_floors(plan_with_common(each("false", "null")))[0].rooms[0].is_common
+  expect not read_floors(plan_with(`"id": "1", ` + square))[0].rooms[0].is_common
+}
+
+test "any other value for common is refused, with its path" {
+  spelling = each(`"yes"`, `"true"`, `"false"`, `""`, "0", "1", "[]", "[true]", `{}`)
+  expect refusal(plan_with_common(spelling)).starts_with(`"floors[0].rooms[0].common": `)
+}
+
 test "a hole may be drawn either way round, but only inside its room" {
   hole = each("[[1, 1], [3, 1], [3, 4], [1, 4]]", "[[1, 4], [3, 4], [3, 1], [1, 1]]")
   source = plan_with(`"id": "1", "holes": [` + hole + "], " + square)
