@@ -2,7 +2,7 @@
 import random
 import ./geometry { Axis, Point, Rect }
 import ./ground { Cover }
-import ./plan { DoorMarker, Floor, Room }
+import ./plan { CommonRooms, DoorMarker, Floor, Room }
 import ./ring { Ring }
 import ./shape { Shape }
 
@@ -182,6 +182,11 @@ fn corner_path(x: Int, y: Int, east: Int, north: Int, edit rng: random.Rng) -> L
   if rng.below(2) == 0 { return [(x, y)] }
   (inner_x, inner_y) = (x + east * rng.between(10, 300), y + north * rng.between(10, 300))
   [(x, inner_y), (inner_x, inner_y), (inner_x, y)]
+}
+
+// Picks about a third of this many rooms.
+pub fn pick_common(rooms: Int, edit rng: random.Rng) -> CommonRooms {
+  Set.of(List.filled_by(rooms, room => room).filter(_ => rng.below(3) == 0))
 }
 
 // The rooms are called R0, R1 and so on, and the door markers D0, D1 and so on.

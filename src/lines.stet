@@ -1,6 +1,7 @@
 // Chooses the line that each edge should move to, so that rooms meet along straight, shared walls.
 import ./geometry { Span, Tolerance }
 import ./pairs { Pair }
+import ./plan { CommonRooms }
 import ./restraints { Slacks }
 import ./shape { Shape, edges_of }
 import ./sweep { Edge, EdgeId }
@@ -11,6 +12,7 @@ pub fn choose_lines(
   pairs: [Pair],
   tolerance: Tolerance,
   slacks: Slacks,
+  common: CommonRooms = Set(),
 ) -> Map<Edge, Int> {
   claim every edge, at in result { (at - edge.at).abs() <= tolerance }
 
@@ -25,14 +27,14 @@ pub fn choose_lines(
 
   // Where both faces of a wall end at nearly the same place, the edges that turn off there share a
   // line too. Otherwise a crossing would keep a speck of void or overlap, and a facade a tiny step.
-  unaligned = lines.positions()
+  unaligned = lines.positions(common)
   for (first, second) in edges_across_junctions(shapes, closed) {
     // A restrained edge would draw the other wall to it, however long that is.
     if slacks.has(first.id) or slacks.has(second.id) { continue }
     if (unaligned[first] - unaligned[second]).abs() <= tolerance { lines.align(first, second) }
   }
 
-  lines.positions()
+  lines.positions(common)
 }
 
 // The nearest come first.
@@ -98,12 +100,12 @@ fn Lines.align(edit self, first: Edge, second: Edge) {
   _ = @join(first, second)
 }
 
-fn Lines.positions(self) -> Map<Edge, Int> {
+fn Lines.positions(self, common: CommonRooms) -> Map<Edge, Int> {
   claim every edge, at in result { (at - edge.at).abs() <= @tolerance }
 
   var positions = Map<Edge, Int>()
   for line in @lines {
-    position = line.position() else continue  // Its edges have joined another line.
+    position = line.position(common) else continue  // Its edges have joined another line.
     for edge in line.edges { positions[edge] = position }
   }
 
@@ -117,7 +119,7 @@ spec fn Line.is_inside_wall(self, position: Int) -> Bool {
   }
 }
 
-fn Line.position(self) -> Int? {
+fn Line.position(self, common: CommonRooms) -> Int? {
   claim if result is some(at) { @reach.low <= at <= @reach.high }
 
   // The line takes no floor from a room unless every position that its edges can reach would.
@@ -127,21 +129,30 @@ fn Line.position(self) -> Int? {
     }
   }
 
-  @reach.nearest_to(try @best_position())
+  @reach.nearest_to(try @best_position(common))
 }
 
-// The middle of the wall for most of its length, but inside every part of the wall if that can be.
+// Where most of the wall's length would have it, but inside every part of the wall if that can be.
 // A line that has the outside on one side all along stays where most of it was drawn.
-fn Line.best_position(self) -> Int? {
+fn Line.best_position(self, common: CommonRooms) -> Int? {
   if @pairs.is_empty() {
     return weighted_median(@edges.map(edge => (edge.at, edge.span.length())))
   }
 
-  middle = try weighted_median(@pairs.map(pair => (pair.body().middle(), pair.span.length())))
+  wanted = try weighted_median(@pairs.map(pair => (wanted_line(pair, common), pair.span.length())))
   walls = @pairs.filter(pair => pair.gap() >= 0)
-  low = walls.map(pair => pair.low.at).max() else return middle
-  high = walls.map(pair => pair.high.at).min() else return middle
-  if low <= high { middle.clamp(low, high) } else { middle }
+  low = walls.map(pair => pair.low.at).max() else return wanted
+  high = walls.map(pair => pair.high.at).min() else return wanted
+  if low <= high { wanted.clamp(low, high) } else { wanted }
+}
+
+// Where this stretch of a wall would have the line, if it were the only one.
+fn wanted_line(pair: Pair, common: CommonRooms) -> Int {
+  match (common.has(pair.low.id.room), common.has(pair.high.id.room)) {
+    (false, true) if pair.gap() > 0 => pair.low.at
+    (true, false) if pair.gap() > 0 => pair.high.at
+    else => pair.body().middle()
+  }
 }
 
 // Each vote is a position and its weight.

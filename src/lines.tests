@@ -3,8 +3,9 @@ import ./drawing { box, outline, survey, true_layout, with_notches }
 import ./pairs { facing_pairs }
 
 // The lines chosen for each box: its west, south, east and north.
-fn lines_for(shapes: [Shape], slacks: [(EdgeId, Int)] = []) -> List<List<Int>> {
-  chosen = choose_lines(shapes, facing_pairs(edges_of(shapes), 300), 150, Map.of_pairs(slacks))
+fn lines_for(shapes: [Shape], slacks: [(EdgeId, Int)] = [], common: [Int] = []) -> List<List<Int>> {
+  pairs = facing_pairs(edges_of(shapes), 300)
+  chosen = choose_lines(shapes, pairs, 150, Map.of_pairs(slacks), Set.of(common))
   List.filled_by(shapes.size, room => shapes[room].edges(room).map(edge => chosen[edge]))
 }
 
@@ -109,5 +110,63 @@ test "on a notched storey, every wall gets a line, which is inside it if that ca
 
       expect fitting.is_empty() or fitting.has(at)
     }
+  }
+}
+
+test "a common room comes across its wall, as far as the tolerance lets it" {
+  (gap, taken) = each((0, 0), (1, 1), (150, 150), (151, 150), (200, 150), (300, 150), (-40, -20))
+  rooms = [box(0, 0, 4000, 3000), box(4000 + gap, 0, 8000, 3000)]
+  for (room, at) in [(0, 4000 + taken), (1, 4000 + gap - taken)] {
+    expect lines_for(rooms, common: [room]) == [[0, 0, at, 3000], [at, 0, 8000, 3000]]
+  }
+}
+
+test "an office comes the rest of the way to a common room's edge that's held back" {
+  west = EdgeId { room: 1, ring: 0, index: 0 }
+  expect lines_for([box(0, 0, 4000, 3000), box(4100, 0, 8000, 3000)], [(west, 80)], [1])
+    == [[0, 0, 4020, 3000], [4020, 0, 8000, 3000]]
+}
+
+test "a corridor that overlaps an office on one side still takes their wall on another" {
+  corridor = outline([(3960, 0), (6000, 0), (6000, 5000), (0, 5000), (0, 3100), (3960, 3100)])
+  expect lines_for([box(0, 0, 4000, 3000), corridor], common: [1])[0] == [0, 0, 3980, 3000]
+}
+
+// A room along a hall. There are so few lengths that they often tie.
+data Frontage { metres: Metres, gap: Gap, is_common: Bool }
+
+type Metres = Int where 1 <= it <= 4
+type Gap = Int where 0 <= it <= 300
+type Row = List<Frontage> where 1 <= it.size <= 6
+
+test "a hall's line is as near as it can be to where each millimetre of its wall would have it" (
+  row: Row,
+  is_hall_common: Bool,
+) {
+  // The hall's face is at y = 0, and the rooms are to its south or its north.
+  for way in [-1, 1] {
+    var shapes = List<Shape>(), common = List<Int>(), wishes = List<(Int, Int)>(), west = 0
+    for room, Frontage { metres, gap, is_common } in row {
+      shapes.push(box(west, way * gap, west + 1000 * metres, way * 3000))
+      west += 1000 * metres
+      if is_common { common.push(room) }
+      face = if is_common { 0 } else { way * gap }
+      wish = if is_common == is_hall_common { (way * gap).floor_div(2) } else { face }
+      wishes.push((wish, metres))
+    }
+
+    if is_hall_common { common.push(shapes.size) }
+    shapes.push(box(0, 0, west, -way * 2000))
+    allowed = List
+      .filled_by(301, step => step - 150)
+      .filter(at => row.all(room => (way * room.gap - at).abs() <= 150))
+    best = allowed.min_by(
+      at => (
+        row.sum(room => Span.between(0, way * room.gap).distance_to(at)),
+        wishes.sum(((wish, metres)) => (at - wish).abs() * metres),
+      )
+    ) else panic("every face can reach 150 mm from the hall")
+
+    expect lines_for(shapes, common: common).all(lines => best == lines[1] or best == lines[3])
   }
 }

@@ -67,7 +67,7 @@ pub fn remodel(floor: Floor, tolerance: Tolerance, thickest: ThickestWall = 0) -
   claim result.tolerance == tolerance and result.thickest == thickest
 
   // Thick walls play no part in a room's outline, its account or the reasons for its moves.
-  spec settlement = settle(floor.rooms.map(room => room.shape), tolerance)
+  spec settlement = settle(floor.rooms.map(room => room.shape), tolerance, floor.common_rooms())
   claim result.partners == settlement.partners
   claim every number, space in result.spaces {
     space.shape == settlement.shapes[number]
@@ -139,7 +139,7 @@ pub fn remodel(floor: Floor, tolerance: Tolerance, thickest: ThickestWall = 0) -
   }
 
   drawn = floor.rooms.map(room => room.shape)
-  Settlement { shapes: settled, partners } = settle(drawn, tolerance)
+  Settlement { shapes: settled, partners } = settle(drawn, tolerance, floor.common_rooms())
   spaces = List.filled_by(floor.rooms.size, number => Space {
     room: floor.rooms[number],
     shape: settled[number],

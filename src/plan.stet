@@ -22,6 +22,18 @@ pub data Room {
   shape: Shape,
 }
 
+// By their positions among a floor's rooms.
+pub type CommonRooms = Set<Int>
+
+pub fn Floor.common_rooms(self) -> CommonRooms {
+  var common = Set<Int>()
+  for number, room in @rooms {
+    if room.is_common { common.add(number) }
+  }
+
+  common
+}
+
 pub data DoorMarker { id: Text, at: Point }
 
 // Says what the void at this point is.

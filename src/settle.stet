@@ -3,6 +3,7 @@ import ./geometry { Point, Region, Span, Tolerance }
 import ./lines { choose_lines }
 import ./overlaps { Overlaps, find_overlaps }
 import ./pairs { Pair, are_opposite, facing_pairs }
+import ./plan { CommonRooms }
 import ./restraints { Restraints }
 import ./ring { Ring }
 import ./shape { Shape, edges_of, is_edge_of }
@@ -45,7 +46,7 @@ pub spec fn have_all_met(partners: Partners, drawn: [Shape], moved: [Shape]) -> 
   }
 }
 
-pub fn settle(drawn: [Shape], tolerance: Tolerance) -> Settlement {
+pub fn settle(drawn: [Shape], tolerance: Tolerance, common: CommonRooms = Set()) -> Settlement {
   claim result.shapes.size == drawn.size
   claim every room, shape in drawn { is_within(shape, result.shapes[room], tolerance) }
   claim have_all_met(result.partners, drawn, result.shapes)
@@ -59,7 +60,7 @@ pub fn settle(drawn: [Shape], tolerance: Tolerance) -> Settlement {
   // Each round holds an edge further back, and the drawing itself has no conflicts, so this ends.
   var restraints = Restraints(pairs, tolerance)
   loop {
-    lines = choose_lines(drawn, pairs, tolerance, restraints.slacks)
+    lines = choose_lines(drawn, pairs, tolerance, restraints.slacks, common)
     moved = List.filled_by(drawn.size, room => move_edges(drawn[room], room, lines))
     conflicts = conflicts_in(drawn, moved, drawn_overlaps, tolerance)
     if conflicts.is_empty() {

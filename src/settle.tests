@@ -1,7 +1,7 @@
 import random
 import ./drawing {
-  Form, Sketch, box, covers, outline, sheet_high, sheet_low, survey, true_layout, with_holes,
-  with_notches,
+  Form, Sketch, box, covers, outline, pick_common, sheet_high, sheet_low, survey, true_layout,
+  with_holes, with_notches,
 }
 import ./ground { Ground }
 
@@ -154,13 +154,17 @@ type Slack = Int where 1 <= it <= 3
 test "no room vanishes, and rooms drawn apart stay apart" (
   sketches: [Sketch; 5],
   tolerance: Slack,
+  seed: u64,
 ) {
+  var rng = random.new(seed)
   drawn = sketches.map(sketch => sketch.shape())
-  settled = settle(drawn, tolerance).shapes
-  for room, shape in settled {
-    expect shape.area() > 0
-    for other in 0..room {
-      if overlap(shape, settled[other]) { expect overlap(drawn[room], drawn[other]) }
+  for common in [Set<Int>(), pick_common(drawn.size, edit rng)] {
+    settled = settle(drawn, tolerance, common).shapes
+    for room, shape in settled {
+      expect shape.area() > 0
+      for other in 0..room {
+        if overlap(shape, settled[other]) { expect overlap(drawn[room], drawn[other]) }
+      }
     }
   }
 }
@@ -195,9 +199,11 @@ test "every room stays in one piece, and the right way out" (seed: u64) {
       Sketch { x, y, width, depth, form: forms[rng.below(3)] }.shape()
     })
 
-    for room, shape in settle(drawn, 3).shapes {
-      expect is_one_piece(shape)
-      expect shape.edges(room).any(edge => edge.heading() == drawn[room].edge(edge.id).heading())
+    for common in [Set<Int>(), pick_common(drawn.size, edit rng)] {
+      for room, shape in settle(drawn, 3, common).shapes {
+        expect is_one_piece(shape)
+        expect shape.edges(room).any(edge => edge.heading() == drawn[room].edge(edge.id).heading())
+      }
     }
   }
 }

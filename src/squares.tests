@@ -1,6 +1,8 @@
 // A slow model of thick walls and junctions, which follows the rules a square millimetre at a time.
 import random
-import ./drawing { Sketch, box, flooded, floor_of, outline, sheet_high, sheet_low, squares_of }
+import ./drawing {
+  Sketch, box, flooded, floor_of, outline, pick_common, sheet_high, sheet_low, squares_of,
+}
 import ./geometry { Point, Span, ThickestWall, Tolerance }
 import ./pairs { Pair }
 import ./plan { Floor, VoidKind, VoidMarker }
@@ -45,12 +47,19 @@ fn with_markers(shapes: [Shape], edit rng: random.Rng) -> Trial {
     at: Point { x: rng.between(8, 24), y: rng.between(8, 24) },
   })
 
-  Trial { floor, tolerance: [0, 0, 1, 1, 2][rng.below(5)], thickest: rng.between(2, 9) }
+  (tolerance, thickest) = ([0, 0, 1, 1, 2][rng.below(5)], rng.between(2, 9))
+  if rng.below(2) == 0 {
+    for room in pick_common(shapes.size, edit rng) { floor.rooms[room].is_common = true }
+  }
+
+  Trial { floor, tolerance, thickest }
 }
 
 pub fn Trial.drawn(self) -> List<Shape> { @floor.rooms.map(room => room.shape) }
 
-pub fn Trial.settled(self) -> List<Shape> { settle(@drawn(), @tolerance).shapes }
+pub fn Trial.settled(self) -> List<Shape> {
+  settle(@drawn(), @tolerance, @floor.common_rooms()).shapes
+}
 
 fn Trial.is_marked_open(self, square: Point) -> Bool {
   @floor.voids.any(marker => marker.at == square and marker.kind is :shaft | :courtyard)
