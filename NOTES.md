@@ -32,6 +32,7 @@
 - Walls that are lined up may have no position that's inside them all. Their line then goes where most of their length would have it, as far as the tolerance allows.
 - If one line can't close every gap along it, the longest are closed first.
 - Walls that leave a shared wall on opposite sides, within the tolerance of each other, are lined up. That also takes steps out of a facade, as long as they add up to no more than the tolerance. Other outer edges stay where they were drawn. No wall is lined up with an edge that has been held back.
+- For lining up, a common room's wall is measured from its line, and not its middle. But two walls that one line could lie inside are also lined up if their middles are within the tolerance, so a wall stays straight where its common rooms change sides. Lining up can move an ordinary room's face.
 - Edges are held back if moving them would collapse a room or make an overlap that's new or deeper. Those of nearby notches and steps, up to twice the tolerance long, are put back where they were drawn first. Longer ones give way a little at a time.
 - A move's reason names the rooms whose facing edges it went to meet, even if no wall is left between them. Any other move is put down to keeping a wall straight.
 - Where these rules tie, the order of the rooms and corners in the plan can decide. The same plan always gives the same model.

@@ -28,10 +28,16 @@ pub fn choose_lines(
   // Where both faces of a wall end at nearly the same place, the edges that turn off there share a
   // line too. Otherwise a crossing would keep a speck of void or overlap, and a facade a tiny step.
   unaligned = lines.positions(common)
+  middles: read Map<Edge, Int> = if common.is_empty() { unaligned } else { lines.positions(Set()) }
   for (first, second) in edges_across_junctions(shapes, closed) {
     // A restrained edge would draw the other wall to it, however long that is.
     if slacks.has(first.id) or slacks.has(second.id) { continue }
-    if (unaligned[first] - unaligned[second]).abs() <= tolerance { lines.align(first, second) }
+    if (unaligned[first] - unaligned[second]).abs() <= tolerance {
+      lines.align(first, second)
+    } else if (middles[first] - middles[second]).abs() <= tolerance {
+      // A wall stays straight, though common rooms draw its two halves to opposite faces.
+      if lines.can_be_one_wall(first, second) { lines.align(first, second) }
+    }
   }
 
   lines.positions(common)
@@ -100,6 +106,13 @@ fn Lines.align(edit self, first: Edge, second: Edge) {
   _ = @join(first, second)
 }
 
+// Whether one line could lie inside the walls of both these edges.
+fn Lines.can_be_one_wall(self, first: Edge, second: Edge) -> Bool {
+  one = @lines[@line_of[first]].inside() else return false
+  other = @lines[@line_of[second]].inside() else return false
+  one.common(other) is not none
+}
+
 fn Lines.positions(self, common: CommonRooms) -> Map<Edge, Int> {
   claim every edge, at in result { (at - edge.at).abs() <= @tolerance }
 
@@ -140,10 +153,16 @@ fn Line.best_position(self, common: CommonRooms) -> Int? {
   }
 
   wanted = try weighted_median(@pairs.map(pair => (wanted_line(pair, common), pair.span.length())))
+  inside = @inside() else return wanted
+  inside.nearest_to(wanted)
+}
+
+// The positions that are inside every part of the wall, if there's a wall and it has any.
+fn Line.inside(self) -> Span? {
   walls = @pairs.filter(pair => pair.gap() >= 0)
-  low = walls.map(pair => pair.low.at).max() else return wanted
-  high = walls.map(pair => pair.high.at).min() else return wanted
-  if low <= high { wanted.clamp(low, high) } else { wanted }
+  low = try walls.map(pair => pair.low.at).max()
+  high = try walls.map(pair => pair.high.at).min()
+  if low <= high { Span { low, high } } else { none }
 }
 
 // Where this stretch of a wall would have the line, if it were the only one.

@@ -132,6 +132,23 @@ test "a corridor that overlaps an office on one side still takes their wall on a
   expect lines_for([box(0, 0, 4000, 3000), corridor], common: [1])[0] == [0, 0, 3980, 3000]
 }
 
+test "a wall stays straight through a crossing, though its common rooms change sides" {
+  rooms = [
+    box(0, 0, 3948, 2986),
+    box(4100, 0, 8000, 2893),
+    box(0, 3112, 3871, 6000),
+    box(4022, 3080, 8000, 6000),
+  ]
+  expect lines_for(rooms, common: [0, 3])
+    == [[0, 0, 4021, 2986], [4021, 0, 8000, 2986], [0, 2986, 4021, 6000], [4021, 2986, 8000, 6000]]
+}
+
+test "an office's face isn't drawn to a staggered wall or a facade that's beyond the tolerance" {
+  (office, lobby) = (box(0, 0, 4000, 3000), box(4100, 0, 8000, 3000))
+  beyond = [box(0, 3100, 4160, 9000), box(4220, 3100, 8000, 9000)]
+  expect lines_for([office, lobby] + beyond[..each(1, 2)], common: [1])[0][2] == 4000
+}
+
 // A room along a hall. There are so few lengths that they often tie.
 data Frontage { metres: Metres, gap: Gap, is_common: Bool }
 

@@ -1,18 +1,23 @@
 import random
 import ./drawing {
-  Sketch, Slack, box, flooded, floor_of, gap_between, outline, sheet_high, sheet_low, survey,
-  true_layout, with_notches,
+  Sketch, Slack, box, flooded, floor_of, gap_between, outline, pick_common, sheet_high, sheet_low,
+  survey, true_layout, with_notches,
 }
 import ./geometry { Tolerance }
 import ./model { remodel }
-import ./plan { VoidKind, VoidMarker }
+import ./plan { CommonRooms, VoidKind, VoidMarker }
 import ./settle { settle }
 import ./shape { edges_of }
 import ./squares { jumble, old_building }
 import ./voids { explain_voids }
 
-fn walls_of(drawn: [Shape], tolerance: Tolerance = 150, markers: [VoidMarker] = []) -> List<Wall> {
-  settled = edges_of(settle(drawn, tolerance).shapes)
+fn walls_of(
+  drawn: [Shape],
+  tolerance: Tolerance = 150,
+  markers: [VoidMarker] = [],
+  common: CommonRooms = Set(),
+) -> List<Wall> {
+  settled = edges_of(settle(drawn, tolerance, common).shapes)
   ground = Ground(settled)
   build_walls(drawn, settled, [], ground, explain_voids(ground, markers))
 }
@@ -85,9 +90,12 @@ test "a rough survey gives the walls of the true layout, and no others" (seed: u
     }
   }
 
-  for (least, most) in [(40, 60), (-20, 20), (0, 150), (-75, 75)] {
-    walls = walls_of(survey(layout, least, most, edit rng))
-    expect walls.map(wall => "{wall.low} {wall.high}").sorted() == expected.sorted()
+  for (least, most) in [(40, 60), (-20, 20), (0, 150), (-75, 75), (65, 85)] {
+    drawn = survey(layout, least, most, edit rng)
+    for common in [Set<Int>(), pick_common(drawn.size, edit rng)] {
+      walls = walls_of(drawn, common: common)
+      expect walls.map(wall => "{wall.low} {wall.high}").sorted() == expected.sorted()
+    }
   }
 }
 
