@@ -307,6 +307,12 @@ test "if a thick wall fills part of a gap, just the rest is reported" {
     == ["a gap of 400 mm is left open between rooms R0 and R1 near (4200, 2500)"]
 }
 
+test "a gap between a room and structure isn't reported" {
+  // The third room faces just the free end of the thick wall.
+  floor = floor_of([office, box(4400, 0, 8000, 3000), box(4000, 3400, 4400, 6000)])
+  expect messages(floor, :gap, 400).is_empty()
+}
+
 test "the voids and gaps that are reported are those that structure leaves" (
   seed: u64,
   sketches: [Sketch; 5],
