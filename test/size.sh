@@ -3,9 +3,9 @@
 set -eu
 
 # Prints a plan of $1 floors, each a grid of $2 by $2 roughly drawn rooms with a door apiece.
-# Its walls are about $3 mm thick.
+# Its walls are about $3 mm thick. If there's a $4, one room in that many is common.
 estate() {
-  awk -v floors="$1" -v side="$2" -v wall="$3" '
+  awk -v floors="$1" -v side="$2" -v wall="$3" -v every="${4:-0}" '
     function inset() { return wall / 2 - 10 + int(rand() * 21) }
     BEGIN {
       srand(1)
@@ -16,8 +16,9 @@ estate() {
           x = n % side * 4000; y = int(n / side) * 3000
           west = x + inset(); east = x + 4000 - inset()
           south = y + inset(); north = y + 3000 - inset()
-          printf "%s{\"id\": \"R%d\", \"outline\": [[%d,%d],[%d,%d],[%d,%d],[%d,%d]]}\n",
-            (n ? "," : ""), n, west, south, east, south, east, north, west, north
+          common = every && n % every == 0 ? "\"common\": true, " : ""
+          printf "%s{\"id\": \"R%d\", %s\"outline\": [[%d,%d],[%d,%d],[%d,%d],[%d,%d]]}\n",
+            (n ? "," : ""), n, common, west, south, east, south, east, north, west, north
         }
         printf "], \"doors\": ["
         for (n = 0; n < side * side; n++) {
@@ -35,6 +36,10 @@ test "$(grep -c '^Floor .*: 225 rooms, 480 walls, 225 doors, 0 findings$' report
 
 estate 1 100 100 | "$PROGRAM" - --out model.json > report
 grep -qx 'Floor 0: 10,000 rooms, 20,200 walls, 10,000 doors, 0 findings' report
+
+estate 1 100 150 3 | "$PROGRAM" - --out model.json > report
+grep -qx 'Floor 0: 10,000 rooms, 20,200 walls, 10,000 doors, 0 findings' report
+test "$(grep -c '"common": true' model.json)" = 3334
 
 estate 1 100 400 | "$PROGRAM" - --thickest-wall 2000 --out model.json > report
 grep -qx 'Floor 0: 10,000 rooms, [0-9,]* walls, 10,000 doors, 0 findings' report
