@@ -212,6 +212,7 @@ fn floor_entry(floor: Model, findings: [Finding]) -> FloorEntry {
   claim every number, space in floor.spaces {
     result.rooms[number].id == space.room.id
       and result.rooms[number].department == space.room.department
+      and result.rooms[number].common == if space.room.is_common { some(true) } else { none }
   }
 
   claim every number, space in floor.spaces {

@@ -132,6 +132,34 @@ spec fn Line.is_inside_wall(self, position: Int) -> Bool {
   }
 }
 
+// A stretch between a common room and an ordinary one that were drawn apart would have the line on
+// the ordinary room's face. Any other would have it in the middle.
+spec fn would_have(pair: Pair, position: Int, common: CommonRooms) -> Bool {
+  (low, high) = (pair.low, pair.high)
+  if low.at < high.at and common.has(low.id.room) != common.has(high.id.room) {
+    any face in [low, high] { not common.has(face.id.room) and position == face.at }
+  } else {
+    position == (low.at + high.at).floor_div(2)
+  }
+}
+
+spec fn Line.is_mostly_for(self, position: Int, common: CommonRooms) -> Bool {
+  2 * @pairs.sum(pair => if would_have(pair, position, common) {
+    pair.span.high - pair.span.low
+  } else {
+    0
+  }) > @pairs.sum(pair => pair.span.high - pair.span.low)
+}
+
+// All along it, a common room on this side was drawn apart from an ordinary room on the other.
+spec fn Line.is_corridor_wall(self, is_corridor_high: Bool, common: CommonRooms) -> Bool {
+  @pairs.size > 0 and every pair in @pairs {
+    pair.low.at <= pair.high.at
+      and common.has(pair.high.id.room) == is_corridor_high
+      and common.has(pair.low.id.room) != is_corridor_high
+  }
+}
+
 fn Line.position(self, common: CommonRooms) -> Int? {
   claim if result is some(at) { @reach.low <= at <= @reach.high }
 
@@ -140,6 +168,20 @@ fn Line.position(self, common: CommonRooms) -> Int? {
     every other in @reach.low..=@reach.high {
       if @is_inside_wall(other) { @is_inside_wall(at) }
     }
+  }
+
+  // It goes where most of its length would have it, if that's inside the wall and within reach.
+  claim every at in @reach.low..=@reach.high {
+    if @is_mostly_for(at, common) and @is_inside_wall(at) { result == at }
+  }
+
+  // The offices along a corridor aren't all charged for wall that the corridor could have reached.
+  claim if result is some(at) and @is_corridor_wall(true, common) {
+    at == @reach.low or any pair in @pairs { at <= pair.low.at }
+  }
+
+  claim if result is some(at) and @is_corridor_wall(false, common) {
+    at == @reach.high or any pair in @pairs { at >= pair.high.at }
   }
 
   @reach.nearest_to(try @best_position(common))
@@ -167,6 +209,8 @@ fn Line.inside(self) -> Span? {
 
 // Where this stretch of a wall would have the line, if it were the only one.
 fn wanted_line(pair: Pair, common: CommonRooms) -> Int {
+  claim every at: Int { would_have(pair, at, common) == (at == result) }
+
   match (common.has(pair.low.id.room), common.has(pair.high.id.room)) {
     (false, true) if pair.gap() > 0 => pair.low.at
     (true, false) if pair.gap() > 0 => pair.high.at
@@ -174,14 +218,50 @@ fn wanted_line(pair: Pair, common: CommonRooms) -> Int {
   }
 }
 
+spec fn weight_for(position: Int, votes: [(Int, Int)]) -> Int {
+  votes.sum(vote => if vote.0 == position { vote.1 } else { 0 })
+}
+
 // Each vote is a position and its weight.
 fn weighted_median(votes: [(Int, Int)]) -> Int? {
+  proved require every vote in votes { vote.1 >= 0 }
+  claim if result is some(at) {
+    any vote in votes { vote.0 == at }
+  }
+
+  claim every at: Int {
+    if 2 * weight_for(at, votes) > votes.sum(vote => vote.1) { result == at }
+  }
+
   total = votes.sum(vote => i128(vote.1))
   var passed: i128 = 0
-  for (position, weight) in votes.sorted() {
+  sorted = votes.sorted()
+  for turn, (position, weight) in sorted {
+    invariant passed == sorted[..turn].sum(vote => vote.1) and 2 * passed <= total
+
     passed += weight
-    if passed * 2 >= total { return position }
+    if passed * 2 >= total {
+      prove every at: Int { at == position or 2 * weight_for(at, votes) <= total } by {
+        weight_is_on_one_side(at, sorted, turn)
+        prove weight_for(at, votes) == weight_for(at, sorted)
+      }
+
+      return position
+    }
   }
 
   none
+}
+
+// The votes for any other position than this turn's come all before it, or all after it.
+proof fn weight_is_on_one_side(at: Int, votes: [(Int, Int)], turn: Int) {
+  require 0 <= turn < votes.size, votes.is_sorted(), every vote in votes { vote.1 >= 0 }
+
+  spec before = votes[..turn]
+  spec after = votes[turn + 1..]
+  claim if at < votes[turn].0 { weight_for(at, votes) <= before.sum(vote => vote.1) }
+  claim if at > votes[turn].0 { weight_for(at, votes) <= after.sum(vote => vote.1) }
+
+  prove if at < votes[turn].0 { weight_for(at, votes[turn..]) == 0 }
+  prove if at > votes[turn].0 { weight_for(at, votes[..turn + 1]) == 0 }
 }

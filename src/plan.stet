@@ -26,6 +26,8 @@ pub data Room {
 pub type CommonRooms = Set<Int>
 
 pub fn Floor.common_rooms(self) -> CommonRooms {
+  claim every number, room in @rooms { result.has(number) == room.is_common }
+
   var common = Set<Int>()
   for number, room in @rooms {
     if room.is_common { common.add(number) }
@@ -87,6 +89,7 @@ spec fn are_distinct(ids: [Text]) -> Bool {
 spec fn has_all_of(floor: Floor, entry: FloorEntry) -> Bool {
   floor.id == entry.id
     and floor.rooms.map(room => room.id) == entry.rooms.map(room => room.id)
+    and floor.rooms.map(room => room.is_common) == entry.rooms.map(room => room.common == true)
     and floor.doors.map(door => (door.id, door.at.x, door.at.y))
       == entry.doors.map(door => (door.id, door.at.0.value, door.at.1.value))
     and floor.voids.map(void => (void.kind, void.at.x, void.at.y))
@@ -141,6 +144,8 @@ fn read_room(entry: RoomEntry) -> Room {
     is_blank = entry.department is some(name) and name.is_blank()
     result.id == entry.id and result.department == if is_blank { none } else { entry.department }
   }
+
+  claim if succeeds { result.is_common == (entry.common == true) }
 
   shape = Shape(read_ring(entry.outline), entry.holes.map(hole => read_ring(hole)))
   if shape.flaw() is some(place) {
