@@ -221,6 +221,7 @@ fn lay(patch: Rect, edit bands: List<Band>, edit last_number: Int, edges: ProofO
 
   var number = bands.partition_point(band => band.y.high <= patch.y.low)
   while number < bands.size and bands[number].y.low < patch.y.high {
+    // The patch is laid in every band so far.
     invariant every done in 0..number {
       if bands[done].y.overlaps(patch.y) { is_filled(patch.x, bands[done].cells) }
     }

@@ -283,6 +283,7 @@ pub fn build_walls(
 
   // This step spares the prover a long search.
   prove every edge in settled { is_walled(edge, walls, ground) } by {
+    // The ordinary walls leave out only the faces of thick ones.
     prove is_walled_or_thick(edge, walls, thick, ground)
     thick_faces_are_walled(edge, walls, thick, drawn, ground)
   }
