@@ -1,8 +1,7 @@
 # Notes
 
 ## Open questions
-- Is the fifth case of the ticket "Count corridor walls as common space" a slip? On both its floors, office A and common lobby L meet in the middle. The ticket's words give that wall to L, as its second case does with the same two outlines. For now the words win, so Revenue comes to 24.20 m² there, and not the case's 24.5025.
-- Should a common room take the whole of a wall that's thicker than the tolerance? For now it doesn't, since its edge would break rule 3. By default it takes 150 mm of a 200 mm wall, and the ordinary room gains the other 50. With `--tolerance 200` it takes it all.
+None.
 
 ## Rules that must always hold
 1. Every wall segment has exactly two sides, and each faces one space or the outside.

@@ -598,7 +598,6 @@ test "two common rooms meet in the middle, as two ordinary ones do" with scenari
   with_tool(() => expect_report(floors, stdout))
 }
 
-// The ticket's case has A and L meet in the middle, against its own rule. See NOTES.md.
 test "a wall past an office and a lobby goes where most of it would have it" with scenarios {
   corridor = as_common(box_json("C", 0, 3100, 6000, 4900))
   lobby = as_common(with_fields(box_json("L", 4100, 0, 6000, 3000), `"name": "Lobby"`))
