@@ -461,8 +461,8 @@ test "the model says that a room is common just before its outline, or not at al
   })
 }
 
-fn expect_report(floors: [Text], stdout: Str) {
-  expect run_command("-", input: plan_json(floors)) == CommandResult { stdout }
+fn expect_report(floors: [Text], stdout: Str, exit_code: u8 = 0) {
+  expect run_command("-", input: plan_json(floors)) == CommandResult { exit_code, stdout }
 }
 
 test "a corridor takes the whole of its wall with an office" with scenarios {
@@ -689,4 +689,78 @@ test "a common room changes neither an overlap nor a thick wall" with scenarios 
     expect run_command("- --thickest-wall 450", input: input)
       == CommandResult { exit_code: 1, stdout }
   })
+}
+
+test "an office that's drawn inside a hall doesn't give the hall its door" with scenarios {
+  rooms = [
+    box_json("H", 0, 0, 10_000, 10_000),
+    box_json("P", 7000, 7000, 10_000, 10_000),
+    box_json("B", 10_100, 0, 14_000, 10_000),
+  ]
+
+  doors = ["10050, 9000", "10050, 3000"]
+  stdout = """
+    Floor G: 3 rooms, 7 walls, 1 door, 3 findings
+      ! rooms H and P overlap by 9.15 m² near (8525, 8500), so no wall is written there
+      ! room P has no door
+      ! door D1 at (10050, 9000) isn't attached: no wall is within 150 mm
+
+      Room H
+        100.00     m²  drawn, with no area on record
+         +0.50     m²  east edge at (10000, 5000) moved 50 mm out, to share a wall with B
+        100.50     m²  modelled
+
+      Room P
+          9.00     m²  drawn, with no area on record
+         +0.15     m²  east edge at (10000, 8500) moved 50 mm out, to share a wall with B
+          9.15     m²  modelled
+
+      Room B
+         39.00     m²  drawn, with no area on record
+         +0.50     m²  west edge at (10100, 5000) moved 50 mm out, to share a wall with H, P
+         39.50     m²  modelled
+
+    Department  Rooms   Before m²  Change m²  Modelled m²
+    (none)          3  148.00      +1.15       149.15
+
+    """
+  with_tool(() => expect_report([floor_json(rooms, doors)], stdout, exit_code: 1))
+}
+
+test "an outline that's given twice has no door under either id" with scenarios {
+  rooms = [
+    box_json("H", 0, 0, 4000, 3000),
+    box_json("P", 0, 0, 4000, 3000),
+    box_json("B", 4100, 0, 8000, 3000),
+  ]
+
+  doors = ["4050, 1000"]
+  stdout = """
+    Floor G: 3 rooms, 3 walls, 0 doors, 5 findings
+      ! rooms H and P overlap by 12.15 m² near (2025, 1500), so no wall is written there
+      ! room H has no door
+      ! room P has no door
+      ! room B has no door
+      ! door D1 at (4050, 1000) isn't attached: no wall is within 150 mm
+
+      Room H
+         12.00     m²  drawn, with no area on record
+         +0.15     m²  east edge at (4000, 1500) moved 50 mm out, to share a wall with B
+         12.15     m²  modelled
+
+      Room P
+         12.00     m²  drawn, with no area on record
+         +0.15     m²  east edge at (4000, 1500) moved 50 mm out, to share a wall with B
+         12.15     m²  modelled
+
+      Room B
+         11.70     m²  drawn, with no area on record
+         +0.15     m²  west edge at (4100, 1500) moved 50 mm out, to share a wall with H, P
+         11.85     m²  modelled
+
+    Department  Rooms  Before m²  Change m²  Modelled m²
+    (none)          3  35.70      +0.45        36.15
+
+    """
+  with_tool(() => expect_report([floor_json(rooms, doors)], stdout, exit_code: 1))
 }
