@@ -1,5 +1,7 @@
-import ./drawing { Sketch, Slack, box, covers, floor_of, outline, sheet_high, sheet_low }
-import ./geometry { Span, ThickestWall }
+import ./drawing {
+  Extent, Sketch, Slack, box, covers, floor_of, outline, shared_squares, sheet_high, sheet_low,
+}
+import ./geometry { Rect, Span, ThickestWall }
 import ./model { Model, remodel }
 import ./plan { VoidKind, VoidMarker }
 import ./shape { Shape }
@@ -171,6 +173,48 @@ fn walks_across_gap(model: Model, wall: Wall, marker: Point) -> Bool {
   }
 
   false
+}
+
+// Whether a room of this wall still overlaps another that was drawn up to its face, at the door.
+fn is_drawn_twice(model: Model, wall: Wall, marker: Point) -> Bool {
+  door = wall.nearest_to(marker)
+  centre = if wall.axis is :x { door.y } else { door.x }
+  any face in wall.edges {
+    (inner, outer) = if face.faces_high { (face.at - 1, face.at) } else { (face.at, face.at - 1) }
+    face.span.low <= centre <= face.span.high and any room, space in model.spaces {
+      ends_here = [centre - 1, centre].any(foot => {
+        (behind, ahead) = (wall.axis.point(inner, foot), wall.axis.point(outer, foot))
+        covers(space.room.shape, behind.x, behind.y)
+          and not covers(space.room.shape, ahead.x, ahead.y)
+      })
+
+      room != face.id.room
+        and ends_here
+        and shared_squares(space.shape, model.spaces[face.id.room].shape) > 0
+    }
+  }
+}
+
+test "neither of two overlapping rooms gets a door through a face that both were drawn up to" (
+  sketches: [Sketch; 4],
+  size: Extent,
+  tolerance: Slack,
+) {
+  // One room is given twice, and another has a square in two of its corners, which may stick out.
+  shapes = sketches.map(sketch => sketch.shape())
+  Rect { x, y } = shapes[1].bounds()
+  extra = [
+    shapes[0],
+    box(x.low, y.low, x.low + size, y.low + size),
+    box(x.high - size, y.high - size, x.high, y.high),
+  ]
+
+  model = remodel(floor_of(shapes + extra, every_point()), tolerance)
+  for Door { marker, placement } in model.doors {
+    if placement is :in_wall(wall) {
+      expect not is_drawn_twice(model, model.walls[wall], marker.at)
+    }
+  }
 }
 
 // Whether two rooms cover a square that's at least as near to the marker as this wall is.

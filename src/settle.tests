@@ -102,6 +102,35 @@ test "a roughly surveyed storey closes up, with no void or overlap" (seed: u64) 
   }
 }
 
+test "a room inside another meets the rooms that it faces, and opens none of their walls" (
+  seed: u64,
+) {
+  var rng = random.new(seed)
+  storey = survey(true_layout(edit rng), 40, 100, edit rng)
+
+  // It's anything from a thin strip to the whole of its host, and may be set back a little.
+  host = storey[rng.below(storey.size)].bounds()
+  [x, y] = [host.x, host.y].map(span => {
+    (size, inset) = ([100, 700, span.length()][rng.below(3)], [0, 20][rng.below(2)])
+    if rng.below(2) == 0 {
+      Span { low: span.low + inset, high: span.low + size }
+    } else {
+      Span { low: span.high - size, high: span.high - inset }
+    }
+  }) else panic("there are two spans")
+
+  var drawn = copy storey
+  drawn.insert(rng.below(storey.size + 1), box(x.low, y.low, x.high, y.high))
+  settled = settle(drawn, 150).shapes
+  for low in edges_of(drawn).filter(edge => edge.faces_high) {
+    for high in edges_of(drawn).filter(edge => edge.axis == low.axis and not edge.faces_high) {
+      if low.span.overlaps(high.span) and 0 <= high.at - low.at <= 300 {
+        expect settled[low.id.room].edge(low.id).at == settled[high.id.room].edge(high.id).at
+      }
+    }
+  }
+}
+
 test "edges that face no room are lined up where most of their length was drawn" (seed: u64) {
   var rng = random.new(seed)
   layout = true_layout(edit rng)
