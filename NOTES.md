@@ -20,6 +20,8 @@ None.
 - The tolerance is how far an edge may move to reach the line of its wall, and is 150 mm by default. So the thickest wall that moving edges can close is twice the tolerance. A modelled area runs to the lines of such walls, but stops at the faces of a thick wall.
 - A void is a space of its own, with no department.
 - If two rooms overlap by more than the tolerance can mend, both are kept, and the overlap is reported. No wall is written along the ground that both claim. Their edges still go to meet other rooms, so the overlap may grow.
+- That holds for a room of any size that's drawn inside another, too. Its edges go to meet any room that they face, even from short of the outer room's face, and even if that room is inside as well. But where neither of two overlapping rooms is inside the other, only the edge that's further out faces what's beyond.
+- An open gap is reported for the outer room, and not again for a room inside it.
 - An overlap that's deeper than it's wide, such as a narrow tab, is only reported too, even within the tolerance.
 - A notch may pull a wall's line into a room, within the tolerance, if that's the only way to close the notch. The room's account lists the strip that it gives up. A notch that's too deep to close is reported as a gap or a void.
 - Edges are held back one at a time, and a choice is never undone. So a rare wall stays open where notches crowd both its ends, and it's reported as a gap or a void.

@@ -1,10 +1,15 @@
 // Finds the ground that two rooms both claim.
-import ./geometry { Rect, Region, Span }
+import ./geometry { Rect, Region, Span, Tolerance }
 import ./shape { Shape }
 import ./sweep { Runs, Sweep }
 
 // The keys are positions of rooms, with the earlier one first.
 pub type Overlaps = Map<(Int, Int), Region>
+
+// Each two rooms that overlap and can't be parted, with the earlier one first.
+pub type Inseparable = Set<(Int, Int)>
+
+pub fn in_order(room: Int, other: Int) -> (Int, Int) { (min(room, other), max(room, other)) }
 
 fn common_ground(first: Shape, second: Shape) -> Region? {
   var runs = Runs<Span>.new()
@@ -37,9 +42,21 @@ pub fn find_overlaps(shapes: [Shape]) -> Overlaps {
       if bounds[other].x.low >= bounds[room].x.high { break }
       if not bounds[room].y.overlaps(bounds[other].y) { continue }
       region = common_ground(shapes[room], shapes[other]) else continue
-      overlaps[(min(room, other), max(room, other))] = region
+      overlaps[in_order(room, other)] = region
     }
   }
 
   overlaps
+}
+
+// Their overlap is too deep to mend, or one of them is wholly inside the other.
+pub fn inseparable_rooms(shapes: [Shape], overlaps: Overlaps, tolerance: Tolerance) -> Inseparable {
+  var found: Inseparable = Set()
+  for rooms, region in overlaps {
+    is_deep = region.patches.any(patch => patch.breadth() > 2 * tolerance)
+    is_whole_room = region.area() == min(shapes[rooms.0].area(), shapes[rooms.1].area())
+    if is_deep or is_whole_room { found.add(rooms) }
+  }
+
+  found
 }

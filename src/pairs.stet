@@ -1,5 +1,6 @@
 // Finds the edges of different rooms that face each other.
 import ./geometry { Axis, Rect, Span }
+import ./overlaps { Inseparable, in_order }
 import ./sweep { Edge, Runs, Sweep }
 
 // Along `span`, these edges face each other with no room between them. `low` belongs to the room on
@@ -45,6 +46,54 @@ fn passages_of(crossing: [Edge]) -> List<Passage> {
   passages.sorted_by(passage => (passage.entry.at, -passage.exit.at))
 }
 
+fn Passage.is_before(self, other: Passage) -> Bool {
+  @entry.at < other.entry.at and @exit.at < other.exit.at
+}
+
+// For each passage, whether it lies within an earlier one, whose room it can't be parted from.
+fn find_inner(passages: [Passage], inseparable: Inseparable) -> List<Bool> {
+  var is_inner = List.filled(passages.size, false)
+  for first, outer in passages {
+    for later in first + 1..passages.size {
+      Passage { entry, exit } = passages[later]
+      if entry.at >= outer.exit.at { break }
+      if exit.at <= outer.exit.at and inseparable.has(in_order(exit.id.room, outer.exit.id.room)) {
+        is_inner[later] = true
+      }
+    }
+  }
+
+  is_inner
+}
+
+// Each exit and entry that have no room between them, if either belongs to an inner passage.
+fn inner_facings(passages: [Passage], reach: Int, inseparable: Inseparable) -> List<(Edge, Edge)> {
+  claim every facing in result {
+    (any passage in passages { facing.0 == passage.exit })
+      and any passage in passages { facing.1 == passage.entry }
+  }
+
+  if inseparable.is_empty() { return [] }
+
+  is_inner = find_inner(passages, inseparable)
+  var facings = List<(Edge, Edge)>()
+  for first, low in passages {
+    var ahead = List<Passage>()
+    for later in first + 1..passages.size {
+      high = passages[later]
+      gap = high.entry.at - low.exit.at
+      if gap > reach { break }
+      if not low.is_before(high) or ahead.any(other => other.is_before(high)) { continue }
+      ahead.push(high)
+      if gap >= -reach and (is_inner[first] or is_inner[later]) {
+        facings.push((low.exit, high.entry))
+      }
+    }
+  }
+
+  facings
+}
+
 // They belong to different rooms, look opposite ways, and are abreast for some of their length.
 pub spec fn are_opposite(first: Edge, second: Edge) -> Bool {
   first.id.room != second.id.room
@@ -66,8 +115,10 @@ spec fn face_each_other(low: Edge, high: Edge, edges: [Edge]) -> Bool {
     and not high.faces_high
 }
 
-// Returns the pairs whose gap or overlap is at most `reach`.
-pub fn facing_pairs(edges: [Edge], reach: Int) -> List<Pair> {
+// Returns the pairs whose gap or overlap is at most `reach`. Where a room is inside another, its
+// edges are paired only if the two are `inseparable`. Otherwise that's a sliver that mending
+// removes.
+pub fn facing_pairs(edges: [Edge], reach: Int, inseparable: Inseparable = Set()) -> List<Pair> {
   claim every pair in result {
     edges.has(pair.low) and edges.has(pair.high) and are_opposite(pair.low, pair.high)
   }
@@ -81,8 +132,9 @@ pub fn facing_pairs(edges: [Edge], reach: Int) -> List<Pair> {
       invariant every run in runs.found { face_each_other(run.0.0, run.0.1, edges) }
       invariant every edge in sweep.edges { edges.has(edge) and edge.axis == axis }
 
+      passages = passages_of(sweep.crossing)
       var last_exit: Edge? = none
-      for passage in passages_of(sweep.crossing) {
+      for passage in passages {
         invariant every run in runs.found { face_each_other(run.0.0, run.0.1, edges) }
         invariant if last_exit is some(edge) { sweep.crossing.has(edge) and edge.faces_high }
 
@@ -92,6 +144,12 @@ pub fn facing_pairs(edges: [Edge], reach: Int) -> List<Pair> {
         }
 
         last_exit = passage.exit
+      }
+
+      for facing in inner_facings(passages, reach, inseparable) {
+        invariant every run in runs.found { face_each_other(run.0.0, run.0.1, edges) }
+
+        runs.add(facing, band)
       }
     }
   }

@@ -1,7 +1,7 @@
 // Moves the edges of a floor's rooms onto the lines of their walls.
 import ./geometry { Point, Region, Span, Tolerance }
 import ./lines { choose_lines }
-import ./overlaps { Overlaps, find_overlaps }
+import ./overlaps { Inseparable, Overlaps, find_overlaps, inseparable_rooms }
 import ./pairs { Pair, are_opposite, facing_pairs }
 import ./plan { CommonRooms }
 import ./restraints { Restraints }
@@ -54,15 +54,16 @@ pub fn settle(drawn: [Shape], tolerance: Tolerance, common: CommonRooms = Set())
   // The findings rely on this. It holds because each round is checked.
   claim every rooms, _ in find_overlaps(result.shapes) { find_overlaps(drawn).has(rooms) }
 
-  pairs = facing_pairs(edges_of(drawn), 2 * tolerance)
   drawn_overlaps = find_overlaps(drawn)
+  inseparable = inseparable_rooms(drawn, drawn_overlaps, tolerance)
+  pairs = facing_pairs(edges_of(drawn), 2 * tolerance, inseparable)
 
   // Each round holds an edge further back, and the drawing itself has no conflicts, so this ends.
   var restraints = Restraints(pairs, tolerance)
   loop {
     lines = choose_lines(drawn, pairs, tolerance, restraints.slacks, common)
     moved = List.filled_by(drawn.size, room => move_edges(drawn[room], room, lines))
-    conflicts = conflicts_in(drawn, moved, drawn_overlaps, tolerance)
+    conflicts = conflicts_in(drawn, moved, drawn_overlaps, inseparable, tolerance)
     if conflicts.is_empty() {
       return Settlement { shapes: moved, partners: partners_of(pairs, moved) }
     }
@@ -108,6 +109,7 @@ fn conflicts_in(
   drawn: [Shape],
   moved: [Shape],
   drawn_overlaps: Overlaps,
+  inseparable: Inseparable,
   tolerance: Tolerance,
 ) -> List<Conflict> {
   claim if result.is_empty() {
@@ -122,17 +124,17 @@ fn conflicts_in(
 
   if not conflicts.is_empty() { return conflicts }  // Only sound shapes can be tried for overlaps.
 
-  overlap_conflicts(drawn_overlaps, find_overlaps(moved), tolerance)
+  overlap_conflicts(drawn_overlaps, find_overlaps(moved), inseparable)
 }
 
-fn overlap_conflicts(drawn: Overlaps, moved: Overlaps, tolerance: Tolerance) -> List<Conflict> {
+fn overlap_conflicts(drawn: Overlaps, moved: Overlaps, inseparable: Inseparable) -> List<Conflict> {
   claim if result.is_empty() {
     every rooms, _ in moved { drawn.has(rooms) }
   }
 
   var conflicts = List<Conflict>()
   for rooms, region in moved {
-    if worsening(drawn.get(rooms), region, tolerance) is some(place) {
+    if worsening(drawn.get(rooms), region, inseparable.has(rooms)) is some(place) {
       conflicts.push(Conflict { rooms: [rooms.0, rooms.1], place })
     }
   }
@@ -157,13 +159,13 @@ fn collapse(drawn: Shape, moved: Shape, tolerance: Tolerance) -> Point? {
 
 // Returns a place where the overlap of two rooms is new, or deeper than it was drawn. It may get
 // longer, as both rooms go to meet a third.
-fn worsening(drawn: Region?, moved: Region, tolerance: Tolerance) -> Point? {
+fn worsening(drawn: Region?, moved: Region, is_inseparable: Bool) -> Point? {
   claim if drawn is none { result is not none }
 
   before = drawn else return moved.place()
 
-  // What's too deep to mend will be reported, and shouldn't cost its rooms their other walls.
-  if before.patches.any(patch => patch.breadth() > 2 * tolerance) { return none }
+  // What can't be mended will be reported, and shouldn't cost its rooms their other walls.
+  if is_inseparable { return none }
 
   worse = try moved.patches.first_where(patch => {
     not before.patches.any(earlier => earlier.overlaps(patch))
