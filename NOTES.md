@@ -15,6 +15,7 @@ None.
 9. A thick wall stands only on empty ground between its own two rooms, and no two share any ground.
 10. No door opens into a thick wall or a junction.
 11. The rules for common rooms change nothing in the report or the model of a plan that has none.
+12. Where two rooms that still overlap were both drawn up to a wall's face, neither gets a door through that stretch.
 
 ## Other rules
 - The tolerance is how far an edge may move to reach the line of its wall, and is 150 mm by default. So the thickest wall that moving edges can close is twice the tolerance. A modelled area runs to the lines of such walls, but stops at the faces of a thick wall.

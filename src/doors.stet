@@ -1,7 +1,9 @@
 // Finds the wall that each door marker belongs to.
 import ./geometry { Point, Tolerance, widest_gap }
 import ./ground { Ground }
+import ./overlaps { Overlaps }
 import ./plan { DoorMarker }
+import ./shape { Shape, is_edge_of }
 import ./sweep { Edge }
 import ./voids { Void }
 import ./walls { Wall }
@@ -12,10 +14,13 @@ pub type Placement = in_wall(Int) | no_wall | ambiguous | in_overlap | into_stru
 
 pub data Door { marker: DoorMarker, placement: Placement }
 
-// The floor that doors are placed on. `outlines` has the edges of the modelled rooms.
+// The floor that doors are placed on. `outlines` has the edges of the modelled rooms, and
+// `overlaps` has those that are left between them.
 pub data Layout {
+  drawn: [Shape],
   walls: [Wall],
   outlines: [Edge],
+  overlaps: read Overlaps,
   ground: read Ground,
   voids: [Void],
   tolerance: Tolerance,
@@ -101,9 +106,48 @@ fn leads_into_gap(wall: Wall, marker: Point, layout: Layout) -> Bool {
     and ahead.any(edge => edge.at == first.at and own != :room(edge.id.room))
 }
 
+// Both edges look the same way from one line, and pass this place on it.
+fn coincide_at(along: Int, first: Edge, second: Edge) -> Bool {
+  first.axis == second.axis
+    and first.at == second.at
+    and first.faces_high == second.faces_high
+    and max(first.span.low, second.span.low) <= along <= min(first.span.high, second.span.high)
+}
+
+// The marker's door would pass through a face that two rooms were drawn up to, which still overlap.
+// Only one of them may have moved on to the wall, but the door could be either's.
+pub spec fn passes_shared_face(wall: Wall, marker: Point, layout: Layout) -> Bool {
+  opaque
+  door = min(max(if wall.axis is :x { marker.y } else { marker.x }, wall.span.low), wall.span.high)
+  any face in wall.edges {
+    any other: Edge {
+      is_edge_of(other, layout.drawn)
+        and (layout.overlaps.has((face.id.room, other.id.room))
+          or layout.overlaps.has((other.id.room, face.id.room)))
+        and coincide_at(door, face, other)
+    }
+  }
+}
+
+fn is_at_shared_face(wall: Wall, marker: Point, layout: Layout) -> Bool {
+  claim result == passes_shared_face(wall, marker, layout)
+
+  door = wall.span.nearest_to(if wall.axis is :x { marker.y } else { marker.x })
+  for face in wall.edges {
+    for (first, second), _ in layout.overlaps {
+      if face.id.room != first and face.id.room != second { continue }
+      room = if face.id.room == first { second } else { first }
+      if layout.drawn[room].edges(room).any(other => coincide_at(door, face, other)) { return true }
+    }
+  }
+
+  false
+}
+
 // The marker's real wall may be one that wasn't built, along the ground that two rooms claim.
 spec fn is_in_overlap(wall: Wall, marker: Point, layout: Layout) -> Bool {
   layout.ground.is_disputed_within(distance(wall, marker), marker)
+    or passes_shared_face(wall, marker, layout)
 }
 
 spec fn opens_into_structure(wall: Wall) -> Bool {
@@ -162,6 +206,7 @@ fn place(marker: Point, layout: Layout) -> Placement {
   }
 
   if layout.ground.has_overlap_within(distances[nearest], marker) { return :in_overlap }
+  if is_at_shared_face(walls[nearest], marker, layout) { return :in_overlap }
   if walls[nearest].sides().any(side => side is :structure(_)) { return :into_structure }
   if leads_into_gap(walls[nearest], marker, layout) { return :into_gap }
   :in_wall(nearest)

@@ -89,6 +89,12 @@ test "an overlap that was mended keeps its door" {
   expect door_among([office, box(3800, 0, 8000, 3000)], 3900, 1500) == "room(0) room(1)"
 }
 
+test "a hall that moves on past an office inside it doesn't get the office's way out" {
+  drawn = [office, box(3000, 2000, 4000, 3000), box(4100, 0, 8000, 1500)]
+  expect door_among(drawn, 4050, each(2000, 2500)) == "in_overlap"
+  expect door_among(drawn, 4050, 1999) == "room(0) outside"
+}
+
 test "an overlap is the reason before a gap is, but not before a tie" {
   drawn = [office, box(3000, 0, 8000, 3000), box(0, -3000, 8000, -400)]
   expect door_among(drawn, 4100, 100) == "in_overlap"
@@ -236,7 +242,8 @@ test "a marker anywhere near a wall is left off just for an overlap, or else for
   for Door { marker, placement } in model.doors {
     if placement is :no_wall | :ambiguous { continue }
     wall = model.walls.find_min_by(each => distance(each, marker.at)) else panic("a wall is near")
-    if is_by_overlap(model, model.walls[wall], marker.at) {
+    if is_by_overlap(model, model.walls[wall], marker.at)
+        or is_drawn_twice(model, model.walls[wall], marker.at) {
       expect placement is :in_overlap
     } else if walks_across_gap(model, model.walls[wall], marker.at) {
       expect placement is :into_gap
@@ -259,7 +266,7 @@ test "wherever its marker is, no door opens into a thick wall or a junction" (
     wall = model.walls[number]
     faces = wall.faces else Span { low: wall.at, high: wall.at }
     beside = [faces.low - 1, faces.high].map(at => wall.axis.point(at, wall.span.low))
-    if is_by_overlap(model, wall, marker.at) {
+    if is_by_overlap(model, wall, marker.at) or is_drawn_twice(model, wall, marker.at) {
       expect placement is :in_overlap
     } else if beside.any(square => solid.has((square.x, square.y))) {
       expect placement is :into_structure

@@ -1,9 +1,10 @@
 // A floor as connected spaces, walls and doors, and the steps that make it from a drawing.
 import ./area { Area }
-import ./doors { Door, Layout, attach_doors, is_right, opens_into_gap }
+import ./doors { Door, Layout, attach_doors, is_right, opens_into_gap, passes_shared_face }
 import ./geometry { Point, ThickestWall, Tolerance }
 import ./ground { Ground }
 import ./ledger { Ledger, Move, explain, total_change }
+import ./overlaps { find_overlaps }
 import ./plan { Floor, Room, VoidMarker }
 import ./settle { Partners, Settlement, have_all_met, have_met, is_within, settle }
 import ./shape { Shape, edges_of }
@@ -101,8 +102,10 @@ pub fn remodel(floor: Floor, tolerance: Tolerance, thickest: ThickestWall = 0) -
   }
 
   spec finished = Layout {
+    drawn: floor.rooms.map(room => room.shape),
     walls: result.walls,
     outlines,
+    overlaps: find_overlaps(settlement.shapes),
     ground: result.ground,
     voids: result.voids,
     tolerance,
@@ -121,6 +124,13 @@ pub fn remodel(floor: Floor, tolerance: Tolerance, thickest: ThickestWall = 0) -
   // No door opens into a thick wall or a junction.
   claim every door in result.doors {
     if door.placement is :in_wall(wall) { result.walls[wall].is_clear_of_structure(result.ground) }
+  }
+
+  // Neither of two rooms that still overlap has a door through a face that both were drawn up to.
+  claim every door in result.doors {
+    if door.placement is :in_wall(wall) {
+      not passes_shared_face(result.walls[wall], door.marker.at, finished)
+    }
   }
 
   // A door's wall is nearer to its marker than any ground that two rooms claim.
@@ -160,7 +170,9 @@ pub fn remodel(floor: Floor, tolerance: Tolerance, thickest: ThickestWall = 0) -
     faces_are_near(wall, drawn, settled, edges, tolerance)
   }
 
-  doors = attach_doors(floor.doors, Layout { walls, outlines: edges, ground, voids, tolerance })
+  overlaps = find_overlaps(settled)
+  layout = Layout { drawn, walls, outlines: edges, overlaps, ground, voids, tolerance }
+  doors = attach_doors(floor.doors, layout)
   prove every door in doors {
     if door.placement is :in_wall(wall) { walls[wall].is_clear_of_structure(ground) }
   } by {
