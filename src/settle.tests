@@ -1,8 +1,10 @@
 import random
+import ./crossings { Sides, can_all_close, staggered, walls_among }
 import ./drawing {
   Form, Sketch, box, covers, outline, pick_common, sheet_high, sheet_low, survey, true_layout,
   with_holes, with_notches,
 }
+import ./geometry { Rect }
 import ./ground { Ground }
 
 test "a corridor and the core that it surrounds share four lines" {
@@ -126,6 +128,30 @@ test "a room inside another meets the rooms that it faces, and opens none of the
     for high in edges_of(drawn).filter(edge => edge.axis == low.axis and not edge.faces_high) {
       if low.span.overlaps(high.span) and 0 <= high.at - low.at <= 300 {
         expect settled[low.id.room].edge(low.id).at == settled[high.id.room].edge(high.id).at
+      }
+    }
+  }
+}
+
+test "a wall stays open only if it can't close along with those that are at least as long" (
+  seed: u64,
+) {
+  var rng = random.new(seed)
+  for _ in 0..10 {
+    rooms = staggered(rng.between(2, 3), edit rng)
+    drawn = rooms.map(at => box(at[0], at[1], at[2], at[3]))
+    for common in [Set<Int>(), pick_common(drawn.size, edit rng)] {
+      settled: List<Sides> = settle(drawn, 150, common).shapes.map(shape => {
+        Rect { x, y } = shape.bounds()
+        [x.low, y.low, x.high, y.high]
+      })
+
+      // A short stretch at a crossing may have shrunk to nothing.
+      walls = walls_among(rooms)
+      for open in walls.filter(wall => wall.gap(settled) != 0 and wall.length(settled) > 0) {
+        rivals =
+          walls.filter(wall => wall.gap(settled) == 0 and wall.length(rooms) >= open.length(rooms))
+        expect not can_all_close(rivals + [open], rooms)
       }
     }
   }
