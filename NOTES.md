@@ -16,6 +16,7 @@ None.
 10. No door opens into a thick wall or a junction.
 11. The rules for common rooms change nothing in the report or the model of a plan that has none.
 12. Where two rooms that still overlap were both drawn up to a wall's face, neither gets a door through that stretch.
+13. Where four rectangular rooms meet, a wall that the tolerance could close stays open only for one that's at least as long, whatever their order in the plan.
 
 ## Other rules
 - The tolerance is how far an edge may move to reach the line of its wall, and is 150 mm by default. So the thickest wall that moving edges can close is twice the tolerance. A modelled area runs to the lines of such walls, but stops at the faces of a thick wall.
@@ -32,7 +33,10 @@ None.
 - A common room's edge comes no further than the tolerance, or than it may if it's held back. The ordinary room's edge comes the rest of the way.
 - A wall's line goes where most of its length would have it, or failing that to the median by length, and to the west or south in a tie. Where its thickness varies, the line keeps inside the thinnest part, even one of thickness 0, if the tolerance lets every face reach it there. Otherwise it comes as near as they can.
 - Walls that are lined up may have no position that's inside them all. Their line then goes where most of their length would have it, as far as the tolerance allows.
-- If one line can't close every gap along it, the longest are closed first.
+- If one line can't close every gap along it, the longest are closed first. So they are wherever walls with no notch at their ends can't all close without an overlap. A wall's length is how far its two edges were drawn abreast.
+- The floor then settles as if an open wall's two edges didn't face each other. The other walls have their usual lines, and those two edges can still meet other rooms, or be lined up.
+- If holding an edge back would open a wall that can close, two rooms with no notches are pushed apart instead. That can take a wall's line into a room, within the tolerance.
+- Where walls compete, a slight overlap is taken to be either mended or kept between its drawn edges, and no side of a thin rectangle is taken past its middle. A wall that would need more is one that the tolerance can't close.
 - Walls that leave a shared wall on opposite sides, within the tolerance of each other, are lined up. That also takes steps out of a facade, as long as they add up to no more than the tolerance. Other outer edges stay where they were drawn. No wall is lined up with an edge that has been held back.
 - For lining up, a common room's wall is measured from its line, and not its middle. But two walls that one line could lie inside are also lined up if their middles are within the tolerance, so a wall stays straight where its common rooms change sides. Lining up can move an ordinary room's face.
 - Edges are held back if moving them would collapse a room or make an overlap that's new or deeper. Those of nearby notches and steps, up to twice the tolerance long, are put back where they were drawn first. Longer ones give way a little at a time.

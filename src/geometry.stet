@@ -43,6 +43,10 @@ pub data Span { low: Int, high: Int } where low <= high
 
 pub fn Span.between(a: Int, b: Int) -> Span { Span { low: min(a, b), high: max(a, b) } }
 
+pub fn Span.around(at: Int, distance: Int) -> Span {
+  Span { low: at - distance, high: at + distance }
+}
+
 pub fn Span.length(self) -> Int { @high - @low }
 
 pub fn Span.middle(self) -> Int { @low + @length() / 2 }
@@ -105,6 +109,11 @@ pub fn Rect.distance_to(self, point: Point) -> Int {
 pub data Region { patches: List<Rect> } where patches.size >= 1
 
 pub fn Region.area(self) -> Area { @patches.sum(patch => patch.area()) }
+
+// That of its broadest patch.
+pub fn Region.breadth(self) -> Int {
+  @patches.map(patch => patch.breadth()).max() else panic("a region has a patch")
+}
 
 // The smallest rectangle around it.
 pub fn Region.bounds(self) -> Rect {

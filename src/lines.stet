@@ -2,7 +2,7 @@
 import ./geometry { Span, Tolerance }
 import ./pairs { Pair }
 import ./plan { CommonRooms }
-import ./restraints { Slacks }
+import ./restraints { Limits }
 import ./shape { Shape, edges_of }
 import ./sweep { Edge, EdgeId }
 
@@ -11,13 +11,15 @@ pub fn choose_lines(
   shapes: [Shape],
   pairs: [Pair],
   tolerance: Tolerance,
-  slacks: Slacks,
+  limits: Limits,
   common: CommonRooms = Set(),
 ) -> Map<Edge, Int> {
   claim every edge, at in result { (at - edge.at).abs() <= tolerance }
 
   var lines = Lines { tolerance }
-  for edge in edges_of(shapes) { lines.add(edge, slacks.get(edge.id) else tolerance) }
+  for edge in edges_of(shapes) {
+    lines.add(edge, limits.get(edge.id) else Span.around(edge.at, tolerance))
+  }
 
   // If the tolerance can't close every gap, the longest walls win.
   var closed = List<Pair>()
@@ -31,7 +33,7 @@ pub fn choose_lines(
   middles: read Map<Edge, Int> = if common.is_empty() { unaligned } else { lines.positions(Set()) }
   for (first, second) in edges_across_junctions(shapes, closed) {
     // A restrained edge would draw the other wall to it, however long that is.
-    if slacks.has(first.id) or slacks.has(second.id) { continue }
+    if limits.has(first.id) or limits.has(second.id) { continue }
     if (unaligned[first] - unaligned[second]).abs() <= tolerance {
       lines.align(first, second)
     } else if (middles[first] - middles[second]).abs() <= tolerance {
@@ -67,10 +69,10 @@ type Lines { tolerance: Tolerance, lines: List<Line> = [], line_of: Map<Edge, In
     every edge in line.edges { can_reach(edge, line.reach, @tolerance) }
   }
 
-fn Lines.add(edit self, edge: Edge, slack: Int) {
-  require 0 <= slack <= @tolerance
+fn Lines.add(edit self, edge: Edge, reach: Span) {
+  require edge.at - @tolerance <= reach.low and reach.high <= edge.at + @tolerance
 
-  @lines.push(Line { edges: [edge], reach: Span { low: edge.at - slack, high: edge.at + slack } })
+  @lines.push(Line { edges: [edge], reach })
   @line_of[edge] = @lines.size - 1
 }
 

@@ -3,9 +3,13 @@ import ./drawing { box, outline, survey, true_layout, with_notches }
 import ./pairs { facing_pairs }
 
 // The lines chosen for each box: its west, south, east and north.
-fn lines_for(shapes: [Shape], slacks: [(EdgeId, Int)] = [], common: [Int] = []) -> List<List<Int>> {
+fn lines_for(
+  shapes: [Shape],
+  limits: [(EdgeId, Span)] = [],
+  common: [Int] = [],
+) -> List<List<Int>> {
   pairs = facing_pairs(edges_of(shapes), 300)
-  chosen = choose_lines(shapes, pairs, 150, Map.of_pairs(slacks), Set.of(common))
+  chosen = choose_lines(shapes, pairs, 150, Map.of_pairs(limits), Set.of(common))
   List.filled_by(shapes.size, room => shapes[room].edges(room).map(edge => chosen[edge]))
 }
 
@@ -18,8 +22,10 @@ test "facing edges meet halfway" {
 test "a restrained edge is met as far out as it may go" {
   slack = each(0, 20)
   east = EdgeId { room: 0, ring: 0, index: 2 }
-  expect lines_for([box(0, 0, 4000, 3000), box(4100, 0, 8000, 3000)], [(east, slack)])
-    == [[0, 0, 4000 + slack, 3000], [4000 + slack, 0, 8000, 3000]]
+  expect lines_for(
+    [box(0, 0, 4000, 3000), box(4100, 0, 8000, 3000)],
+    [(east, Span.around(4000, slack))],
+  ) == [[0, 0, 4000 + slack, 3000], [4000 + slack, 0, 8000, 3000]]
 }
 
 test "a facade loses a step that's within the tolerance, and keeps a larger one" {
@@ -123,8 +129,11 @@ test "a common room comes across its wall, as far as the tolerance lets it" {
 
 test "an office comes the rest of the way to a common room's edge that's held back" {
   west = EdgeId { room: 1, ring: 0, index: 0 }
-  expect lines_for([box(0, 0, 4000, 3000), box(4100, 0, 8000, 3000)], [(west, 80)], [1])
-    == [[0, 0, 4020, 3000], [4020, 0, 8000, 3000]]
+  expect lines_for(
+    [box(0, 0, 4000, 3000), box(4100, 0, 8000, 3000)],
+    [(west, Span.around(4100, 80))],
+    [1],
+  ) == [[0, 0, 4020, 3000], [4020, 0, 8000, 3000]]
 }
 
 test "a corridor that overlaps an office on one side still takes their wall on another" {

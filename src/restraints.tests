@@ -6,9 +6,9 @@ import ./shape { Shape, edges_of }
 fn slacks_after(shapes: [Shape], conflicts: [(Int, Point)]) -> List<Text> {
   edges = edges_of(shapes)
   lines = Map.of(edges, edge => (edge, edge.at + if edge.faces_high { 100 } else { -100 }))
-  var restraints = Restraints(facing_pairs(edges, 300), 150)
+  var restraints = Restraints(shapes, facing_pairs(edges, 300), [], 150)
   for (room, place) in conflicts { restraints.hold_back(shapes[room].edges(room), place, lines) }
-  restraints.slacks.map((id, slack) => "{shapes[id.room].edge(id).middle()} {slack}")
+  restraints.limits.map((id, limit) => "{shapes[id.room].edge(id).middle()} {limit.length() / 2}")
 }
 
 test "the shortest edge of a notch goes back first, and all the way" {

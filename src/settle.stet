@@ -1,4 +1,5 @@
 // Moves the edges of a floor's rooms onto the lines of their walls.
+import ./clearances { find_clearances }
 import ./geometry { Point, Region, Span, Tolerance }
 import ./lines { choose_lines }
 import ./overlaps { Inseparable, Overlaps, find_overlaps, inseparable_rooms }
@@ -58,19 +59,30 @@ pub fn settle(drawn: [Shape], tolerance: Tolerance, common: CommonRooms = Set())
   inseparable = inseparable_rooms(drawn, drawn_overlaps, tolerance)
   pairs = facing_pairs(edges_of(drawn), 2 * tolerance, inseparable)
 
-  // Each round holds an edge further back, and the drawing itself has no conflicts, so this ends.
-  var restraints = Restraints(pairs, tolerance)
+  // A round either holds an edge further back, or pushes two apart, which it can do just once in
+  // each place. The drawing itself has no conflicts, so this ends.
+  var restraints: Restraints? = none  // Most floors need none.
   loop {
-    lines = choose_lines(drawn, pairs, tolerance, restraints.slacks, common)
+    lines = match restraints {
+      none => choose_lines(drawn, pairs, tolerance, Map(), common)
+      some(held) => choose_lines(drawn, held.pairs, tolerance, held.limits, common)
+    }
+
     moved = List.filled_by(drawn.size, room => move_edges(drawn[room], room, lines))
     conflicts = conflicts_in(drawn, moved, drawn_overlaps, inseparable, tolerance)
     if conflicts.is_empty() {
       return Settlement { shapes: moved, partners: partners_of(pairs, moved) }
     }
 
-    for conflict in conflicts {
-      edges = conflict.rooms.flat_map(room => drawn[room].edges(room))
-      restraints.hold_back(edges, conflict.place, lines)
+    if edit restraints is some(held) {
+      for conflict in conflicts {
+        edges = conflict.rooms.flat_map(room => drawn[room].edges(room))
+        held.hold_back(edges, conflict.place, lines)
+      }
+    } else {
+      // Nothing is held back until the walls that can't close have been left out.
+      clearances = find_clearances(drawn, drawn_overlaps, inseparable, tolerance)
+      restraints = Restraints(drawn, pairs, clearances, tolerance)
     }
   }
 }

@@ -133,6 +133,46 @@ test "a room inside another meets the rooms that it faces, and opens none of the
   }
 }
 
+// The shortest wall here is between the first room and the third.
+const crossing = [
+  box(0, 0, 3000, 4000),
+  box(3200, 0, 6000, 3850),
+  box(0, 4200, 2600, 8000),
+  box(2800, 4050, 6000, 8000),
+]
+
+test "a notch that's far from a staggered crossing changes nothing there" {
+  notched = outline([(200, 0), (3000, 0), (3000, 4000), (0, 4000), (0, 200), (200, 200)])
+  expect settle([notched] + crossing[1..], 150).shapes[1..] == settle(crossing, 150).shapes[1..]
+}
+
+test "two edges go back into their rooms, if that's the only way to close every wall" {
+  drawn = [
+    box(0, 0, 3000, 4000),
+    box(3100, 0, 6000, 3850),
+    box(0, 4200, 2800, 8000),
+    box(2900, 4050, 6000, 8000),
+  ]
+  expect settle(drawn, 150).shapes == [
+    box(0, 0, 2950, 4050),
+    box(2950, 0, 6000, 4000),
+    box(0, 4050, 2950, 8000),
+    box(2950, 4000, 6000, 8000),
+  ]
+}
+
+test "long walls aren't left open to mend a short overlap" {
+  // The first room and the last overlap by 20 mm, and the walls beside them can give no more.
+  drawn = [
+    box(0, 0, 3000, 5000),
+    box(3150, 0, 6000, 3900),
+    box(0, 5100, 2830, 9000),
+    box(2980, 4000, 6000, 9000),
+  ]
+  expect settle(drawn, 150).shapes.map(shape => (shape.bounds().x.low, shape.bounds().x.high))
+    == [(0, 3000), (3000, 6000), (0, 2980), (2980, 6000)]
+}
+
 test "a wall stays open only if it can't close along with those that are at least as long" (
   seed: u64,
 ) {

@@ -23,6 +23,8 @@ pub fn Shape.area(self) -> Area {
   @rings.sum(ring => ring.area())
 }
 
+pub fn Shape.is_rectangle(self) -> Bool { @rings is [outline] and outline.lines.size == 4 }
+
 pub fn Shape.bounds(self) -> Rect {
   first = @rings[0].start_of(0)
   var bounds = Rect { x: Span.between(first.x, first.x), y: Span.between(first.y, first.y) }

@@ -41,6 +41,25 @@ estate 1 100 150 3 | "$PROGRAM" - --out model.json > report
 grep -qx 'Floor 0: 10,000 rooms, 20,200 walls, 10,000 doors, 0 findings' report
 test "$(grep -c '"common": true' model.json)" = 3334
 
+# Four rooms meet at each of 2,500 staggered crossings, where just the shortest wall stays open.
+awk '
+  function room(id, west, south, east, north) {
+    printf "%s{\"id\": \"%s%d\", \"outline\": [[%d,%d],[%d,%d],[%d,%d],[%d,%d]]}\n",
+      (rooms++ ? "," : ""), id, n,
+      x + west, y + south, x + east, y + south, x + east, y + north, x + west, y + north
+  }
+  BEGIN {
+    printf "{\"floors\": [{\"id\": \"0\", \"rooms\": ["
+    for (n = 0; n < 2500; n++) {
+      x = n % 50 * 8000; y = int(n / 50) * 10000
+      room("A", 0, 0, 3000, 4000); room("B", 3200, 0, 6000, 3850)
+      room("C", 0, 4200, 2600, 8000); room("D", 2800, 4050, 6000, 8000)
+    }
+    print "]}]}"
+  }' | "$PROGRAM" - > report || test $? = 1
+test "$(grep -c 'is left open' report)" = 2500
+test "$(grep -c 'is left open between rooms A[0-9]* and C' report)" = 2500
+
 estate 1 100 400 | "$PROGRAM" - --thickest-wall 2000 --out model.json > report
 grep -qx 'Floor 0: 10,000 rooms, [0-9,]* walls, 10,000 doors, 0 findings' report
 grep -q '^  19,800 thick walls, in ' report
