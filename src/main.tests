@@ -898,3 +898,46 @@ test "the edge of a wall that stays open can still be lined up" with scenarios {
     """
   with_tool(() => expect_report([floor_json(rooms, doors)], stdout, exit_code: 1))
 }
+
+test "common rooms don't draw two staggered walls into line, at the offices' cost" with scenarios {
+  rooms = [
+    box_json("A", 0, 0, 4000, 3000),
+    as_common(box_json("B", 0, 3100, 4000, 6000)),
+    as_common(box_json("C", 4100, 0, 12_000, 2800)),
+    box_json("D", 4100, 2900, 12_000, 6000),
+  ]
+
+  doors = ["2000, 3000", "8000, 2900"]
+  stdout = """
+    Floor G: 4 rooms, 13 walls, 2 doors, 0 findings
+
+      Room A
+         12.00     m²  drawn, with no area on record
+         +0.15     m²  east edge at (4000, 1500) moved 50 mm out, to share a wall with C, D
+         12.15     m²  modelled
+
+      Room B
+         11.60     m²  drawn, with no area on record
+         +0.145    m²  east edge at (4000, 4550) moved 50 mm out, to share a wall with D
+         +0.40     m²  south edge at (2000, 3100) moved 100 mm out, to share a wall with A
+         +0.005    m²  corners where two moved edges meet
+         12.15     m²  modelled
+
+      Room C
+         22.12     m²  drawn, with no area on record
+         +0.79     m²  north edge at (8050, 2800) moved 100 mm out, to share a wall with D
+         +0.14     m²  west edge at (4100, 1400) moved 50 mm out, to share a wall with A
+         +0.005    m²  corners where two moved edges meet
+         23.055    m²  modelled
+
+      Room D
+         24.49     m²  drawn, with no area on record
+         +0.155    m²  west edge at (4100, 4450) moved 50 mm out, to share a wall with A, B
+         24.645    m²  modelled
+
+    Department  Rooms  Before m²  Change m²  Modelled m²
+    (none)          4  70.21      +1.79        72.00
+
+    """
+  with_tool(() => expect_report([floor_json(rooms, doors)], stdout))
+}
