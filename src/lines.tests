@@ -196,3 +196,23 @@ test "a hall's line is as near as it can be to where each millimetre of its wall
     expect lines_for(shapes, common: common).all(lines => best == lines[1] or best == lines[3])
   }
 }
+
+test "common rooms line up no staggered walls that ordinary rooms would keep separate" {
+  // Rooms 0 and 1 share one wall, and rooms 2 and 3 share the other.
+  for choice in 0..16 {
+    common = [0, 1, 2, 3].filter(room => ((choice >> room) & 1) == 1)
+    for (first, second) in [(100, 100), (0, 100), (150, 40), (200, 120), (100, -20)] {
+      west = [box(0, 0, 4000, 3000), box(0, 3000 + first, 4000, 6000)]
+      for face in 2600..=3400 by 10 {
+        east = [box(4100, 0, 12_000, face), box(4100, face + second, 12_000, 6000)]
+        ordinary = lines_for(west[..] + east)
+        if ordinary[0][3] == ordinary[2][3] { continue }
+
+        // Each wall has the line that it would have by itself.
+        lines = lines_for(west[..] + east, common: common)
+        expect lines[0][3] == lines_for(west, common: common)[0][3]
+        expect lines[2][3] == lines_for(east, common: common.map(room => room - 2))[0][3]
+      }
+    }
+  }
+}
