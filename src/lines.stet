@@ -34,12 +34,21 @@ pub fn choose_lines(
   for (first, second) in edges_across_junctions(shapes, closed) {
     // A restrained edge would draw the other wall to it, however long that is.
     if limits.has(first.id) or limits.has(second.id) { continue }
-    if (unaligned[first] - unaligned[second]).abs() <= tolerance {
-      lines.align(first, second)
-    } else if (middles[first] - middles[second]).abs() <= tolerance {
+    has_near_lines = (unaligned[first] - unaligned[second]).abs() <= tolerance
+    has_near_middles = (middles[first] - middles[second]).abs() <= tolerance
+    should_align = match (has_near_lines, has_near_middles) {
+      (true, true) => true
+      (false, false) => false
+
       // A wall stays straight, though common rooms draw its two halves to opposite faces.
-      if lines.can_be_one_wall(first, second) { lines.align(first, second) }
+      (false, true) => lines.can_be_one_wall(first, second)
+
+      // Two walls stay separate, though common rooms draw their lines towards each other.
+      (true, false) =>
+        lines.can_be_one_wall(first, second) or lines.is_outer(first) or lines.is_outer(second)
     }
+
+    if should_align { lines.align(first, second) }
   }
 
   lines.positions(common)
@@ -107,6 +116,9 @@ fn Lines.align(edit self, first: Edge, second: Edge) {
   if one.pairs.is_empty() and other.pairs.is_empty() and reach.length() < @tolerance { return }
   _ = @join(first, second)
 }
+
+// Whether this edge's line has no shared wall on it.
+fn Lines.is_outer(self, edge: Edge) -> Bool { @lines[@line_of[edge]].pairs.is_empty() }
 
 // Whether one line could lie inside the walls of both these edges.
 fn Lines.can_be_one_wall(self, first: Edge, second: Edge) -> Bool {
