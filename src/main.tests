@@ -941,3 +941,22 @@ test "common rooms don't draw two staggered walls into line, at the offices' cos
     """
   with_tool(() => expect_report([floor_json(rooms, doors)], stdout))
 }
+
+test "a courtyard may be marked in a narrow recess" with scenarios {
+  recess = "[10250, 15000], [10250, 15400], [10000, 15400], [10000, 15000]"
+  hole = "[5000, 5000], [15000, 5000], [15000, 15000], {recess}, [5000, 15000]"
+  room = with_fields(box_json("A", 0, 0, 20_000, 20_000), `"holes": [[` + hole + `]]`)
+  floor = floor_json([room], ["0, 1000"], `{"kind": "courtyard", "at": [10100, 15200]}`)
+  stdout = """
+    Floor G: 1 room, 12 walls, 1 door, 0 findings
+
+      Room A
+        299.90     m²  drawn, with no area on record
+        299.90     m²  modelled
+
+    Department  Rooms   Before m²  Change m²  Modelled m²
+    (none)          1  299.90       0.00       299.90
+
+    """
+  with_tool(() => expect_report([floor], stdout))
+}
