@@ -1,10 +1,11 @@
 import random
 import ./drawing {
-  Sketch, Slack, box, flooded, floor_of, gap_between, outline, shared_squares, survey, true_layout,
-  with_holes, with_notches,
+  Sketch, Slack, box, flooded, floor_of, gap_between, outline, shared_squares, squares_of, survey,
+  true_layout, with_holes, with_notches,
 }
 import ./geometry { ThickestWall }
 import ./model { remodel }
+import ./overlaps { region_of }
 import ./plan { Floor, VoidKind, VoidMarker }
 import ./shape { Shape }
 import ./squares { jumble, old_building }
@@ -74,6 +75,40 @@ test "a missing room isn't explained by a courtyard that a crack joins it to" {
   var floor = floor_of(block_with_missing_room().rooms.map(room => room.shape) + [cloister])
   floor.voids = [VoidMarker { kind: :courtyard, at: Point { x: -2000, y: -2000 } }]
   expect messages(floor, :open_void) == messages(block_with_missing_room(), :open_void)
+}
+
+// The `open_void` findings for a room with this hole, and a courtyard marker at one point.
+fn questioned_places(hole: Shape, at: Point) -> List<Point> {
+  var floor = floor_of([with_holes(box(-5, -5, 35, 35), [hole])])
+  floor.voids = [VoidMarker { kind: :courtyard, at }]
+  findings_of(remodel(floor, 2))
+    .filter(found => found.kind is :open_void)
+    .filter_map(found => found.at)
+}
+
+test "a marker anywhere in a void explains its one wide part, and never two" {
+  (width, length) = (each(1, 4), each(0, 1, 6))
+  recess = [(3 + width, 10), (3 + width, 11 + length), (3, 11 + length), (3, 10), (0, 10)]
+  yard = outline([(0, 0), (10, 0), (10, 10)] + recess[..])
+  for (x, y) in squares_of(region_of(yard).patches) {
+    expect questioned_places(yard, Point { x, y }).is_empty()
+  }
+
+  // A crack leads from the yard's north-east corner to where a room is missing.
+  missing = [
+    (10, 10 - width),
+    (20 + length, 10 - width),
+    (20 + length, 20),
+    (10 + length, 20),
+    (10 + length, 10),
+  ]
+  both = outline([(0, 0), (10, 0)] + missing[..] + recess)
+  for (x, y) in squares_of(region_of(both).patches) {
+    places = questioned_places(both, Point { x, y })
+    expect not places.is_empty()
+    if x < 10 { expect places.any(place => place.x > 10) }
+    if x < 10 and y < 10 { expect places.size == 1 }
+  }
 }
 
 test "a corridor's core is reported, though it's drawn with a slit and not as a hole" {
