@@ -46,6 +46,7 @@ None.
 - Ground that meets the outside only at a corner is a void. If a crack leads to it, however narrow, it's outside, and is reported.
 - Rooms drawn touching share a wall of thickness 0. A wall has no known thickness if it faces the outside or a void, its rooms were drawn overlapping, or it's a small step that turned round as the edges moved, even if that's now a face of a thick wall.
 - A marker explains the whole of a shaft or structure, even a part that only a crack joins to the rest. It doesn't stop a narrow one from being closed by moving edges. But thick walls divide the ground first, so a marker explains only the piece that it's in.
+- A `courtyard` marker that's just where two parts of a void meet explains neither as an `open_void`.
 - A void marker stands for the square millimetre to its north-east. So one on a thick wall's west or south face is in its ground, and one on the other face isn't.
 - Pieces of structure are numbered from the south, and then from the west, as the other voids are.
 - A void that's `structure` only by its marker isn't counted in the report's area of structure, and takes doors as an unexplained void does.

@@ -113,13 +113,27 @@ fn marks_as_courtyard(marker: VoidMarker, pocket: Pocket, model: Model) -> Bool 
   marker.kind is :courtyard and pocket.has(marker.at) and model.is_outside(marker.at)
 }
 
+// A courtyard marker explains the only pocket in its void, or else the only one that it's in.
+fn explained_pocket(marker: VoidMarker, pockets: [Pocket], model: Model) -> Pocket? {
+  if marker.kind is not :courtyard { return none }
+  cover = model.ground.cover_at(marker.at)
+  if cover is :void(_)
+      and pockets.filter(pocket => model.ground.cover_at(pocket.place()) == cover) is [only] {
+    return only
+  }
+
+  [marked] = pockets.filter(pocket => marks_as_courtyard(marker, pocket, model)) else return none
+  marked
+}
+
 // A missing room would pass for the outside if a crack led to it.
 fn open_voids(model: Model, pockets: [Pocket]) -> List<Finding> {
+  outside = pockets.filter(pocket => model.is_outside(pocket.place()))
+  explained = model.void_markers.filter_map(marker => explained_pocket(marker, outside, model))
   var found = List<Finding>()
-  for pocket in pockets {
+  for pocket in outside {
+    if explained.has(pocket) { continue }
     at = pocket.place()
-    if not model.is_outside(at) { continue }
-    if model.void_markers.any(marker => marks_as_courtyard(marker, pocket, model)) { continue }
     doubt = "no way into it is wider than {2 * model.tolerance} mm"
     message = "the ground near {at} is taken as outside, but {doubt}"
     found.push(Finding { kind: :open_void, ids: [], at, message })
