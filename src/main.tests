@@ -960,3 +960,19 @@ test "a courtyard may be marked in a narrow recess" with scenarios {
     """
   with_tool(() => expect_report([floor], stdout))
 }
+
+test "a marker that keeps a passage from being a thick wall isn't stray" with scenarios {
+  kind = each("courtyard", "shaft")
+  marker = `{"kind": "` + kind + `", "at": [4200, 1500]}`
+  floor =
+    floor_json([room_a, box_json("B", 4400, 0, 8000, 3000)], ["0, 1000", "8000, 1000"], marker)
+  gap = "  ! a gap of 400 mm is left open between rooms A and B near (4200, 1500)"
+  with_tool(() => {
+    expect thick_summary_of(floor, 550) == ["Floor G: 2 rooms, 8 walls, 2 doors, 1 finding", gap]
+    expect summary_of(floor) == [
+      "Floor G: 2 rooms, 8 walls, 2 doors, 2 findings",
+      "  ! the {kind} marker at (4200, 1500) isn't in a void",
+      gap,
+    ]
+  })
+}
