@@ -8,7 +8,7 @@ import ./model { remodel }
 import ./overlaps { region_of }
 import ./plan { Floor, VoidKind, VoidMarker }
 import ./shape { Shape }
-import ./squares { jumble, old_building }
+import ./squares { Trial, jumble, old_building }
 
 fn messages(floor: Floor, kind: Kind, thickest: ThickestWall = 0) -> List<Text> {
   findings_of(remodel(floor, 150, thickest))
@@ -370,5 +370,27 @@ test "the voids and gaps that are reported are those that structure leaves" (
     if findings.all(found => found.kind is not :overlap) {
       expect Set.of(gaps.map(gap => gap.ids)) == rooms_with_facing_outer_walls(model)
     }
+  }
+}
+
+test "a marker outside the building is stray unless it keeps a thick wall from being built" (
+  seed: u64,
+  sketches: [Sketch; 2],
+) {
+  trial = old_building(seed, sketches)
+  unmarked = Trial { ..trial, floor: Floor { ..trial.floor, voids: [] } }
+  kept_open = squares_of(unmarked.thick_walls().map(pair => pair.ground()))
+  model = remodel(trial.floor, trial.tolerance, trial.thickest)
+  pockets = find_pockets(solids_of(model), trial.tolerance)
+  reported = findings_of(model).map(found => found.message)
+  for VoidMarker { kind, at } in trial.floor.voids {
+    if model.ground.cover_at(at) is not :outside { continue }
+    has_purpose = match kind {
+      :structure => false
+      :shaft => kept_open.has((at.x, at.y))
+      :courtyard => kept_open.has((at.x, at.y)) or pockets.any(pocket => pocket.has(at))
+    }
+
+    expect reported.has("the {kind} marker at {at} isn't in a void") != has_purpose
   }
 }
