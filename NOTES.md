@@ -17,6 +17,7 @@ None.
 11. The rules for common rooms change nothing in the report or the model of a plan that has none.
 12. Where two rooms that still overlap were both drawn up to a wall's face, neither gets a door through that stretch.
 13. Where four rectangular rooms meet, a wall that the tolerance could close stays open only for one that's at least as long, whatever their order in the plan.
+14. A missing room behind a crack is reported, even if the crack leads to a marked courtyard.
 
 ## Other rules
 - The tolerance is how far an edge may move to reach the line of its wall, and is 150 mm by default. So the thickest wall that moving edges can close is twice the tolerance. A modelled area runs to the lines of such walls, but stops at the faces of a thick wall.

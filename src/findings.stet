@@ -1,13 +1,15 @@
 // What someone should look at before they trust a floor's model.
 import ./area { Area, in_square_metres }
 import ./geometry { Point, Rect, widest_gap }
+import ./ground { Ground }
 import ./model { Model }
 import ./overlaps { find_overlaps }
-import ./pairs { facing_pairs }
+import ./pairs { Pair, facing_pairs }
 import ./plan { VoidMarker }
 import ./pockets { Pocket, find_pockets }
 import ./ring { Ring }
 import ./shape { Shape, edges_of }
+import ./thick { find_thick_walls, is_kept_open }
 
 pub type Kind =
   | overlap
@@ -142,13 +144,24 @@ fn open_voids(model: Model, pockets: [Pocket]) -> List<Finding> {
   found
 }
 
+// The stretches that would be thick walls if no marker kept them open.
+fn unmarked_thick_walls(model: Model) -> List<Pair> {
+  drawn = model.spaces.map(space => space.room.shape)
+  edges = edges_of(model.spaces.map(space => space.shape))
+  find_thick_walls(drawn, edges, Ground(edges), [], model.tolerance, model.thickest)
+}
+
 fn stray_void_markers(model: Model, pockets: [Pocket]) -> List<Finding> {
+  if model.void_markers.is_empty() { return [] }
+
+  stretches = unmarked_thick_walls(model)
   var found = List<Finding>()
   for marker in model.void_markers {
     if pockets.any(pocket => marks_as_courtyard(marker, pocket, model)) { continue }
     cover = model.ground.cover_at(marker.at)
     if cover is :void(void) and model.voids[void].kind == marker.kind { continue }
     if cover is :structure(_) and marker.kind is :structure { continue }
+    if cover is :outside and stretches.any(stretch => is_kept_open(stretch, marker)) { continue }
     why = if cover is :void(_) { "contradicts an earlier one" } else { "isn't in a void" }
     message = "the {marker.kind} marker at {marker.at} {why}"
     found.push(Finding { kind: :stray_void_marker, ids: [], at: marker.at, message })

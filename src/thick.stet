@@ -90,11 +90,13 @@ fn walls_among(stretches: [Pair], markers: [VoidMarker]) -> List<Pair> {
   claim if share_no_ground(stretches) { share_no_ground(result) }
 
   stretches.filter(pair => {
-    Rect { x, y } = pair.ground()
-    pair.span.length() > pair.gap() and not markers.any(marker => {
-      marker.keeps_open() and x.low <= marker.at.x < x.high and y.low <= marker.at.y < y.high
-    })
+    pair.span.length() > pair.gap() and not markers.any(marker => is_kept_open(pair, marker))
   })
+}
+
+pub fn is_kept_open(stretch: Pair, marker: VoidMarker) -> Bool {
+  Rect { x, y } = stretch.ground()
+  marker.keeps_open() and x.low <= marker.at.x < x.high and y.low <= marker.at.y < y.high
 }
 
 // Each whole stretch along which two edges face each other, if their drawn gap is one of `gaps`.
