@@ -1,7 +1,7 @@
 # Notes
 
 ## Open questions
-None.
+- Does rule 13 reach a wall that could close only by sliding a drawn overlap sideways, or by moving one side of a room past its middle? The second needs a room no wider than twice the tolerance. For now it doesn't, so such a wall may stay open however long it is, and is reported.
 
 ## Rules that must always hold
 1. Every wall segment has exactly two sides, and each faces one space or the outside.
@@ -37,7 +37,6 @@ None.
 - If one line can't close every gap along it, the longest are closed first. So they are wherever walls with no notch at their ends can't all close without an overlap. A wall's length is how far its two edges were drawn abreast.
 - The floor then settles as if an open wall's two edges didn't face each other. The other walls have their usual lines, and those two edges can still meet other rooms, or be lined up.
 - If holding an edge back would open a wall that can close, two rooms with no notches are pushed apart instead. That can take a wall's line into a room, within the tolerance.
-- Where walls compete, a slight overlap is taken to be either mended or kept between its drawn edges, and no side of a thin rectangle is taken past its middle. A wall that would need more is one that the tolerance can't close.
 - Walls that leave a shared wall on opposite sides, within the tolerance of each other, are lined up. That also takes steps out of a facade, as long as they add up to no more than the tolerance. Other outer edges stay where they were drawn. No wall is lined up with an edge that has been held back.
 - For lining up, a common room's wall is measured from its line, and not its middle. But two walls that one line could lie inside are also lined up if their middles are within the tolerance, so a wall stays straight where its common rooms change sides. Two shared walls that no one line could lie inside are lined up only if their middles, as well as their lines, are within the tolerance. Lining up can move an ordinary room's face.
 - Edges are held back if moving them would collapse a room or make an overlap that's new or deeper. Those of nearby notches and steps, up to twice the tolerance long, are put back where they were drawn first. Longer ones give way a little at a time.

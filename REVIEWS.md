@@ -1,4 +1,5 @@
 # Reviews
+The bugs below have since been mended, and the owner has settled the questions.
 
 ## 2027-01-08, after common rooms (42fc140)
 One bug was found. Rooms below are rectangles, given as (west, south)–(east, north), and options are the defaults.
