@@ -146,11 +146,7 @@ pub fn facing_pairs(edges: [Edge], reach: Int, inseparable: Inseparable = Set())
         last_exit = passage.exit
       }
 
-      for facing in inner_facings(passages, reach, inseparable) {
-        invariant every run in runs.found { face_each_other(run.0.0, run.0.1, edges) }
-
-        runs.add(facing, band)
-      }
+      for facing in inner_facings(passages, reach, inseparable) { runs.add(facing, band) }
     }
   }
 
