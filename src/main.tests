@@ -3,14 +3,14 @@ import json
 import server/scenarios {
   CommandResult, check_all_or_nothing, check_concurrent, read_file, read_file_bytes, run_command,
 }
+import ./command/plans {
+  as_common, box_json, floor_json, plan_json, revenue_office, room_a, room_json, two_rooms,
+  with_fields,
+}
+import ./command/running { expect_report, summary_of, with_tool }
 
-const two_rooms: [u8] = embed "../examples/two-rooms.json"
 const two_rooms_report: Str = embed "../test/two-rooms.report.txt"
 const two_rooms_model: Str = embed "../test/two-rooms.model.json"
-
-fn with_tool(scene: fn()) {
-  scenarios.run(main, autostart: false, files: [("plan.json", two_rooms)], scene)
-}
 
 test "the plan comes from a file or from standard input" with scenarios {
   with_tool(() => {
@@ -86,34 +86,6 @@ test "a damaged plan is refused or remodelled, with no panic" (position: u16, ne
   floors = drawn.map(floor => remodel(floor, 150))
   expect report(floors, floors.map(floor => findings_of(floor))).starts_with("Floor")
 }
-
-// Corners and positions are given as they're spelled in the plan.
-fn room_json(id: Str, corners: Str) -> Text { `{"id": "` + id + `", "outline": [` + corners + `]}` }
-
-fn box_json(id: Str, west: Int, south: Int, east: Int, north: Int) -> Text {
-  room_json(id, "[{west}, {south}], [{east}, {south}], [{east}, {north}], [{west}, {north}]")
-}
-
-fn door_json(id: Str, at: Str) -> Text { `{"id": "` + id + `", "at": [` + at + `]}` }
-
-// The door markers are called D1, D2 and so on.
-fn floor_json(rooms: [Text], doors: [Str] = [], voids: Str = "", id: Str = "G") -> Text {
-  markers = List.filled_by(doors.size, n => door_json("D{n + 1}", doors[n]))
-  lists = `"rooms": [` + rooms.join(", ") + `], "doors": [` + markers.join(", ") + `]`
-  `{"id": "` + id + `", ` + lists + `, "voids": [` + voids + `]}`
-}
-
-fn plan_json(floors: [Text]) -> Text { `{"floors": [` + floors.join(", ") + `]}` }
-
-// The first paragraph of the report on a floor, which has its counts and its findings.
-fn summary_of(floor: Text) -> List<Text> {
-  ran = run_command("-", input: plan_json([floor]))
-  lines = ran.stdout.cut_text("\n\n").0.lines().map(line => "{line}")
-  expect ran.exit_code == if lines.size > 1 { 1 } else { 0 }
-  lines
-}
-
-const room_a = box_json("A", 0, 0, 4000, 3000)
 
 test "a door on the face of a wall that's too thick doesn't become an exit" with scenarios {
   rooms = [room_a, box_json("B", 4340, 0, 8000, 3000)]
@@ -243,18 +215,18 @@ type Estate = List<Storey> where it.size <= 4
 const depths = [3000, 3000, 1, 90_000]
 const door_places: List<Text> = ["0, 1500", "4000, 1500", "2000, 100", "-9e6, 0"]
 
-const room_details: List<Text> = [
-  "",
-  `"name": "Store", "department": "Tax", `,
-  `"name": "", "department": " ", "recorded_area": 0, `,
-  `"recorded_area": 12.340000000000002, `,
+const room_details: List<Text?> = [
+  none,
+  `"name": "Store", "department": "Tax"`,
+  `"name": "", "department": " ", "recorded_area": 0`,
+  `"recorded_area": 12.340000000000002`,
 ]
 
 fn storey_json(id: Str, storey: Storey) -> Text {
   rooms = List.filled_by(storey.rooms.size, n => {
     RoomChoices { bay, depth, details } = storey.rooms[n]
     plain = box_json("R{n + 1}", 2000 * bay, 0, 2000 * bay + 4000, depths[depth])
-    plain.replace(`"outline"`, room_details[details] + `"outline"`)
+    if room_details[details] is some(fields) { with_fields(plain, fields) } else { plain }
   })
 
   floor_json(rooms, storey.doors.map(place => door_places[place][..]), id: id)
@@ -284,32 +256,22 @@ test "every room in the file is in the model, and every marker is one door or is
   })
 }
 
-// With the option, the first paragraph of the report. The rest must be as it is without.
-fn thick_summary_of(floor: Text, thickest: Int) -> List<Text> {
-  input = plan_json([floor])
-  ran = run_command("- --thickest-wall {thickest}", input: input)
-  (summary, accounts) = ran.stdout.cut_text("\n\n")
-  expect accounts == run_command("-", input: input).stdout.cut_text("\n\n").1
-  expect ran.exit_code == if summary.contains("  ! ") { 1 } else { 0 }
-  summary.lines().map(line => "{line}")
-}
-
 test "a wall is thick up to --thickest-wall, and keeps its doors" with scenarios {
   thick = floor_json([room_a, box_json("B", 4340, 0, 8000, 3000)], ["4000, 1500", "4170, 500"])
   thicker = floor_json([room_a, box_json("B", 4341, 0, 8000, 3000)], ["4000, 1500", "8000, 1500"])
   thin = floor_json([room_a, box_json("B", 4300, 0, 8000, 3000)], ["4000, 1500"])
   with_tool(() => {
-    expect thick_summary_of(thick, 340) == [
+    expect summary_of(thick, thickest: 340) == [
       "Floor G: 2 rooms, 9 walls, 2 doors, 0 findings",
       "  1 thick wall, in 1.02 m² of structure",
     ]
-    expect thick_summary_of(thicker, 340) == [
+    expect summary_of(thicker, thickest: 340) == [
       "Floor G: 2 rooms, 8 walls, 1 door, 3 findings",
       "  ! a gap of 341 mm is left open between rooms A and B near (4170, 1500)",
       "  ! room A has no door",
       "  ! door D1 at (4000, 1500) isn't attached: it would lead into a gap between rooms",
     ]
-    expect thick_summary_of(thin, 340) == ["Floor G: 2 rooms, 7 walls, 1 door, 0 findings"]
+    expect summary_of(thin, thickest: 340) == ["Floor G: 2 rooms, 7 walls, 1 door, 0 findings"]
   })
 }
 
@@ -317,7 +279,7 @@ test "three thick walls meet at a junction, which takes no door" with scenarios 
   rooms = [room_a, box_json("B", 4340, 0, 8000, 3000), box_json("C", 0, 3450, 8000, 5250)]
   doors = ["2000, 3225", "6000, 3450", "4170, 3450", "4170, 0", "0, 4000"]
   with_tool(() => {
-    expect thick_summary_of(floor_json(rooms, doors), 500) == [
+    expect summary_of(floor_json(rooms, doors), thickest: 500) == [
       "Floor G: 3 rooms, 14 walls, 3 doors, 2 findings",
       "  3 thick walls, in 4.62 m² of structure",
       "  ! door D3 at (4170, 3450) isn't attached: it would lead into a thick wall",
@@ -334,7 +296,7 @@ test "a thick wall runs as far as the line of a thin one" with scenarios {
   ]
 
   with_tool(() => {
-    expect thick_summary_of(floor_json(rooms, ["2000, 3050", "4450, 1500"]), 500) == [
+    expect summary_of(floor_json(rooms, ["2000, 3050", "4450, 1500"]), thickest: 500) == [
       "Floor G: 3 rooms, 12 walls, 2 doors, 0 findings",
       "  1 thick wall, in 1.3725 m² of structure",
     ]
@@ -346,11 +308,11 @@ test "a stretch that's no longer than it's wide stays a gap" with scenarios {
   square = floor_json([room_a, box_json("B", 4400, 2600, 8000, 6000)], doors)
   longer = floor_json([room_a, box_json("B", 4400, 2599, 8000, 6000)], doors)
   with_tool(() => {
-    expect thick_summary_of(square, 500) == [
+    expect summary_of(square, thickest: 500) == [
       "Floor G: 2 rooms, 8 walls, 2 doors, 1 finding",
       "  ! a gap of 400 mm is left open between rooms A and B near (4200, 2800)",
     ]
-    expect thick_summary_of(longer, 500) == [
+    expect summary_of(longer, thickest: 500) == [
       "Floor G: 2 rooms, 11 walls, 2 doors, 0 findings",
       "  1 thick wall, in 0.1604 m² of structure",
     ]
@@ -362,11 +324,11 @@ test "a recess is a thick wall, unless it's marked as a shaft" with scenarios {
   rooms = [room_a, room_json("B", "[4000, 0], [8000, 0], [8000, 3000], [4000, 3000], {recess}")]
   pier = floor_json(rooms, ["4000, 1500"], `{"kind": "structure", "at": [4300, 1500]}`)
   with_tool(() => {
-    expect thick_summary_of(pier, 600) == [
+    expect summary_of(pier, thickest: 600) == [
       "Floor G: 2 rooms, 11 walls, 1 door, 0 findings",
       "  1 thick wall, in 0.60 m² of structure",
     ]
-    expect thick_summary_of(pier.replace("structure", "shaft"), 600)
+    expect summary_of(pier.replace("structure", "shaft"), thickest: 600)
       == ["Floor G: 2 rooms, 12 walls, 1 door, 1 finding", "  ! room B has no door"]
   })
 }
@@ -380,7 +342,7 @@ test "a missing room among thick walls is an unexplained void" with scenarios {
   ]
 
   with_tool(() => {
-    expect thick_summary_of(floor_json(rooms, ["1500, 3200", "7500, 6600"]), 400) == [
+    expect summary_of(floor_json(rooms, ["1500, 3200", "7500, 6600"]), thickest: 400) == [
       "Floor G: 4 rooms, 24 walls, 2 doors, 1 finding",
       "  4 thick walls, in 4.80 m² of structure",
       "  ! void V1, of 11.40 m² near (4500, 4900), is unexplained",
@@ -399,11 +361,11 @@ test "a crossing of thick walls is structure, unless it's marked as a shaft" wit
   doors = ["4200, 1500", "4200, 5000"]
   shaft = `{"kind": "shaft", "at": [4200, 3200]}`
   with_tool(() => {
-    expect thick_summary_of(floor_json(rooms, doors), 400) == [
+    expect summary_of(floor_json(rooms, doors), thickest: 400) == [
       "Floor G: 4 rooms, 16 walls, 2 doors, 0 findings",
       "  4 thick walls, in 5.76 m² of structure",
     ]
-    expect thick_summary_of(floor_json(rooms, doors, shaft), 400) == [
+    expect summary_of(floor_json(rooms, doors, shaft), thickest: 400) == [
       "Floor G: 4 rooms, 20 walls, 2 doors, 0 findings",
       "  4 thick walls, in 5.60 m² of structure",
     ]
@@ -432,15 +394,6 @@ test "the model records --thickest-wall after the tolerance, unless it's 0" with
   })
 }
 
-// `fields` are spelled as they are in the plan.
-fn with_fields(room: Text, fields: Str) -> Text {
-  room.replace(`"outline"`, fields + `, "outline"`)
-}
-
-fn as_common(room: Text) -> Text { with_fields(room, `"common": true`) }
-
-const revenue_office = with_fields(room_a, `"department": "Revenue", "recorded_area": 12`)
-
 test "a plan is refused if common isn't true, false or null" with scenarios {
   input = plan_json([floor_json([with_fields(revenue_office, `"common": "yes"`)], ["0, 1500"])])
   stderr = "remodel: \"floors[0].rooms[0].common\": must be true or false\n"
@@ -459,10 +412,6 @@ test "the model says that a room is common just before its outline, or not at al
       expect read_file("model.json") == two_rooms_model.replace(outline, entry + outline)
     }
   })
-}
-
-fn expect_report(floors: [Text], stdout: Str, exit_code: u8 = 0) {
-  expect run_command("-", input: plan_json(floors)) == CommandResult { exit_code, stdout }
 }
 
 test "a corridor takes the whole of its wall with an office" with scenarios {
@@ -968,7 +917,8 @@ test "a marker that keeps a passage from being a thick wall isn't stray" with sc
     floor_json([room_a, box_json("B", 4400, 0, 8000, 3000)], ["0, 1000", "8000, 1000"], marker)
   gap = "  ! a gap of 400 mm is left open between rooms A and B near (4200, 1500)"
   with_tool(() => {
-    expect thick_summary_of(floor, 550) == ["Floor G: 2 rooms, 8 walls, 2 doors, 1 finding", gap]
+    expect summary_of(floor, thickest: 550)
+      == ["Floor G: 2 rooms, 8 walls, 2 doors, 1 finding", gap]
     expect summary_of(floor) == [
       "Floor G: 2 rooms, 8 walls, 2 doors, 2 findings",
       "  ! the {kind} marker at (4200, 1500) isn't in a void",
