@@ -1,9 +1,11 @@
 // Tests of the command's options, files and exit codes. Those in command/ try what it makes of a
 // plan, by subject.
 import server/scenarios {
-  CommandResult, check_all_or_nothing, check_concurrent, read_file, read_file_bytes, run_command,
+  CommandResult, check_all_or_nothing, check_concurrent, read_file, run_command, write_file,
 }
-import ./command/plans { two_rooms, with_fields }
+import ./command/plans {
+  as_common, box_json, floor_json, plan_json, room_a, two_rooms, with_fields,
+}
 import ./command/running { with_tool }
 
 const two_rooms_report: Str = embed "../test/two-rooms.report.txt"
@@ -94,10 +96,13 @@ test "the model says that a room is common just before its outline, or not at al
 }
 
 test "the model can't replace the plan" with scenarios {
+  floor = floor_json([room_a, as_common(box_json("C", 0, 3200, 4000, 5000))], ["2000, 3100"])
+  drawn: Text = each(two_rooms.utf8_lossy(), plan_json([floor]))
   with_tool(() => {
+    write_file("plan.json", drawn)
     expect run_command("plan.json --out ./plan.json")
       == CommandResult { exit_code: 2, stderr: "remodel: --out would replace the plan\n" }
-    expect read_file_bytes("plan.json") == two_rooms
+    expect read_file("plan.json") == drawn
   })
 }
 

@@ -1,6 +1,6 @@
 // What the command does where edges can't all just go to the middles of their walls.
 import server/scenarios
-import ./plans { box_json, floor_json }
+import ./plans { box_json, floor_json, room_a, room_json }
 import ./running { expect_report, with_tool }
 
 test "a long wall isn't left open so that a short one can close" with scenarios {
@@ -135,4 +135,75 @@ test "the edge of a wall that stays open can still be lined up" with scenarios {
 
     """
   with_tool(() => expect_report([floor_json(rooms, doors)], stdout, exit_code: 1))
+}
+
+test "a room gives up a strip so that its notch can close" with scenarios {
+  corners = "[4100, 0], [8000, 0], [8000, 3000], [4300, 3000], [4300, 2600], [4100, 2600]"
+  floor = floor_json([room_a, room_json("B", corners)], ["4050, 1000"])
+  stdout = """
+    Floor G: 2 rooms, 8 walls, 1 door, 0 findings
+
+      Room A
+         12.00     m²  drawn, with no area on record
+         +0.45     m²  east edge at (4000, 1500) moved 150 mm out, to share a wall with B
+         12.45     m²  modelled
+
+      Room B
+         11.62     m²  drawn, with no area on record
+         +0.06     m²  west edge at (4300, 2800) moved 150 mm out, to share a wall with A
+         -0.13     m²  west edge at (4100, 1300) moved 50 mm in, to keep a wall straight
+         11.55     m²  modelled
+
+    Department  Rooms  Before m²  Change m²  Modelled m²
+    (none)          2  23.62      +0.38        24.00
+
+    """
+  with_tool(() => expect_report([floor], stdout))
+}
+
+test "two rooms are pushed apart, if that closes every wall" with scenarios {
+  rooms = [
+    box_json("A", 0, 0, 3000, 4000),
+    box_json("B", 3100, 0, 6000, 3850),
+    box_json("C", 0, 4200, 2800, 8000),
+    box_json("D", 2900, 4050, 6000, 8000),
+  ]
+
+  floor = floor_json(rooms, ["3050, 2000", "2850, 6000"])
+  stdout = """
+    Floor G: 4 rooms, 13 walls, 2 doors, 0 findings
+
+      Room A
+         12.00     m²  drawn, with no area on record
+         -0.20     m²  east edge at (3000, 2000) moved 50 mm in, to keep a wall straight
+         +0.15     m²  north edge at (1500, 4000) moved 50 mm out, to share a wall with C
+         -0.0025   m²  corners where two moved edges meet
+         11.9475   m²  modelled
+
+      Room B
+         11.165    m²  drawn, with no area on record
+         +0.435    m²  north edge at (4550, 3850) moved 150 mm out, to share a wall with D
+         +0.5775   m²  west edge at (3100, 1925) moved 150 mm out, to share a wall with A
+         +0.0225   m²  corners where two moved edges meet
+         12.20     m²  modelled
+
+      Room C
+         10.64     m²  drawn, with no area on record
+         +0.57     m²  east edge at (2800, 6100) moved 150 mm out, to share a wall with D
+         +0.42     m²  south edge at (1400, 4200) moved 150 mm out, to share a wall with A
+         +0.0225   m²  corners where two moved edges meet
+         11.6525   m²  modelled
+
+      Room D
+         12.245    m²  drawn, with no area on record
+         -0.1975   m²  west edge at (2900, 6025) moved 50 mm in, to keep a wall straight
+         +0.155    m²  south edge at (4450, 4050) moved 50 mm out, to share a wall with B
+         -0.0025   m²  corners where two moved edges meet
+         12.20     m²  modelled
+
+    Department  Rooms  Before m²  Change m²  Modelled m²
+    (none)          4  46.05      +1.95        48.00
+
+    """
+  with_tool(() => expect_report([floor], stdout))
 }

@@ -271,3 +271,55 @@ test "common rooms don't draw two staggered walls into line, at the offices' cos
     """
   with_tool(() => expect_report([floor_json(rooms, doors)], stdout))
 }
+
+test "an office gains the part of a wall that the corridor can't reach" with scenarios {
+  floor = floor_json([room_a, as_common(box_json("C", 0, 3200, 4000, 5000))], ["2000, 3100"])
+  stdout = """
+    Floor G: 2 rooms, 7 walls, 1 door, 0 findings
+
+      Room A
+         12.00     m²  drawn, with no area on record
+         +0.20     m²  north edge at (2000, 3000) moved 50 mm out, to share a wall with C
+         12.20     m²  modelled
+
+      Room C
+          7.20     m²  drawn, with no area on record
+         +0.60     m²  south edge at (2000, 3200) moved 150 mm out, to share a wall with A
+          7.80     m²  modelled
+
+    Department  Rooms  Before m²  Change m²  Modelled m²
+    (none)          2  19.20      +0.80        20.00
+
+    """
+  with_tool(() => expect_report([floor], stdout))
+}
+
+test "a wider tolerance gives a corridor the whole wall, whatever the records say" with scenarios {
+  // The corridor's record is out by just as much as rounding explains, and the office's by more.
+  rooms = [
+    with_fields(room_a, `"recorded_area": 12.06`),
+    with_fields(box_json("C", 0, 3200, 4000, 5000), `"common": true, "recorded_area": 7.25`),
+  ]
+
+  floor = floor_json(rooms, ["2000, 3100"])
+  stdout = """
+    Floor G: 2 rooms, 7 walls, 1 door, 1 finding
+      ! room A is recorded as 12.06 m², but drawn as 12.00 m²
+
+      Room A
+         12.06     m²  recorded
+         -0.06     m²  the drawing differs from the record
+         12.00     m²  modelled
+
+      Room C
+          7.25     m²  recorded
+         -0.05     m²  the drawing differs from the record
+         +0.80     m²  south edge at (2000, 3200) moved 200 mm out, to share a wall with A
+          8.00     m²  modelled
+
+    Department  Rooms  Before m²  Change m²  Modelled m²
+    (none)          2  19.31      +0.69        20.00
+
+    """
+  with_tool(() => expect_report([floor], stdout, exit_code: 1, options: "--tolerance 200"))
+}

@@ -102,3 +102,38 @@ test "an outline that's given twice has no door under either id" with scenarios 
     """
   with_tool(() => expect_report([floor_json(rooms, doors)], stdout, exit_code: 1))
 }
+
+test "a hall that moves past an office inside it gets no door at their shared face" with scenarios {
+  rooms = [
+    box_json("H", 0, 0, 4000, 3000),
+    box_json("P", 3000, 2000, 4000, 3000),
+    box_json("B", 4100, 0, 8000, 1500),
+  ]
+
+  floor = floor_json(rooms, ["4050, 2500", "4050, 700"])
+  stdout = """
+    Floor G: 3 rooms, 9 walls, 1 door, 3 findings
+      ! rooms H and P overlap by 1.00 m² near (3500, 2500), so no wall is written there
+      ! room P has no door
+      ! door D1 at (4050, 2500) isn't attached: it's where rooms overlap
+
+      Room H
+         12.00     m²  drawn, with no area on record
+         +0.15     m²  east edge at (4000, 1500) moved 50 mm out, to share a wall with B
+         12.15     m²  modelled
+
+      Room P
+          1.00     m²  drawn, with no area on record
+          1.00     m²  modelled
+
+      Room B
+          5.85     m²  drawn, with no area on record
+         +0.075    m²  west edge at (4100, 750) moved 50 mm out, to share a wall with H
+          5.925    m²  modelled
+
+    Department  Rooms  Before m²  Change m²  Modelled m²
+    (none)          3  18.85      +0.225       19.075
+
+    """
+  with_tool(() => expect_report([floor], stdout, exit_code: 1))
+}

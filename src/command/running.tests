@@ -7,8 +7,8 @@ pub fn with_tool(scene: fn()) {
   scenarios.run(main.main, autostart: false, files: [("plan.json", two_rooms)], scene)
 }
 
-pub fn expect_report(floors: [Text], stdout: Str, exit_code: u8 = 0) {
-  expect run_command("-", input: plan_json(floors)) == CommandResult { exit_code, stdout }
+pub fn expect_report(floors: [Text], stdout: Str, exit_code: u8 = 0, options: Str = "") {
+  expect run_command("- {options}", input: plan_json(floors)) == CommandResult { exit_code, stdout }
 }
 
 // The first paragraph of the report on a floor, which has its counts and its findings. With
