@@ -1,5 +1,6 @@
 import ./drawing {
-  Extent, Sketch, Slack, box, covers, floor_of, outline, shared_squares, sheet_high, sheet_low,
+  Extent, Sketch, Slack, box, covers, floor_of, office, outline, shared_squares, sheet_high,
+  sheet_low,
 }
 import ./geometry { Rect, Span, ThickestWall }
 import ./model { Model, remodel }
@@ -20,8 +21,6 @@ fn door_among(
   :in_wall(wall) = placement else return "{placement}"
   "{model.walls[wall].low} {model.walls[wall].high}"
 }
-
-const office = box(0, 0, 4000, 3000)
 
 // Two offices with a 100 mm partition, and a corridor behind a 300 mm wall to their north.
 fn door_at(x: Int, y: Int) -> Text {
@@ -233,24 +232,37 @@ fn is_by_overlap(model: Model, wall: Wall, marker: Point) -> Bool {
   }
 }
 
+// `solid` has the squares of structure.
+fn is_beside_structure(wall: Wall, solid: Set<(Int, Int)>) -> Bool {
+  faces = wall.faces else Span { low: wall.at, high: wall.at }
+  beside = [faces.low - 1, faces.high].map(at => wall.axis.point(at, wall.span.low))
+  beside.any(square => solid.has((square.x, square.y)))
+}
+
+// Each marker that has a wall is left off for the first reason that the squares show, if any.
+fn expect_placements(model: Model, solid: Set<(Int, Int)> = Set()) {
+  for Door { marker, placement } in model.doors {
+    if placement is :no_wall | :ambiguous { continue }
+    number = model.walls.find_min_by(each => distance(each, marker.at)) else panic("a wall is near")
+    wall = model.walls[number]
+    if is_by_overlap(model, wall, marker.at) or is_drawn_twice(model, wall, marker.at) {
+      expect placement is :in_overlap
+    } else if is_beside_structure(wall, solid) {
+      expect placement is :into_structure
+    } else if walks_across_gap(model, wall, marker.at) {
+      expect placement is :into_gap
+    } else {
+      expect placement == :in_wall(number)
+    }
+  }
+}
+
 test "a marker anywhere near a wall is left off just for an overlap, or else for a narrow gap" (
   sketches: [Sketch; 5],
   kinds: List<VoidKind>,
   tolerance: Slack,
 ) {
-  model = marked_everywhere(sketches, kinds, tolerance)
-  for Door { marker, placement } in model.doors {
-    if placement is :no_wall | :ambiguous { continue }
-    wall = model.walls.find_min_by(each => distance(each, marker.at)) else panic("a wall is near")
-    if is_by_overlap(model, model.walls[wall], marker.at)
-        or is_drawn_twice(model, model.walls[wall], marker.at) {
-      expect placement is :in_overlap
-    } else if walks_across_gap(model, model.walls[wall], marker.at) {
-      expect placement is :into_gap
-    } else {
-      expect placement == :in_wall(wall)
-    }
-  }
+  expect_placements(marked_everywhere(sketches, kinds, tolerance))
 }
 
 test "wherever its marker is, no door opens into a thick wall or a junction" (
@@ -259,21 +271,5 @@ test "wherever its marker is, no door opens into a thick wall or a junction" (
 ) {
   var trial = old_building(seed, sketches)
   trial.floor.doors = floor_of([], every_point()).doors
-  (model, solid) = (remodel(trial.floor, trial.tolerance, trial.thickest), trial.structure())
-  for Door { marker, placement } in model.doors {
-    if placement is :no_wall | :ambiguous { continue }
-    number = model.walls.find_min_by(each => distance(each, marker.at)) else panic("a wall is near")
-    wall = model.walls[number]
-    faces = wall.faces else Span { low: wall.at, high: wall.at }
-    beside = [faces.low - 1, faces.high].map(at => wall.axis.point(at, wall.span.low))
-    if is_by_overlap(model, wall, marker.at) or is_drawn_twice(model, wall, marker.at) {
-      expect placement is :in_overlap
-    } else if beside.any(square => solid.has((square.x, square.y))) {
-      expect placement is :into_structure
-    } else if walks_across_gap(model, wall, marker.at) {
-      expect placement is :into_gap
-    } else {
-      expect placement == :in_wall(number)
-    }
-  }
+  expect_placements(remodel(trial.floor, trial.tolerance, trial.thickest), trial.structure())
 }

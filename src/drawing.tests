@@ -10,6 +10,8 @@ pub fn box(west: Int, south: Int, east: Int, north: Int) -> Shape {
   Shape(Ring { lines: [west, south, east, north] })
 }
 
+pub const office = box(0, 0, 4000, 3000)
+
 pub fn outline(corners: [(Int, Int)]) -> Shape {
   Shape(Ring.through(corners.map(((x, y)) => Point { x, y })))
 }

@@ -1,7 +1,7 @@
 import random
 import ./drawing {
-  Sketch, Slack, box, flooded, floor_of, gap_between, outline, shared_squares, squares_of, survey,
-  true_layout, with_holes, with_notches,
+  Sketch, Slack, box, flooded, floor_of, gap_between, office, outline, shared_squares, squares_of,
+  survey, true_layout, with_holes, with_notches,
 }
 import ./geometry { ThickestWall }
 import ./model { remodel }
@@ -15,8 +15,6 @@ fn messages(floor: Floor, kind: Kind, thickest: ThickestWall = 0) -> List<Text> 
     .filter(found => found.kind == kind)
     .map(found => found.message)
 }
-
-const office = box(0, 0, 4000, 3000)
 
 test "a sound floor has no findings" {
   floor = floor_of([office, box(4000 + each(0, 100, 300), 0, 7000, 3000)], [(4000, 1500)])

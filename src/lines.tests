@@ -1,5 +1,5 @@
 import random
-import ./drawing { box, outline, survey, true_layout, with_notches }
+import ./drawing { box, office, outline, survey, true_layout, with_notches }
 import ./pairs { facing_pairs }
 
 // The lines chosen for each box: its west, south, east and north.
@@ -153,7 +153,7 @@ test "a wall stays straight through a crossing, though its common rooms change s
 }
 
 test "an office's face isn't drawn to a staggered wall or a facade that's beyond the tolerance" {
-  (office, lobby) = (box(0, 0, 4000, 3000), box(4100, 0, 8000, 3000))
+  lobby = box(4100, 0, 8000, 3000)
   beyond = [box(0, 3100, 4160, 9000), box(4220, 3100, 8000, 9000)]
   expect lines_for([office, lobby] + beyond[..each(1, 2)], common: [1])[0][2] == 4000
 }

@@ -1,8 +1,8 @@
 import random
 import ./crossings { Sides, can_all_close, staggered, walls_among }
 import ./drawing {
-  Form, Sketch, box, covers, outline, pick_common, sheet_high, sheet_low, survey, true_layout,
-  with_holes, with_notches,
+  Form, Sketch, box, covers, outline, pick_common, shared_squares, survey, true_layout, with_holes,
+  with_notches,
 }
 import ./geometry { Rect }
 import ./ground { Ground }
@@ -238,27 +238,18 @@ test "nothing moves at a tolerance of 0" (sketches: List<Sketch>) {
   expect settle(drawn, 0).shapes == drawn
 }
 
-fn overlap(first: Shape, second: Shape) -> Bool {
-  any x in sheet_low..sheet_high {
-    any y in sheet_low..sheet_high { covers(first, x, y) and covers(second, x, y) }
-  }
-}
-
-type Slack = Int where 1 <= it <= 3
-
-test "no room vanishes, and rooms drawn apart stay apart" (
-  sketches: [Sketch; 5],
-  tolerance: Slack,
-  seed: u64,
-) {
+test "no room vanishes, and rooms drawn apart stay apart" (sketches: [Sketch; 5], seed: u64) {
   var rng = random.new(seed)
   drawn = sketches.map(sketch => sketch.shape())
   for common in [Set<Int>(), pick_common(drawn.size, edit rng)] {
-    settled = settle(drawn, tolerance, common).shapes
-    for room, shape in settled {
-      expect shape.area() > 0
-      for other in 0..room {
-        if overlap(shape, settled[other]) { expect overlap(drawn[room], drawn[other]) }
+    for tolerance in 1..=3 {
+      settled = settle(drawn, tolerance, common).shapes
+      for room, shape in settled {
+        expect shape.area() > 0
+        for other in 0..room {
+          if shared_squares(drawn[room], drawn[other]) > 0 { continue }
+          expect shared_squares(shape, settled[other]) == 0
+        }
       }
     }
   }

@@ -1,4 +1,4 @@
-import ./drawing { Sketch, box, floor_of, outline }
+import ./drawing { Sketch, box, floor_of, office, outline }
 import ./geometry { Point }
 import ./plan { VoidKind }
 import ./shape { edges_of }
@@ -18,8 +18,6 @@ fn sites(drawn: [Shape], markers: [VoidMarker] = []) -> List<[Int; 4]> {
     .map(pair => pair.ground())
     .map(site => [site.x.low, site.y.low, site.x.high, site.y.high])
 }
-
-const office = box(0, 0, 4000, 3000)
 
 test "a wall is thick from just over twice the tolerance up to the limit" {
   face = each(4301, 4500)
