@@ -70,7 +70,7 @@ fn edges_that_could_pass(edges: [Edge], tolerance: Tolerance) -> List<(Edge, Edg
   for _, parallel in edges.group_by(edge => edge.axis) {
     highs = parallel.filter(edge => not edge.faces_high).sorted_by(edge => edge.at)
     for low in parallel.filter(edge => edge.faces_high) {
-      along = Span { low: low.span.low - reach, high: low.span.high + reach }
+      along = low.span.widened(reach)
       for high in highs[highs.partition_point(edge => edge.at < low.at - reach)..] {
         if high.at > low.at + reach { break }
         if is_short(low.span, tolerance) and is_short(high.span, tolerance) { continue }

@@ -92,7 +92,7 @@ fn leads_into_gap(wall: Wall, marker: Point, layout: Layout) -> Bool {
   if beyond is :void(void) and layout.voids[void].kind == :shaft { return false }
 
   // The outlines are searched, and not the walls, since a room has no walls where it's overlapped.
-  door = wall.span.nearest_to(if wall.axis is :x { marker.y } else { marker.x })
+  door = wall.nearest_along(marker)
   ahead = layout.outlines.filter(edge => {
     edge.span.low <= door <= edge.span.high
       and edge.span.low < edge.span.high
@@ -132,7 +132,7 @@ pub spec fn passes_shared_face(wall: Wall, marker: Point, layout: Layout) -> Boo
 fn is_at_shared_face(wall: Wall, marker: Point, layout: Layout) -> Bool {
   claim result == passes_shared_face(wall, marker, layout)
 
-  door = wall.span.nearest_to(if wall.axis is :x { marker.y } else { marker.x })
+  door = wall.nearest_along(marker)
   for face in wall.edges {
     for (first, second), _ in layout.overlaps {
       if face.id.room != first and face.id.room != second { continue }

@@ -150,6 +150,12 @@ fn marked_everywhere(sketches: [Sketch], kinds: [VoidKind], tolerance: Slack) ->
   remodel(floor, tolerance)
 }
 
+// Where the marker's door lies along its wall. This checks `Wall.nearest_along`, so can't call it.
+fn door_centre(wall: Wall, marker: Point) -> Int {
+  along = if wall.axis is :x { marker.y } else { marker.x }
+  along.clamp(wall.span.low, wall.span.high)
+}
+
 // Walks out through the door a square at a time, with a foot on each side of its centre line, until
 // either foot enters a room. Every gap on a sheet is under 1 m.
 fn walks_across_gap(model: Model, wall: Wall, marker: Point) -> Bool {
@@ -160,8 +166,7 @@ fn walks_across_gap(model: Model, wall: Wall, marker: Point) -> Bool {
   }
 
   if beyond is :void(void) and model.voids[void].kind == :shaft { return false }
-  door = wall.nearest_to(marker)
-  centre = if wall.axis is :x { door.y } else { door.x }
+  centre = door_centre(wall, marker)
   for pace in 0..sheet_high - sheet_low {
     var entered = List<Int>()
     for foot in [centre - 1, centre] {
@@ -182,8 +187,7 @@ fn walks_across_gap(model: Model, wall: Wall, marker: Point) -> Bool {
 
 // Whether a room of this wall still overlaps another that was drawn up to its face, at the door.
 fn is_drawn_twice(model: Model, wall: Wall, marker: Point) -> Bool {
-  door = wall.nearest_to(marker)
-  centre = if wall.axis is :x { door.y } else { door.x }
+  centre = door_centre(wall, marker)
   any face in wall.edges {
     (inner, outer) = if face.faces_high { (face.at - 1, face.at) } else { (face.at, face.at - 1) }
     face.span.low <= centre <= face.span.high and any room, space in model.spaces {

@@ -1,13 +1,12 @@
 // What someone should look at before they trust a floor's model.
 import ./area { Area, in_square_metres }
-import ./geometry { Point, Rect, widest_gap }
+import ./geometry { Point, widest_gap }
 import ./ground { Ground }
 import ./model { Model }
 import ./overlaps { find_overlaps }
 import ./pairs { Pair, facing_pairs }
 import ./plan { VoidMarker }
 import ./pockets { Pocket, find_pockets }
-import ./ring { Ring }
 import ./shape { Shape, edges_of }
 import ./thick { find_thick_walls, is_kept_open }
 
@@ -70,8 +69,7 @@ pub fn findings_of(model: Model) -> List<Finding> {
 // structure.
 fn solids_of(model: Model) -> List<Shape> {
   patches = model.structure.flat_map(void => void.region.patches)
-  model.spaces.map(space => space.shape)
-    + patches.map((Rect { x, y }) => Shape(Ring { lines: [x.low, y.low, x.high, y.high] }))
+  model.spaces.map(space => space.shape) + patches.map(Shape.of_rect)
 }
 
 fn overlaps(model: Model) -> List<Finding> {

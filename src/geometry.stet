@@ -51,6 +51,8 @@ pub fn Span.length(self) -> Int { @high - @low }
 
 pub fn Span.middle(self) -> Int { @low + @length() / 2 }
 
+pub fn Span.widened(self, margin: Int) -> Span { Span { low: @low - margin, high: @high + margin } }
+
 pub fn Span.overlaps(self, other: Span) -> Bool { @low < other.high and other.low < @high }
 
 pub fn Span.holds(self, other: Span) -> Bool { @low <= other.low and other.high <= @high }
@@ -78,6 +80,10 @@ pub fn Rect.area(self) -> Area { i128(@x.length()) * @y.length() }
 pub fn Rect.breadth(self) -> Int { min(@x.length(), @y.length()) }
 
 pub fn Rect.middle(self) -> Point { Point { x: @x.middle(), y: @y.middle() } }
+
+pub fn Rect.widened(self, margin: Int) -> Rect {
+  Rect { x: @x.widened(margin), y: @y.widened(margin) }
+}
 
 pub fn Rect.overlaps(self, other: Rect) -> Bool { @x.overlaps(other.x) and @y.overlaps(other.y) }
 

@@ -384,6 +384,11 @@ pub fn Ground.plots_in(self, rect: Rect) -> List<Plot> {
     }
   }
 
+  claim every plot in result {
+    corner = Point { x: plot.rect.x.low, y: plot.rect.y.low }
+    rect.has_square(corner) and plot.cover == @cover_at(corner)
+  }
+
   var plots = List<Plot>(), south = rect.y.low
   while south < rect.y.high {
     band = @bands[@band_at(south)]
@@ -423,28 +428,6 @@ pub spec fn Ground.is_disputed_within(self, reach: Int, point: Point) -> Bool {
 pub fn Ground.has_overlap_within(self, reach: Int, point: Point) -> Bool {
   claim result == @is_disputed_within(reach, point)
 
-  (west, east) = (point.x - reach - 1, point.x + reach + 1)
-  (south, north) = (point.y - reach - 1, point.y + reach + 1)
-  var y = south
-  while y < north {
-    invariant y >= south and every square: Point {
-      if west <= square.x < east and south <= square.y < y { @cover_at(square) is not :disputed }
-    }
-
-    band = @bands[@band_at(y)]
-    var x = west
-    while x < east {
-      invariant x >= west
-        and every passed in west..x { band.cell_at(passed).cover is not :disputed }
-
-      cell = band.cell_at(x)
-      prove cell.cover == @cover_at(Point { x, y })
-      if cell.cover is :disputed { return true }
-      x = cell.x.high
-    }
-
-    y = band.y.high
-  }
-
-  false
+  nearby = Rect { x: Span.around(point.x, reach + 1), y: Span.around(point.y, reach + 1) }
+  @plots_in(nearby).any(plot => plot.cover is :disputed)
 }

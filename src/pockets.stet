@@ -1,9 +1,8 @@
 // Finds the empty ground that rooms and structure enclose, but for cracks that are no wider than a
 // wall.
-import ./geometry { Point, Rect, Region, Tolerance }
+import ./geometry { Point, Region, Tolerance }
 import ./ground { Ground }
 import ./overlaps { region_of }
-import ./ring { Ring }
 import ./shape { Shape, edges_of }
 
 // `core` is the part that's at least `margin` from every room, and from structure.
@@ -18,11 +17,6 @@ pub fn Pocket.has(self, point: Point) -> Bool {
 // Widening every room by the tolerance seals the cracks, and so makes a void of each pocket.
 pub fn find_pockets(shapes: [Shape], tolerance: Tolerance) -> List<Pocket> {
   patches = shapes.flat_map(shape => region_of(shape).patches)
-  sealed = Ground(edges_of(patches.map(patch => widened(patch, tolerance))))
+  sealed = Ground(edges_of(patches.map(patch => Shape.of_rect(patch.widened(tolerance)))))
   sealed.voids.map(core => Pocket { core, margin: tolerance })
-}
-
-fn widened(patch: Rect, margin: Int) -> Shape {
-  Rect { x, y } = patch
-  Shape(Ring { lines: [x.low - margin, y.low - margin, x.high + margin, y.high + margin] })
 }

@@ -17,6 +17,10 @@ pub fn Shape.new(outline: Ring, holes: [Ring] = []) -> Shape {
   Shape { rings }
 }
 
+pub fn Shape.of_rect(rect: Rect) -> Shape {
+  Shape(Ring { lines: [rect.x.low, rect.y.low, rect.x.high, rect.y.high] })
+}
+
 pub fn Shape.area(self) -> Area {
   claim result == @rings.sum(ring => ring.exact_area())
 

@@ -39,11 +39,13 @@ pub fn Wall.start(self) -> Point { @axis.point(@at, @span.low) }
 
 pub fn Wall.end(self) -> Point { @axis.point(@at, @span.high) }
 
-// The point on the wall's line that's nearest to this one.
-pub fn Wall.nearest_to(self, point: Point) -> Point {
-  along = if @axis is :x { point.y } else { point.x }
-  @axis.point(@at, @span.nearest_to(along))
+// The position along the wall that's nearest to this point, which is where a marker's door goes.
+pub fn Wall.nearest_along(self, point: Point) -> Int {
+  @span.nearest_to(if @axis is :x { point.y } else { point.x })
 }
+
+// The point on the wall's line that's nearest to this one.
+pub fn Wall.nearest_to(self, point: Point) -> Point { @axis.point(@at, @nearest_along(point)) }
 
 pub fn Wall.sides(self) -> [Side; 2] { [@low, @high] }
 
