@@ -1,5 +1,5 @@
 // Finds the places where moving edges could make two rooms overlap, and the ways to avoid that.
-import ./geometry { Span, Tolerance }
+import ./geometry { Span, Tolerance, widest_closable_gap }
 import ./overlaps { Inseparable, Overlaps, in_order }
 import ./shape { Shape, edges_of }
 import ./sweep { Edge }
@@ -20,8 +20,10 @@ pub fn Order.lowest_high(self, low: Int) -> Int {
 // Two rooms stay clear of each other at some place if any one of these orders is kept.
 pub type Clearance = List<Order>
 
-// What's no longer than a wall is thick is part of a notch or a step.
-pub fn is_short(span: Span, tolerance: Tolerance) -> Bool { span.length() <= 2 * tolerance }
+// What's no longer than the widest gap that can close is part of a notch or a step.
+pub fn is_short(span: Span, tolerance: Tolerance) -> Bool {
+  span.length() <= widest_closable_gap(tolerance)
+}
 
 // But a rectangle has no notches, however small it is.
 pub fn is_notch(span: Span, shape: Shape, tolerance: Tolerance) -> Bool {
@@ -47,7 +49,7 @@ pub fn find_clearances(
     var orders = List<Order>()
     for (first, second) in [(low, high), (low_ends[1], high_ends[0]), (high_ends[1], low_ends[0])] {
       depth = first.at - second.at
-      if depth <= 2 * tolerance {
+      if depth <= widest_closable_gap(tolerance) {
         orders.push(Order { low: first, high: second, may_stay: depth <= drawn_depth })
       }
     }
@@ -65,7 +67,7 @@ pub fn find_clearances(
 // Edges of different rooms that look opposite ways, and are near each other along both axes. Two
 // short edges are left out, or a plan in the wrong units would have every edge near every other.
 fn edges_that_could_pass(edges: [Edge], tolerance: Tolerance) -> List<(Edge, Edge)> {
-  reach = 2 * tolerance
+  reach = widest_closable_gap(tolerance)
   var found = List<(Edge, Edge)>()
   for _, parallel in edges.group_by(edge => edge.axis) {
     highs = parallel.filter(edge => not edge.faces_high).sorted_by(edge => edge.at)

@@ -1,5 +1,5 @@
 // Finds the wall that each door marker belongs to.
-import ./geometry { Point, Tolerance, widest_gap }
+import ./geometry { Point, Tolerance, widest_suspect_gap }
 import ./ground { Ground }
 import ./overlaps { Overlaps }
 import ./plan { DoorMarker }
@@ -102,7 +102,7 @@ fn leads_into_gap(wall: Wall, marker: Point, layout: Layout) -> Bool {
   })
 
   first = ahead.min_by(edge => (edge.at - wall.at).abs()) else return false
-  (first.at - wall.at).abs() <= widest_gap(layout.tolerance)
+  (first.at - wall.at).abs() <= widest_suspect_gap(layout.tolerance)
     and ahead.any(edge => edge.at == first.at and own != :room(edge.id.room))
 }
 

@@ -1,6 +1,6 @@
 // What someone should look at before they trust a floor's model.
 import ./area { Area, in_square_metres }
-import ./geometry { Point, widest_gap }
+import ./geometry { Point, widest_closable_gap, widest_suspect_gap }
 import ./ground { Ground }
 import ./model { Model }
 import ./overlaps { find_overlaps }
@@ -134,7 +134,7 @@ fn open_voids(model: Model, pockets: [Pocket]) -> List<Finding> {
   for pocket in outside {
     if explained.has(pocket) { continue }
     at = pocket.place()
-    doubt = "no way into it is wider than {2 * model.tolerance} mm"
+    doubt = "no way into it is wider than {widest_closable_gap(model.tolerance)} mm"
     message = "the ground near {at} is taken as outside, but {doubt}"
     found.push(Finding { kind: :open_void, ids: [], at, message })
   }
@@ -172,7 +172,7 @@ fn stray_void_markers(model: Model, pockets: [Pocket]) -> List<Finding> {
 // walls.
 fn gaps(model: Model, solids: [Shape]) -> List<Finding> {
   var found = List<Finding>()
-  for pair in facing_pairs(edges_of(solids), widest_gap(model.tolerance)) {
+  for pair in facing_pairs(edges_of(solids), widest_suspect_gap(model.tolerance)) {
     // One is structure.
     if max(pair.low.id.room, pair.high.id.room) >= model.spaces.size { continue }
     at = pair.low.axis.point(pair.body().middle(), pair.span.middle())

@@ -7,6 +7,10 @@ pub const max_length = 1_000_000_000_000
 // How far an edge may move.
 pub type Tolerance = Int where 0 <= it <= max_length
 
+// The widest gap, or the deepest overlap, that two edges can close by both moving. Claims spell
+// this out, so that they don't take their limit from the code.
+pub fn widest_closable_gap(tolerance: Tolerance) -> Int { 2 * tolerance }
+
 // The widest drawn gap that may be taken for a thick wall.
 pub type ThickestWall = Int where 0 <= it <= 2000
 
@@ -14,7 +18,9 @@ pub type ThickestWall = Int where 0 <= it <= 2000
 const narrowest_yard = 1000
 
 // The widest ground between two rooms that may be a wall that wasn't closed.
-pub fn widest_gap(tolerance: Tolerance) -> Int { max(narrowest_yard - 1, 2 * tolerance) }
+pub fn widest_suspect_gap(tolerance: Tolerance) -> Int {
+  max(narrowest_yard - 1, widest_closable_gap(tolerance))
+}
 
 pub data Point { x: Int, y: Int }
 

@@ -1,5 +1,5 @@
 // Finds the ground that two rooms both claim.
-import ./geometry { Rect, Region, Span, Tolerance }
+import ./geometry { Rect, Region, Span, Tolerance, widest_closable_gap }
 import ./shape { Shape }
 import ./sweep { Runs, Sweep }
 
@@ -53,7 +53,7 @@ pub fn find_overlaps(shapes: [Shape]) -> Overlaps {
 pub fn inseparable_rooms(shapes: [Shape], overlaps: Overlaps, tolerance: Tolerance) -> Inseparable {
   var found: Inseparable = Set()
   for rooms, region in overlaps {
-    is_deep = region.breadth() > 2 * tolerance
+    is_deep = region.breadth() > widest_closable_gap(tolerance)
     is_whole_room = region.area() == min(shapes[rooms.0].area(), shapes[rooms.1].area())
     if is_deep or is_whole_room { found.add(rooms) }
   }

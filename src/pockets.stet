@@ -1,5 +1,5 @@
-// Finds the empty ground that rooms and structure enclose, but for cracks that are no wider than a
-// wall.
+// Finds the empty ground that rooms and structure enclose, but for cracks. A crack is no wider than
+// the widest gap that can close.
 import ./geometry { Point, Region, Tolerance }
 import ./ground { Ground }
 import ./overlaps { region_of }

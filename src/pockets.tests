@@ -1,6 +1,6 @@
 import ./drawing { box }
 
-test "a crack is as wide as the thickest wall, at most" {
+test "a crack is no wider than the widest gap that can close" {
   width = each(0, 1, 300, 301)
   rooms = [
     box(0, 0, 3000, 1000),

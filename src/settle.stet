@@ -1,6 +1,6 @@
 // Moves the edges of a floor's rooms onto the lines of their walls.
 import ./clearances { find_clearances }
-import ./geometry { Point, Region, Span, Tolerance }
+import ./geometry { Point, Region, Span, Tolerance, widest_closable_gap }
 import ./lines { choose_lines }
 import ./overlaps { Inseparable, Overlaps, find_overlaps, inseparable_rooms }
 import ./pairs { Pair, are_opposite, facing_pairs }
@@ -57,7 +57,7 @@ pub fn settle(drawn: [Shape], tolerance: Tolerance, common: CommonRooms = Set())
 
   drawn_overlaps = find_overlaps(drawn)
   inseparable = inseparable_rooms(drawn, drawn_overlaps, tolerance)
-  pairs = facing_pairs(edges_of(drawn), 2 * tolerance, inseparable)
+  pairs = facing_pairs(edges_of(drawn), widest_closable_gap(tolerance), inseparable)
 
   // A round either holds an edge further back, or pushes two apart, which it can do just once in
   // each place. The drawing itself has no conflicts, so this ends.

@@ -1,7 +1,7 @@
 // Finds the walls that are too thick to close by moving edges. Their faces stay where they are.
 part proofs/thick
 
-import ./geometry { Axis, Rect, Span, ThickestWall, Tolerance }
+import ./geometry { Axis, Rect, Span, ThickestWall, Tolerance, widest_closable_gap }
 import ./ground { Ground, is_in_room, is_true_of }
 import ./pairs { Pair }
 import ./plan { VoidMarker }
@@ -72,9 +72,9 @@ pub fn find_thick_walls(
 
   claim share_no_ground(result)
 
-  if thickest <= 2 * tolerance { return [] }
+  if thickest <= widest_closable_gap(tolerance) { return [] }
 
-  gaps = Span { low: 2 * tolerance + 1, high: thickest }
+  gaps = Span { low: widest_closable_gap(tolerance) + 1, high: thickest }
   northward = walls_among(stretches_of(:x, drawn, settled, ground, gaps), markers)
   eastward = walls_among(stretches_of(:y, drawn, settled, ground, gaps), markers)
   prove every first in northward {
