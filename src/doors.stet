@@ -14,12 +14,12 @@ pub type Placement = in_wall(Int) | no_wall | ambiguous | in_overlap | into_stru
 
 pub data Door { marker: DoorMarker, placement: Placement }
 
-// The floor that doors are placed on. `outlines` has the edges of the modelled rooms, and
-// `overlaps` has those that are left between them.
+// The floor that doors are placed on. `overlaps` has those that are left once the rooms have
+// settled.
 pub data Layout {
   drawn: [Shape],
   walls: [Wall],
-  outlines: [Edge],
+  settled_edges: [Edge],
   overlaps: read Overlaps,
   ground: read Ground,
   voids: [Void],
@@ -71,12 +71,12 @@ pub spec fn opens_into_gap(wall: Wall, marker: Point, layout: Layout) -> Bool {
     }
   }
 
-  is_open and any edge in layout.outlines {
+  is_open and any edge in layout.settled_edges {
     gap = gap_to(edge, wall)
     is_ahead(edge, wall, marker)
       and not wall.sides().has(:room(edge.id.room))
       and (gap < 1000 or gap <= 2 * layout.tolerance)
-      and every other in layout.outlines {
+      and every other in layout.settled_edges {
         if is_ahead(other, wall, marker) { gap_to(other, wall) >= gap }
       }
   }
@@ -91,9 +91,9 @@ fn leads_into_gap(wall: Wall, marker: Point, layout: Layout) -> Bool {
   if beyond is :room(_) { return false }
   if beyond is :void(void) and layout.voids[void].kind == :shaft { return false }
 
-  // The outlines are searched, and not the walls, since a room has no walls where it's overlapped.
+  // The edges are searched, and not the walls, since a room has no walls where it's overlapped.
   door = wall.nearest_along(marker)
-  ahead = layout.outlines.filter(edge => {
+  ahead = layout.settled_edges.filter(edge => {
     edge.span.low <= door <= edge.span.high
       and edge.span.low < edge.span.high
       and edge.axis == wall.axis

@@ -76,17 +76,20 @@ pub fn remodel(floor: Floor, tolerance: Tolerance, thickest: ThickestWall = 0) -
   }
 
   // Each side of a wall names what's there, and each edge has a wall unless its ground is disputed.
-  spec outlines = edges_of(result.spaces.map(space => space.shape))
-  claim result.ground.is_map_of(outlines)
-  claim every wall in result.walls { wall.has_true_sides(outlines, result.ground, result.voids) }
+  spec result_edges = edges_of(result.spaces.map(space => space.shape))
+  claim result.ground.is_map_of(result_edges)
   claim every wall in result.walls {
-    wall.has_true_faces(floor.rooms.map(room => room.shape), outlines)
+    wall.has_true_sides(result_edges, result.ground, result.voids)
   }
 
-  claim every edge in outlines { is_walled(edge, result.walls, result.ground) }
+  claim every wall in result.walls {
+    wall.has_true_faces(floor.rooms.map(room => room.shape), result_edges)
+  }
+
+  claim every edge in result_edges { is_walled(edge, result.walls, result.ground) }
 
   // A thick wall stands only on empty ground, which it shares with no other, and is structure.
-  claim every wall in result.walls { wall.stands_on_empty_ground(outlines) }
+  claim every wall in result.walls { wall.stands_on_empty_ground(result_edges) }
   claim have_separate_ground(result.walls)
   claim every wall in result.walls {
     if wall.faces is some(faces) { result.ground.is_structure(wall.axis.rect(faces, wall.span)) }
@@ -104,7 +107,7 @@ pub fn remodel(floor: Floor, tolerance: Tolerance, thickest: ThickestWall = 0) -
   spec finished = Layout {
     drawn: floor.rooms.map(room => room.shape),
     walls: result.walls,
-    outlines,
+    settled_edges: result_edges,
     overlaps: find_overlaps(settlement.shapes),
     ground: result.ground,
     voids: result.voids,
@@ -156,27 +159,29 @@ pub fn remodel(floor: Floor, tolerance: Tolerance, thickest: ThickestWall = 0) -
     ledger: explain(number, drawn[number], settled[number]),
   })
 
-  edges = edges_of(settled)
-  var ground = Ground(edges)
-  thick = find_thick_walls(drawn, edges, ground, floor.voids, tolerance, thickest)
+  settled_edges = edges_of(settled)
+  var ground = Ground(settled_edges)
+  thick = find_thick_walls(drawn, settled_edges, ground, floor.voids, tolerance, thickest)
   if not thick.is_empty() {
-    ground = Ground(edges, structure_patches(thick, edges, floor.voids, thickest))
+    ground = Ground(settled_edges, structure_patches(thick, settled_edges, floor.voids, thickest))
   }
 
   voids = explain_voids(ground, floor.voids)
   structure = structure_of(ground, voids)
-  walls = build_walls(drawn, edges, thick, ground, voids)
+  walls = build_walls(drawn, settled_edges, thick, ground, voids)
   prove every wall in walls { wall.has_faces_within(tolerance) } by {
-    faces_are_near(wall, drawn, settled, edges, tolerance)
+    faces_are_near(wall, drawn, settled, settled_edges, tolerance)
   }
 
   overlaps = find_overlaps(settled)
-  layout = Layout { drawn, walls, outlines: edges, overlaps, ground, voids, tolerance }
+  layout = Layout { drawn, walls, settled_edges, overlaps, ground, voids, tolerance }
   doors = attach_doors(floor.doors, layout)
   prove every door in doors {
     if door.placement is :in_wall(wall) { walls[wall].is_clear_of_structure(ground) }
   } by {
-    if door.placement is :in_wall(wall) { sides_show_structure(walls[wall], edges, ground, voids) }
+    if door.placement is :in_wall(wall) {
+      sides_show_structure(walls[wall], settled_edges, ground, voids)
+    }
   }
 
   boundaries = boundaries_of(walls, doors)

@@ -1,4 +1,5 @@
-// Moves the edges of a floor's rooms onto the lines of their walls.
+// Moves the edges of a floor's rooms onto the lines of their walls. Throughout the program, `drawn`
+// and `settled` are the shapes before and after that, and `settled_edges` are the latter's edges.
 import ./clearances { find_clearances }
 import ./geometry { Point, Region, Span, Tolerance, widest_closable_gap }
 import ./lines { choose_lines }
@@ -11,10 +12,10 @@ import ./shape { Shape, edges_of, is_edge_of }
 import ./sweep { Edge, EdgeId }
 
 // The shapes have the same edges, and none has moved further than the tolerance.
-pub spec fn is_within(drawn: Shape, moved: Shape, tolerance: Int) -> Bool {
-  moved.rings.size == drawn.rings.size and every number, ring in drawn.rings {
-    moved.rings[number].lines.size == ring.lines.size and every index, at in ring.lines {
-      at - tolerance <= moved.rings[number].lines[index] <= at + tolerance
+pub spec fn is_within(drawn: Shape, settled: Shape, tolerance: Int) -> Bool {
+  settled.rings.size == drawn.rings.size and every number, ring in drawn.rings {
+    settled.rings[number].lines.size == ring.lines.size and every index, at in ring.lines {
+      at - tolerance <= settled.rings[number].lines[index] <= at + tolerance
     }
   }
 }
@@ -34,16 +35,16 @@ pub spec fn line_in(shapes: [Shape], id: EdgeId) -> Int? {
 }
 
 // These edges were drawn opposite each other, and have moved onto one line.
-pub spec fn have_met(first: Edge, second: Edge, drawn: [Shape], moved: [Shape]) -> Bool {
+pub spec fn have_met(first: Edge, second: Edge, drawn: [Shape], settled: [Shape]) -> Bool {
   is_edge_of(first, drawn)
     and is_edge_of(second, drawn)
     and are_opposite(first, second)
-    and line_in(moved, first.id) == line_in(moved, second.id)
+    and line_in(settled, first.id) == line_in(settled, second.id)
 }
 
-pub spec fn have_all_met(partners: Partners, drawn: [Shape], moved: [Shape]) -> Bool {
+pub spec fn have_all_met(partners: Partners, drawn: [Shape], settled: [Shape]) -> Bool {
   every of_room in partners {
-    every edges in of_room { have_met(edges.0, edges.1, drawn, moved) }
+    every edges in of_room { have_met(edges.0, edges.1, drawn, settled) }
   }
 }
 
@@ -87,18 +88,18 @@ pub fn settle(drawn: [Shape], tolerance: Tolerance, common: CommonRooms = Set())
   }
 }
 
-fn partners_of(pairs: [Pair], moved: [Shape]) -> Partners {
+fn partners_of(pairs: [Pair], settled: [Shape]) -> Partners {
   claim every of_room in result {
     every edges in of_room {
-      line_in(moved, edges.0.id) == line_in(moved, edges.1.id) and any pair in pairs {
+      line_in(settled, edges.0.id) == line_in(settled, edges.1.id) and any pair in pairs {
         edges == (pair.low, pair.high) or edges == (pair.high, pair.low)
       }
     }
   }
 
-  var partners = List.filled(moved.size, List<(Edge, Edge)>())
+  var partners = List.filled(settled.size, List<(Edge, Edge)>())
   for Pair { low, high, .. } in pairs {
-    if moved[low.id.room].edge(low.id).at != moved[high.id.room].edge(high.id).at { continue }
+    if settled[low.id.room].edge(low.id).at != settled[high.id.room].edge(high.id).at { continue }
     partners[low.id.room].push((low, high))
     partners[high.id.room].push((high, low))
   }

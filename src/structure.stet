@@ -8,14 +8,14 @@ import ./sweep { Edge }
 // The ground of the thick walls, and of their junctions.
 pub fn structure_patches(
   thick: [Pair],
-  settled: [Edge],
+  settled_edges: [Edge],
   markers: [VoidMarker],
   thickest: ThickestWall,
 ) -> List<Rect> {
   claim every pair in thick { result.has(pair.ground()) }
 
   var patches = thick.map(pair => pair.ground())
-  ground = Ground(settled, patches)
+  ground = Ground(settled_edges, patches)
 
   // A thick wall has rooms along its faces, so empty ground can border it only at its ends.
   var bordering = Set<Cover>()

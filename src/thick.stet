@@ -11,31 +11,31 @@ import ./sweep { Edge, Runs, Sweep }
 
 // The edges face each other for the whole span, and no room covers the ground between them.
 // Behind each is its own room, and no other.
-pub spec fn stands_clear(pair: Pair, settled: [Edge]) -> Bool {
+pub spec fn stands_clear(pair: Pair, settled_edges: [Edge]) -> Bool {
   Pair { low, high, span } = pair
-  settled.has(low)
-    and settled.has(high)
+  settled_edges.has(low)
+    and settled_edges.has(high)
     and low.axis == high.axis
     and Int.min_value() < low.at < high.at < Int.max_value()
     and span.low < span.high
-    and every along in span.low..span.high { is_clear_at(low, high, along, settled) }
+    and every along in span.low..span.high { is_clear_at(low, high, along, settled_edges) }
 }
 
-spec fn is_clear_at(low: Edge, high: Edge, along: Int, settled: [Edge]) -> Bool {
+spec fn is_clear_at(low: Edge, high: Edge, along: Int, settled_edges: [Edge]) -> Bool {
   opaque
   low.span.low <= along < low.span.high
     and high.span.low <= along < high.span.high
     and Int.min_value() < low.at
-    and is_true_of(:room(low.id.room), low.axis.point(low.at - 1, along), settled)
-    and is_true_of(:room(high.id.room), low.axis.point(high.at, along), settled)
-    and every at in low.at..high.at { is_vacant(low.axis, at, along, settled) }
+    and is_true_of(:room(low.id.room), low.axis.point(low.at - 1, along), settled_edges)
+    and is_true_of(:room(high.id.room), low.axis.point(high.at, along), settled_edges)
+    and every at in low.at..high.at { is_vacant(low.axis, at, along, settled_edges) }
 }
 
-pub spec fn is_vacant(axis: Axis, at: Int, along: Int, settled: [Edge]) -> Bool {
+pub spec fn is_vacant(axis: Axis, at: Int, along: Int, settled_edges: [Edge]) -> Bool {
   opaque
   Int.min_value() <= at <= Int.max_value()
     and Int.min_value() <= along <= Int.max_value()
-    and every room: Int { not is_in_room(axis.point(at, along), room, settled) }
+    and every room: Int { not is_in_room(axis.point(at, along), room, settled_edges) }
 }
 
 // The edges were drawn at least `least` apart, and at most `most`.
@@ -51,17 +51,17 @@ pub spec fn share_no_ground(pairs: [Pair]) -> Bool {
   }
 }
 
-// `settled` has the edges of the drawn shapes after they've moved, and so do the pairs.
+// The pairs are of settled edges.
 pub fn find_thick_walls(
   drawn: [Shape],
-  settled: [Edge],
+  settled_edges: [Edge],
   ground: Ground,
   markers: [VoidMarker],
   tolerance: Tolerance,
   thickest: ThickestWall,
 ) -> List<Pair> {
-  proved require ground.is_map_of(settled)
-  claim every pair in result { stands_clear(pair, settled) }
+  proved require ground.is_map_of(settled_edges)
+  claim every pair in result { stands_clear(pair, settled_edges) }
   claim every pair in result {
     is_drawn_apart(pair.low, pair.high, drawn, 2 * tolerance + 1, thickest)
       and pair.span.length() > pair.gap()
@@ -75,12 +75,12 @@ pub fn find_thick_walls(
   if thickest <= widest_closable_gap(tolerance) { return [] }
 
   gaps = Span { low: widest_closable_gap(tolerance) + 1, high: thickest }
-  northward = walls_among(stretches_of(:x, drawn, settled, ground, gaps), markers)
-  eastward = walls_among(stretches_of(:y, drawn, settled, ground, gaps), markers)
+  northward = walls_among(stretches_of(:x, drawn, settled_edges, ground, gaps), markers)
+  eastward = walls_among(stretches_of(:y, drawn, settled_edges, ground, gaps), markers)
   prove every first in northward {
     every second in eastward { not first.ground().overlaps(second.ground()) }
   } by {
-    never_cross(first, second, settled)
+    never_cross(first, second, settled_edges)
   }
 
   northward + eastward
@@ -103,27 +103,27 @@ pub fn is_kept_open(stretch: Pair, marker: VoidMarker) -> Bool {
 fn stretches_of(
   axis: Axis,
   drawn: [Shape],
-  settled: [Edge],
+  settled_edges: [Edge],
   ground: Ground,
   gaps: Span,
 ) -> List<Pair> {
-  proved require ground.is_map_of(settled)
+  proved require ground.is_map_of(settled_edges)
   claim every pair in result {
     pair.low.axis == axis
-      and stands_clear(pair, settled)
+      and stands_clear(pair, settled_edges)
       and is_drawn_apart(pair.low, pair.high, drawn, gaps.low, gaps.high)
   }
 
   claim share_no_ground(result)
 
-  var sweep = Sweep(settled, axis), runs = Runs<(Edge, Edge)>.new()
+  var sweep = Sweep(settled_edges, axis), runs = Runs<(Edge, Edge)>.new()
   while sweep.next_band() is some(band) {
-    invariant every edge in sweep.edges { settled.has(edge) and edge.axis == axis }
-    invariant are_clear(runs.found, axis, drawn, settled, gaps)
+    invariant every edge in sweep.edges { settled_edges.has(edge) and edge.axis == axis }
+    invariant are_clear(runs.found, axis, drawn, settled_edges, gaps)
     invariant are_apart(runs.found) and every run in runs.found { run.1.high <= sweep.position }
 
     for turn in 1..sweep.crossing.size {
-      invariant are_clear(runs.found, axis, drawn, settled, gaps)
+      invariant are_clear(runs.found, axis, drawn, settled_edges, gaps)
       invariant are_apart(runs.found)
       invariant every run in runs.found {
         run.1.high <= band.low
@@ -145,13 +145,13 @@ fn stretches_of(
 
 // The ground between the faces is empty, and neither of them borders an overlap.
 fn is_clear(pair: Pair, ground: Ground) -> Bool {
-  claim every settled: List<Edge> {
+  claim every settled_edges: List<Edge> {
     if result
-        and ground.is_map_of(settled)
+        and ground.is_map_of(settled_edges)
         and pair.low.span.holds(pair.span)
         and pair.high.span.holds(pair.span) {
       every along in pair.span.low..pair.span.high {
-        is_clear_at(pair.low, pair.high, along, settled)
+        is_clear_at(pair.low, pair.high, along, settled_edges)
       }
     }
   }
@@ -165,10 +165,12 @@ fn is_clear(pair: Pair, ground: Ground) -> Bool {
 }
 
 fn has_no_room_between(pair: Pair, ground: Ground) -> Bool {
-  claim every settled: List<Edge> {
+  claim every settled_edges: List<Edge> {
     every along in pair.span.low..pair.span.high {
       every at in pair.low.at..pair.high.at {
-        if result and ground.is_map_of(settled) { is_vacant(pair.low.axis, at, along, settled) }
+        if result and ground.is_map_of(settled_edges) {
+          is_vacant(pair.low.axis, at, along, settled_edges)
+        }
       }
     }
   }

@@ -5,9 +5,16 @@ import ./shape { edges_of }
 import ./squares { Trial, jumble, old_building }
 
 fn found_in(trial: Trial) -> List<Pair> {
-  edges = edges_of(trial.settled())
+  settled_edges = edges_of(trial.settled())
   Trial { floor, tolerance, thickest } = trial
-  find_thick_walls(trial.drawn(), edges, Ground(edges), floor.voids, tolerance, thickest)
+  find_thick_walls(
+    trial.drawn(),
+    settled_edges,
+    Ground(settled_edges),
+    floor.voids,
+    tolerance,
+    thickest,
+  )
 }
 
 // The ground of each thick wall up to 500 mm, as its west, south, east and north.

@@ -92,10 +92,16 @@ pub fn side_facing(cover: Cover, voids: [Void]) -> Side? {
 
 // A room is named if it alone covers the square. Otherwise no room covers it, and the map of the
 // ground says whether it's outside, in a void or in structure.
-spec fn Side.faces(self, square: Point, edges: [Edge], ground: Ground, voids: [Void]) -> Bool {
+spec fn Side.faces(
+  self,
+  square: Point,
+  settled_edges: [Edge],
+  ground: Ground,
+  voids: [Void],
+) -> Bool {
   opaque
   cover = ground.cover_at(square)
-  is_true_of(cover, square, edges) and match cover {
+  is_true_of(cover, square, settled_edges) and match cover {
     :room(room) => self is :room(named) and named == room
     :structure(piece) => self is :structure(named) and named == piece
     :outside => self is :outside
@@ -116,13 +122,19 @@ pub spec fn Side.is_no_courtyard(self, voids: [Void]) -> Bool {
 // A cut through a wall. A segment runs for as long as this stays the same.
 data Section { axis: Axis, at: Int, low: Side, high: Side, edges: List<Edge>, faces: Span? = none }
 
-spec fn Section.is_true_at(self, along: Int, edges: [Edge], ground: Ground, voids: [Void]) -> Bool {
+spec fn Section.is_true_at(
+  self,
+  along: Int,
+  settled_edges: [Edge],
+  ground: Ground,
+  voids: [Void],
+) -> Bool {
   opaque
   (first, last) = if @faces is some(faces) { (faces.low, faces.high) } else { (@at, @at) }
   first > Int.min_value()
     and Int.min_value() <= along <= Int.max_value()
-    and @low.faces(@axis.point(first - 1, along), edges, ground, voids)
-    and @high.faces(@axis.point(last, along), edges, ground, voids)
+    and @low.faces(@axis.point(first - 1, along), settled_edges, ground, voids)
+    and @high.faces(@axis.point(last, along), settled_edges, ground, voids)
 }
 
 spec fn Wall.section(self) -> Section {
@@ -131,8 +143,15 @@ spec fn Wall.section(self) -> Section {
 
 // At every millimetre of the wall, each side names what's there. In a thick wall, that's behind its
 // face.
-pub spec fn Wall.has_true_sides(self, edges: [Edge], ground: Ground, voids: [Void]) -> Bool {
-  every along in @span.low..@span.high { @section().is_true_at(along, edges, ground, voids) }
+pub spec fn Wall.has_true_sides(
+  self,
+  settled_edges: [Edge],
+  ground: Ground,
+  voids: [Void],
+) -> Bool {
+  every along in @span.low..@span.high {
+    @section().is_true_at(along, settled_edges, ground, voids)
+  }
 }
 
 // No ground on either side of the wall is structure.
@@ -183,26 +202,26 @@ spec fn has_settled_at(
   at: Int,
   along: Int,
   drawn: [Shape],
-  settled: [Edge],
+  settled_edges: [Edge],
 ) -> Bool {
-  is_edge_of(face, drawn) and any moved in settled {
-    moved.id == face.id
-      and moved.axis == axis
-      and moved.at == at
-      and moved.span.low <= along < moved.span.high
+  is_edge_of(face, drawn) and any edge in settled_edges {
+    edge.id == face.id
+      and edge.axis == axis
+      and edge.at == at
+      and edge.span.low <= along < edge.span.high
   }
 }
 
 // For all of its length, the wall's faces are drawn edges that have moved onto its line, or in a
 // thick wall to where it says they are.
-pub spec fn Wall.has_true_faces(self, drawn: [Shape], settled: [Edge]) -> Bool {
-  every along in @span.low..@span.high { @section().has_true_faces_at(along, drawn, settled) }
+pub spec fn Wall.has_true_faces(self, drawn: [Shape], settled_edges: [Edge]) -> Bool {
+  every along in @span.low..@span.high { @section().has_true_faces_at(along, drawn, settled_edges) }
 }
 
-spec fn Section.has_true_faces_at(self, along: Int, drawn: [Shape], settled: [Edge]) -> Bool {
+spec fn Section.has_true_faces_at(self, along: Int, drawn: [Shape], settled_edges: [Edge]) -> Bool {
   opaque
   every number, face in @edges {
-    has_settled_at(face, @axis, place_of_face(number, @at, @faces), along, drawn, settled)
+    has_settled_at(face, @axis, place_of_face(number, @at, @faces), along, drawn, settled_edges)
   }
 }
 
@@ -214,14 +233,14 @@ pub spec fn Wall.has_faces_within(self, tolerance: Int) -> Bool {
 }
 
 // A thick wall is between two rooms, with its line in the middle, and no room covers its ground.
-pub spec fn Wall.stands_on_empty_ground(self, settled: [Edge]) -> Bool {
+pub spec fn Wall.stands_on_empty_ground(self, settled_edges: [Edge]) -> Bool {
   faces = @faces else return true
   @low is :room(_)
     and @high is :room(_)
     and faces.low < faces.high
     and @at == (faces.low + faces.high).floor_div(2)
     and every along in @span.low..@span.high {
-      every at in faces.low..faces.high { is_vacant(@axis, at, along, settled) }
+      every at in faces.low..faces.high { is_vacant(@axis, at, along, settled_edges) }
     }
 }
 
@@ -241,20 +260,19 @@ pub spec fn have_separate_ground(walls: [Wall]) -> Bool {
   }
 }
 
-// `settled` has the edges of the drawn shapes, after they've moved, and `thick` has the pairs of
-// them that are the faces of thick walls.
+// `thick` has the pairs of settled edges that are the faces of thick walls.
 pub fn build_walls(
   drawn: [Shape],
-  settled: [Edge],
+  settled_edges: [Edge],
   thick: [Pair],
   ground: Ground,
   voids: [Void],
 ) -> List<Wall> {
-  proved require ground.is_map_of(settled)
-  proved require every pair in thick { stands_clear(pair, settled) }
-  claim every wall in result { wall.has_true_sides(settled, ground, voids) }
-  claim every wall in result { wall.has_true_faces(drawn, settled) }
-  claim every wall in result { wall.stands_on_empty_ground(settled) }
+  proved require ground.is_map_of(settled_edges)
+  proved require every pair in thick { stands_clear(pair, settled_edges) }
+  claim every wall in result { wall.has_true_sides(settled_edges, ground, voids) }
+  claim every wall in result { wall.has_true_faces(drawn, settled_edges) }
+  claim every wall in result { wall.stands_on_empty_ground(settled_edges) }
   claim every wall in result {
     if wall.faces is not none {
       any pair in thick { wall.is_made_of(pair, drawn) }
@@ -262,29 +280,29 @@ pub fn build_walls(
   }
 
   claim if share_no_ground(thick) { have_separate_ground(result) }
-  claim every edge in settled { is_walled(edge, result, ground) }
+  claim every edge in settled_edges { is_walled(edge, result, ground) }
   claim every wall in result {
     wall.low.is_no_courtyard(voids) and wall.high.is_no_courtyard(voids)
   } by {
-    names_no_courtyard(wall, settled, ground, voids)
+    names_no_courtyard(wall, settled_edges, ground, voids)
   }
 
   thick_walls = thick.map(pair => thick_wall(pair, drawn))
   prove every number, wall in thick_walls {
-    wall.has_true_sides(settled, ground, voids)
-      and wall.has_true_faces(drawn, settled)
-      and wall.stands_on_empty_ground(settled)
+    wall.has_true_sides(settled_edges, ground, voids)
+      and wall.has_true_faces(drawn, settled_edges)
+      and wall.stands_on_empty_ground(settled_edges)
   } by {
-    thick_wall_is_true(wall, thick[number], drawn, settled, ground, voids)
+    thick_wall_is_true(wall, thick[number], drawn, settled_edges, ground, voids)
   }
 
-  walls = walls_of_axis(:x, drawn, settled, thick, ground, voids)
-    + walls_of_axis(:y, drawn, settled, thick, ground, voids)
+  walls = walls_of_axis(:x, drawn, settled_edges, thick, ground, voids)
+    + walls_of_axis(:y, drawn, settled_edges, thick, ground, voids)
     + thick_walls
-    + free_ends(thick, ground, voids, proof_only(drawn), proof_only(settled))
+    + free_ends(thick, ground, voids, proof_only(drawn), proof_only(settled_edges))
 
   // This step spares the prover a long search.
-  prove every edge in settled { is_walled(edge, walls, ground) } by {
+  prove every edge in settled_edges { is_walled(edge, walls, ground) } by {
     // The ordinary walls leave out only the faces of thick ones.
     prove is_walled_or_thick(edge, walls, thick, ground)
     thick_faces_are_walled(edge, walls, thick, drawn, ground)
@@ -329,19 +347,21 @@ fn free_ends(
   ground: Ground,
   voids: [Void],
   drawn: ProofOnly<List<Shape>>,
-  settled: ProofOnly<List<Edge>>,
+  settled_edges: ProofOnly<List<Edge>>,
 ) -> List<Wall> {
-  proved require ground.is_map_of(settled)
-  claim every wall in result { wall.has_true_sides(settled, ground, voids) }
-  claim every wall in result { wall.has_true_faces(drawn, settled) and wall.faces is none }
+  proved require ground.is_map_of(settled_edges)
+  claim every wall in result { wall.has_true_sides(settled_edges, ground, voids) }
+  claim every wall in result {
+    wall.has_true_faces(drawn, settled_edges) and wall.faces is none
+  }
 
   var runs = Runs<Section>.new()
   for pair in thick {
-    invariant are_true(runs, drawn, settled, ground, voids)
+    invariant are_true(runs, drawn, settled_edges, ground, voids)
 
     axis = pair.low.axis.other()
     for end, strip in pair.beyond_ends() {
-      invariant are_true(runs, drawn, settled, ground, voids)
+      invariant are_true(runs, drawn, settled_edges, ground, voids)
 
       at = if end == 0 { pair.span.low } else { pair.span.high }
       for plot in ground.plots_in(strip) {
@@ -350,7 +370,7 @@ fn free_ends(
         (low, high) = sides_of(axis, at, band, ground, voids) else panic("both sides are empty")
         section = Section { axis, at, low, high, edges: [] }
         prove every along in band.low..band.high {
-          section.is_true_at(along, settled, ground, voids)
+          section.is_true_at(along, settled_edges, ground, voids)
         }
 
         runs.add(section, band)
@@ -383,24 +403,27 @@ fn faces_by_line(axis: Axis, thick: [Pair]) -> Map<Int, List<Span>> {
 fn walls_of_axis(
   axis: Axis,
   drawn: [Shape],
-  settled: [Edge],
+  settled_edges: [Edge],
   thick: [Pair],
   ground: Ground,
   voids: [Void],
 ) -> List<Wall> {
-  proved require ground.is_map_of(settled)
-  claim every wall in result { wall.has_true_sides(settled, ground, voids) }
-  claim every wall in result { wall.has_true_faces(drawn, settled) and wall.faces is none }
-  claim every edge in settled {
+  proved require ground.is_map_of(settled_edges)
+  claim every wall in result { wall.has_true_sides(settled_edges, ground, voids) }
+  claim every wall in result {
+    wall.has_true_faces(drawn, settled_edges) and wall.faces is none
+  }
+
+  claim every edge in settled_edges {
     if edge.axis == axis { is_walled_or_thick(edge, result, thick, ground) }
   }
 
   faces = faces_by_line(axis, thick)
-  var sweep = Sweep(settled, axis), runs = Runs<Section>.new()
+  var sweep = Sweep(settled_edges, axis), runs = Runs<Section>.new()
   spec swept = sweep.edges
   while sweep.next_band() is some(band) {
     invariant sweep.edges == swept
-    invariant are_true(runs, drawn, settled, ground, voids)
+    invariant are_true(runs, drawn, settled_edges, ground, voids)
     invariant every edge in swept {
       every along in edge.span.low..min(edge.span.high, sweep.position) {
         is_done(axis, edge.at, along, runs, thick, ground)
@@ -410,7 +433,7 @@ fn walls_of_axis(
     spec earlier = runs
     meetings = meetings_of(sweep.crossing)
     for number, meeting in meetings {
-      invariant are_true(runs, drawn, settled, ground, voids)
+      invariant are_true(runs, drawn, settled_edges, ground, voids)
       invariant every section: Section {
         every along: Int {
           if earlier.has(section, along) { runs.has(section, along) }
@@ -428,8 +451,14 @@ fn walls_of_axis(
       (low, high) = sides_of(axis, at, band, ground, voids) else continue
       edges = meeting.map(edge => drawn[edge.id.room].edge(edge.id))
       section = Section { axis, at, low, high, edges }
-      prove every along in band.low..band.high { section.is_true_at(along, settled, ground, voids) }
-      prove every along in band.low..band.high { section.has_true_faces_at(along, drawn, settled) }
+      prove every along in band.low..band.high {
+        section.is_true_at(along, settled_edges, ground, voids)
+      }
+
+      prove every along in band.low..band.high {
+        section.has_true_faces_at(along, drawn, settled_edges)
+      }
+
       runs.add(section, band)
       prove every along in band.low..band.high {
         runs.has(section, along) and is_done(axis, at, along, runs, thick, ground)
@@ -455,11 +484,11 @@ fn meetings_of(crossing: [Edge]) -> List<[Edge]> {
 
 fn sides_of(axis: Axis, at: Int, band: Span, ground: Ground, voids: [Void]) -> (Side, Side)? {
   claim at > Int.min_value()
-  claim every edges: List<Edge> {
+  claim every settled_edges: List<Edge> {
     every along in band.low..band.high {
-      if ground.is_map_of(edges) and result is some((low, high)) {
-        low.faces(axis.point(at - 1, along), edges, ground, voids)
-          and high.faces(axis.point(at, along), edges, ground, voids)
+      if ground.is_map_of(settled_edges) and result is some((low, high)) {
+        low.faces(axis.point(at - 1, along), settled_edges, ground, voids)
+          and high.faces(axis.point(at, along), settled_edges, ground, voids)
       }
     }
   }

@@ -17,9 +17,9 @@ fn walls_of(
   markers: [VoidMarker] = [],
   common: CommonRooms = Set(),
 ) -> List<Wall> {
-  settled = edges_of(settle(drawn, tolerance, common).shapes)
-  ground = Ground(settled)
-  build_walls(drawn, settled, [], ground, explain_voids(ground, markers))
+  settled_edges = edges_of(settle(drawn, tolerance, common).shapes)
+  ground = Ground(settled_edges)
+  build_walls(drawn, settled_edges, [], ground, explain_voids(ground, markers))
 }
 
 fn shared_walls(drawn: [Shape]) -> List<Wall> {

@@ -36,7 +36,7 @@ spec fn is_done(
 spec fn are_true(
   runs: Runs<Section>,
   drawn: [Shape],
-  settled: [Edge],
+  settled_edges: [Edge],
   ground: Ground,
   voids: [Void],
 ) -> Bool {
@@ -44,8 +44,8 @@ spec fn are_true(
     every along: Int {
       if runs.has(section, along) {
         section.faces is none
-          and section.is_true_at(along, settled, ground, voids)
-          and section.has_true_faces_at(along, drawn, settled)
+          and section.is_true_at(along, settled_edges, ground, voids)
+          and section.has_true_faces_at(along, drawn, settled_edges)
       }
     }
   }
@@ -55,36 +55,50 @@ proof fn thick_wall_is_true(
   wall: Wall,
   pair: Pair,
   drawn: [Shape],
-  settled: [Edge],
+  settled_edges: [Edge],
   ground: Ground,
   voids: [Void],
 ) {
-  require wall.is_made_of(pair, drawn), stands_clear(pair, settled), ground.is_map_of(settled)
-  claim wall.has_true_sides(settled, ground, voids)
-  claim wall.has_true_faces(drawn, settled)
-  claim wall.stands_on_empty_ground(settled)
+  require wall.is_made_of(pair, drawn),
+    stands_clear(pair, settled_edges),
+    ground.is_map_of(settled_edges)
+  claim wall.has_true_sides(settled_edges, ground, voids)
+  claim wall.has_true_faces(drawn, settled_edges)
+  claim wall.stands_on_empty_ground(settled_edges)
 
   prove every along in wall.span.low..wall.span.high {
-    wall.section().is_true_at(along, settled, ground, voids)
+    wall.section().is_true_at(along, settled_edges, ground, voids)
   } by {
     faces_its_room(
       pair.low.id.room,
       wall.axis.point(pair.low.at - 1, along),
-      settled,
+      settled_edges,
       ground,
       voids,
     )
-    faces_its_room(pair.high.id.room, wall.axis.point(pair.high.at, along), settled, ground, voids)
+    faces_its_room(
+      pair.high.id.room,
+      wall.axis.point(pair.high.at, along),
+      settled_edges,
+      ground,
+      voids,
+    )
   }
 }
 
-proof fn faces_its_room(room: Int, square: Point, settled: [Edge], ground: Ground, voids: [Void]) {
-  require ground.is_map_of(settled), is_true_of(:room(room), square, settled)
+proof fn faces_its_room(
+  room: Int,
+  square: Point,
+  settled_edges: [Edge],
+  ground: Ground,
+  voids: [Void],
+) {
+  require ground.is_map_of(settled_edges), is_true_of(:room(room), square, settled_edges)
   require max(square.x, square.y) < Int.max_value()
-  claim Side.room(room).faces(square, settled, ground, voids)
+  claim Side.room(room).faces(square, settled_edges, ground, voids)
 
-  prove is_in_room(square, room, settled)
-  prove is_true_of(ground.cover_at(square), square, settled)
+  prove is_in_room(square, room, settled_edges)
+  prove is_true_of(ground.cover_at(square), square, settled_edges)
   prove ground.cover_at(square) == :room(room)
 }
 
@@ -103,26 +117,32 @@ proof fn thick_faces_are_walled(
   claim is_walled(edge, walls, ground)
 }
 
-proof fn names_no_courtyard(wall: Wall, settled: [Edge], ground: Ground, voids: [Void]) {
-  require wall.has_true_sides(settled, ground, voids)
+proof fn names_no_courtyard(wall: Wall, settled_edges: [Edge], ground: Ground, voids: [Void]) {
+  require wall.has_true_sides(settled_edges, ground, voids)
   claim wall.low.is_no_courtyard(voids) and wall.high.is_no_courtyard(voids)
 }
 
 pub proof fn faces_are_near(
   wall: Wall,
   drawn: [Shape],
-  moved: [Shape],
-  edges: [Edge],
+  settled: [Shape],
+  settled_edges: [Edge],
   tolerance: Int,
 ) {
-  require wall.has_true_faces(drawn, edges), every edge in edges { is_edge_of(edge, moved) }
-  require moved.size == drawn.size,
-    every room, shape in drawn { is_within(shape, moved[room], tolerance) }
+  require wall.has_true_faces(drawn, settled_edges),
+    every edge in settled_edges { is_edge_of(edge, settled) }
+  require settled.size == drawn.size,
+    every room, shape in drawn { is_within(shape, settled[room], tolerance) }
   claim wall.has_faces_within(tolerance)
 }
 
-pub proof fn sides_show_structure(wall: Wall, settled: [Edge], ground: Ground, voids: [Void]) {
-  require wall.has_true_sides(settled, ground, voids)
+pub proof fn sides_show_structure(
+  wall: Wall,
+  settled_edges: [Edge],
+  ground: Ground,
+  voids: [Void],
+) {
+  require wall.has_true_sides(settled_edges, ground, voids)
   require wall.low is not :structure(_), wall.high is not :structure(_)
   claim wall.is_clear_of_structure(ground)
 }
