@@ -1,14 +1,12 @@
 // What someone should look at before they trust a floor's model.
 import ./area { Area, in_square_metres }
 import ./geometry { Point, widest_closable_gap, widest_suspect_gap }
-import ./ground { Ground }
 import ./model { Model }
 import ./overlaps { find_overlaps }
-import ./pairs { Pair, facing_pairs }
-import ./plan { VoidMarker }
+import ./pairs { facing_pairs }
 import ./pockets { Pocket, find_pockets }
 import ./shape { Shape, edges_of }
-import ./thick { find_thick_walls, is_kept_open }
+import ./void_markers { roles_of_markers, unexplained_pockets }
 
 pub type Kind =
   | overlap
@@ -109,58 +107,25 @@ fn voids(model: Model) -> List<Finding> {
   found
 }
 
-fn marks_as_courtyard(marker: VoidMarker, pocket: Pocket, model: Model) -> Bool {
-  marker.kind is :courtyard and pocket.has(marker.at) and model.is_outside(marker.at)
-}
-
-// A courtyard marker explains the only pocket in its void, or else the only one that it's in.
-fn explained_pocket(marker: VoidMarker, pockets: [Pocket], model: Model) -> Pocket? {
-  if marker.kind is not :courtyard { return none }
-  cover = model.ground.cover_at(marker.at)
-  if cover is :void(_)
-      and pockets.filter(pocket => model.ground.cover_at(pocket.place()) == cover) is [only] {
-    return only
-  }
-
-  [marked] = pockets.filter(pocket => marks_as_courtyard(marker, pocket, model)) else return none
-  marked
-}
-
 // A missing room would pass for the outside if a crack led to it.
 fn open_voids(model: Model, pockets: [Pocket]) -> List<Finding> {
-  outside = pockets.filter(pocket => model.is_outside(pocket.place()))
-  explained = model.void_markers.filter_map(marker => explained_pocket(marker, outside, model))
-  var found = List<Finding>()
-  for pocket in outside {
-    if explained.has(pocket) { continue }
+  unexplained_pockets(model, pockets).map(pocket => {
     at = pocket.place()
     doubt = "no way into it is wider than {widest_closable_gap(model.tolerance)} mm"
     message = "the ground near {at} is taken as outside, but {doubt}"
-    found.push(Finding { kind: :open_void, ids: [], at, message })
-  }
-
-  found
-}
-
-// The stretches that would be thick walls if no marker kept them open.
-fn unmarked_thick_walls(model: Model) -> List<Pair> {
-  drawn = model.spaces.map(space => space.room.shape)
-  edges = edges_of(model.spaces.map(space => space.shape))
-  find_thick_walls(drawn, edges, Ground(edges), [], model.tolerance, model.thickest)
+    Finding { kind: :open_void, ids: [], at, message }
+  })
 }
 
 fn stray_void_markers(model: Model, pockets: [Pocket]) -> List<Finding> {
-  if model.void_markers.is_empty() { return [] }
-
-  stretches = unmarked_thick_walls(model)
   var found = List<Finding>()
-  for marker in model.void_markers {
-    if pockets.any(pocket => marks_as_courtyard(marker, pocket, model)) { continue }
-    cover = model.ground.cover_at(marker.at)
-    if cover is :void(void) and model.voids[void].kind == marker.kind { continue }
-    if cover is :structure(_) and marker.kind is :structure { continue }
-    if cover is :outside and stretches.any(stretch => is_kept_open(stretch, marker)) { continue }
-    why = if cover is :void(_) { "contradicts an earlier one" } else { "isn't in a void" }
+  for (marker, role) in roles_of_markers(model, pockets) {
+    why = match role {
+      :marks_void | :marks_pocket | :marks_structure | :keeps_passage_open => continue
+      :contradicts_earlier => "contradicts an earlier one"
+      :in_no_void => "isn't in a void"
+    }
+
     message = "the {marker.kind} marker at {marker.at} {why}"
     found.push(Finding { kind: :stray_void_marker, ids: [], at: marker.at, message })
   }
