@@ -3,9 +3,8 @@ import ./area { Area, in_square_metres }
 import ./geometry { Point, widest_closable_gap, widest_suspect_gap }
 import ./model { Model }
 import ./overlaps { find_overlaps }
-import ./pairs { facing_pairs }
 import ./pockets { Pocket, find_pockets }
-import ./shape { Shape, edges_of }
+import ./solids { Solids }
 import ./void_markers { roles_of_markers, unexplained_pockets }
 
 pub type Kind =
@@ -51,8 +50,8 @@ pub fn findings_of(model: Model) -> List<Finding> {
   claim has_stray_doors(result, model)
   claim has_unexplained_voids(result, model)
 
-  solids = solids_of(model)
-  pockets = find_pockets(solids, model.tolerance)
+  solids = Solids(model)
+  pockets = find_pockets(solids.shapes, model.tolerance)
   overlaps(model)
     + voids(model)
     + open_voids(model, pockets)
@@ -61,13 +60,6 @@ pub fn findings_of(model: Model) -> List<Finding> {
     + rooms_without_doors(model)
     + stray_doors(model)
     + area_differences(model)
-}
-
-// What bounds the outside and the voids: the rooms, in their order, and then the patches of
-// structure.
-fn solids_of(model: Model) -> List<Shape> {
-  patches = model.structure.flat_map(void => void.region.patches)
-  model.spaces.map(space => space.shape) + patches.map(Shape.of_rect)
 }
 
 fn overlaps(model: Model) -> List<Finding> {
@@ -135,11 +127,9 @@ fn stray_void_markers(model: Model, pockets: [Pocket]) -> List<Finding> {
 
 // A gap that couldn't be closed is no void if it's open at one end. It would pass for two outer
 // walls.
-fn gaps(model: Model, solids: [Shape]) -> List<Finding> {
+fn gaps(model: Model, solids: Solids) -> List<Finding> {
   var found = List<Finding>()
-  for pair in facing_pairs(edges_of(solids), widest_suspect_gap(model.tolerance)) {
-    // One is structure.
-    if max(pair.low.id.room, pair.high.id.room) >= model.spaces.size { continue }
+  for pair in solids.facing_rooms(widest_suspect_gap(model.tolerance)) {
     at = pair.low.axis.point(pair.body().middle(), pair.span.middle())
     if not model.is_outside(at) { continue }
     ids = [pair.low, pair.high].map(edge => model.spaces[edge.id.room].room.id)

@@ -142,6 +142,12 @@ test "a gap is reported if it's too wide for a wall and too narrow for a yard" {
   expect messages(floor_of([office, box(5000, 0, 7000, 3000)]), :gap).is_empty()
 }
 
+test "a gap is reported for an outer room, and not again for one inside it" {
+  floor = floor_of([office, box(3000, 1000, 3990, 2000), box(4400, 0, 8000, 3000)])
+  expect messages(floor, :gap)
+    == ["a gap of 400 mm is left open between rooms R0 and R2 near (4200, 1500)"]
+}
+
 test "a gap that opens onto a courtyard is reported" {
   corridor = with_holes(box(-2000, -2000, 9000, 9000), [box(0, 0, 7000, 7000)])
   var floor = floor_of([office, box(4400, 0, 7000, 3000), corridor])
@@ -379,7 +385,7 @@ test "a marker outside the building is stray unless it keeps a thick wall from b
   unmarked = Trial { ..trial, floor: Floor { ..trial.floor, voids: [] } }
   kept_open = squares_of(unmarked.thick_walls().map(pair => pair.ground()))
   model = remodel(trial.floor, trial.tolerance, trial.thickest)
-  pockets = find_pockets(solids_of(model), trial.tolerance)
+  pockets = find_pockets(Solids(model).shapes, trial.tolerance)
   reported = findings_of(model).map(found => found.message)
   for VoidMarker { kind, at } in trial.floor.voids {
     if model.ground.cover_at(at) is not :outside { continue }

@@ -8,7 +8,7 @@ fn lines_for(
   limits: [(EdgeId, Span)] = [],
   common: [Int] = [],
 ) -> List<List<Int>> {
-  pairs = facing_pairs(edges_of(shapes), 300)
+  pairs = facing_pairs(edges_of(shapes), 300, Set())
   chosen = choose_lines(shapes, pairs, 150, Map.of_pairs(limits), Set.of(common))
   List.filled_by(shapes.size, room => shapes[room].edges(room).map(edge => chosen[edge]))
 }
@@ -99,7 +99,7 @@ test "on a notched storey, every wall gets a line, which is inside it if that ca
   layout = true_layout(edit rng)
   for (least, most) in [(40, 60), (0, 1), (0, 100)] {
     shapes = with_notches(survey(layout, least, most, edit rng), edit rng)
-    pairs = facing_pairs(edges_of(shapes), 300)
+    pairs = facing_pairs(edges_of(shapes), 300, Set())
     chosen = choose_lines(shapes, pairs, 150, Map())
 
     // No notch is longer than this, so these are the walls themselves.

@@ -118,7 +118,7 @@ spec fn face_each_other(low: Edge, high: Edge, edges: [Edge]) -> Bool {
 // Returns the pairs whose gap or overlap is at most `reach`. Where a room is inside another, its
 // edges are paired only if the two are `inseparable`. Otherwise that's a sliver that mending
 // removes.
-pub fn facing_pairs(edges: [Edge], reach: Int, inseparable: Inseparable = Set()) -> List<Pair> {
+pub fn facing_pairs(edges: [Edge], reach: Int, inseparable: Inseparable) -> List<Pair> {
   claim every pair in result {
     edges.has(pair.low) and edges.has(pair.high) and are_opposite(pair.low, pair.high)
   }

@@ -3,7 +3,7 @@ import ./shape { Shape, edges_of }
 
 // Each pair as its two rooms, its gap and its length.
 fn pairs_of(shapes: [Shape]) -> List<(Int, Int, Int, Int)> {
-  facing_pairs(edges_of(shapes), 300)
+  facing_pairs(edges_of(shapes), 300, Set())
     .map(pair => (pair.low.id.room, pair.high.id.room, pair.gap(), pair.span.length()))
 }
 

@@ -6,7 +6,7 @@ import ./shape { Shape, edges_of }
 fn slacks_after(shapes: [Shape], conflicts: [(Int, Point)]) -> List<Text> {
   edges = edges_of(shapes)
   lines = Map.of(edges, edge => (edge, edge.at + if edge.faces_high { 100 } else { -100 }))
-  var restraints = Restraints(shapes, facing_pairs(edges, 300), [], 150)
+  var restraints = Restraints(shapes, facing_pairs(edges, 300, Set()), [], 150)
   for (room, place) in conflicts { restraints.hold_back(shapes[room].edges(room), place, lines) }
   restraints.limits.map((id, limit) => "{shapes[id.room].edge(id).middle()} {limit.length() / 2}")
 }

@@ -203,7 +203,8 @@ test "edges that face no room are lined up where most of their length was drawn"
   for (least, most) in [(40, 60), (-20, 20), (0, 100)] {
     drawn = with_notches(survey(layout, least, most, edit rng), edit rng)
     settled = settle(drawn, 150).shapes
-    paired = Set.of(facing_pairs(edges_of(drawn), 300).flat_map(pair => [pair.low, pair.high]))
+    paired =
+      Set.of(facing_pairs(edges_of(drawn), 300, Set()).flat_map(pair => [pair.low, pair.high]))
     lines = edges_of(drawn).group_by(edge => (edge.axis, settled[edge.id.room].edge(edge.id).at))
     for (_, at), edges in lines {
       if edges.any(edge => paired.has(edge)) { continue }
