@@ -25,6 +25,7 @@ pub fn Pair.beyond_ends(self) -> [Rect; 2] {
 // Where a band enters a room, and where it leaves again.
 data Passage { entry: Edge, exit: Edge }
 
+// These are in the order of their entries, with the longer first in a tie.
 fn passages_of(crossing: [Edge]) -> List<Passage> {
   claim every passage in result {
     crossing.has(passage.entry)
@@ -46,52 +47,67 @@ fn passages_of(crossing: [Edge]) -> List<Passage> {
   passages.sorted_by(passage => (passage.entry.at, -passage.exit.at))
 }
 
-fn Passage.is_before(self, other: Passage) -> Bool {
-  @entry.at < other.entry.at and @exit.at < other.exit.at
-}
+// Whether a passage lies within an earlier one.
+type Nesting =
+  | outer   // it doesn't
+  | inner   // it does, and their rooms can't be parted
+  | sliver  // it does, but only until their overlap is mended
 
-// For each passage, whether it lies within an earlier one, whose room it can't be parted from.
-fn find_inner(passages: [Passage], inseparable: Inseparable) -> List<Bool> {
-  var is_inner = List.filled(passages.size, false)
-  for first, outer in passages {
+fn nestings_of(passages: [Passage], inseparable: Inseparable) -> List<Nesting> {
+  var nestings = List.filled(passages.size, Nesting.outer)
+  for first, host in passages {
     for later in first + 1..passages.size {
       Passage { entry, exit } = passages[later]
-      if entry.at >= outer.exit.at { break }
-      if exit.at <= outer.exit.at and inseparable.has(in_order(exit.id.room, outer.exit.id.room)) {
-        is_inner[later] = true
-      }
+      if entry.at >= host.exit.at { break }
+      if exit.at > host.exit.at or nestings[later] is :inner { continue }
+      rooms = in_order(exit.id.room, host.exit.id.room)
+      nestings[later] = if inseparable.has(rooms) { :inner } else { :sliver }
     }
   }
 
-  is_inner
+  nestings
 }
 
-// Each exit and entry that have no room between them, if either belongs to an inner passage.
-fn inner_facings(passages: [Passage], reach: Int, inseparable: Inseparable) -> List<(Edge, Edge)> {
-  claim every facing in result {
-    (any passage in passages { facing.0 == passage.exit })
-      and any passage in passages { facing.1 == passage.entry }
-  }
-
-  if inseparable.is_empty() { return [] }
-
-  is_inner = find_inner(passages, inseparable)
-  var facings = List<(Edge, Edge)>()
+// The positions of each two passages that follow each other, with a gap or an overlap of at most
+// `reach`. The second begins and ends after the first does, and no third comes between in that way.
+fn neighbours_among(passages: [Passage], reach: Int) -> List<(Int, Int)> {
+  var neighbours = List<(Int, Int)>()
   for first, low in passages {
-    var ahead = List<Passage>()
+    var nearest_exit = Int.max_value()  // of those that follow `low`
     for later in first + 1..passages.size {
       high = passages[later]
       gap = high.entry.at - low.exit.at
-      if gap > reach { break }
-      if not low.is_before(high) or ahead.any(other => other.is_before(high)) { continue }
-      ahead.push(high)
-      if gap >= -reach and (is_inner[first] or is_inner[later]) {
-        facings.push((low.exit, high.entry))
-      }
+      if gap > reach or high.entry.at >= nearest_exit { break }
+      if high.exit.at <= low.exit.at or high.exit.at > nearest_exit { continue }
+      nearest_exit = high.exit.at
+      if gap >= -reach { neighbours.push((first, later)) }
     }
   }
 
-  facings
+  neighbours
+}
+
+// The exits and entries that face each other in one band. An inner room faces any neighbour, but a
+// sliver faces only inner rooms. Those of two outer rooms come first, and so win ties of length.
+fn facings_in(crossing: [Edge], reach: Int, inseparable: Inseparable) -> List<(Edge, Edge)> {
+  claim every facing in result {
+    (exit, entry) = facing
+    crossing.has(exit) and crossing.has(entry) and exit.faces_high and not entry.faces_high
+  }
+
+  passages = passages_of(crossing)
+  nestings = nestings_of(passages, inseparable)
+  var outer = List<(Edge, Edge)>(), inner = List<(Edge, Edge)>()
+  for (low, high) in neighbours_among(passages, reach) {
+    facing = (passages[low].exit, passages[high].entry)
+    match (nestings[low], nestings[high]) {
+      (:outer, :outer) => outer.push(facing)
+      (:inner, _) | (_, :inner) => inner.push(facing)
+      (:sliver, _) | (_, :sliver) => {}
+    }
+  }
+
+  outer + inner
 }
 
 // They belong to different rooms, look opposite ways, and are abreast for some of their length.
@@ -115,9 +131,8 @@ spec fn face_each_other(low: Edge, high: Edge, edges: [Edge]) -> Bool {
     and not high.faces_high
 }
 
-// Returns the pairs whose gap or overlap is at most `reach`. Where a room is inside another, its
-// edges are paired only if the two are `inseparable`. Otherwise that's a sliver that mending
-// removes.
+// Returns the pairs whose gap or overlap is at most `reach`. Where a room is inside another, it
+// goes to meet other rooms only if the two are `inseparable`.
 pub fn facing_pairs(edges: [Edge], reach: Int, inseparable: Inseparable) -> List<Pair> {
   claim every pair in result {
     edges.has(pair.low) and edges.has(pair.high) and are_opposite(pair.low, pair.high)
@@ -132,21 +147,7 @@ pub fn facing_pairs(edges: [Edge], reach: Int, inseparable: Inseparable) -> List
       invariant every run in runs.found { face_each_other(run.0.0, run.0.1, edges) }
       invariant every edge in sweep.edges { edges.has(edge) and edge.axis == axis }
 
-      passages = passages_of(sweep.crossing)
-      var last_exit: Edge? = none
-      for passage in passages {
-        invariant every run in runs.found { face_each_other(run.0.0, run.0.1, edges) }
-        invariant if last_exit is some(edge) { sweep.crossing.has(edge) and edge.faces_high }
-
-        if last_exit is some(exit) {
-          if passage.exit.at <= exit.at { continue }  // Here this room is inside the other one.
-          if (passage.entry.at - exit.at).abs() <= reach { runs.add((exit, passage.entry), band) }
-        }
-
-        last_exit = passage.exit
-      }
-
-      for facing in inner_facings(passages, reach, inseparable) { runs.add(facing, band) }
+      for facing in facings_in(sweep.crossing, reach, inseparable) { runs.add(facing, band) }
     }
   }
 

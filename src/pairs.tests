@@ -2,8 +2,8 @@ import ./drawing { box, outline, with_holes }
 import ./shape { Shape, edges_of }
 
 // Each pair as its two rooms, its gap and its length.
-fn pairs_of(shapes: [Shape]) -> List<(Int, Int, Int, Int)> {
-  facing_pairs(edges_of(shapes), 300, Set())
+fn pairs_of(shapes: [Shape], inseparable: [(Int, Int)] = []) -> List<(Int, Int, Int, Int)> {
+  facing_pairs(edges_of(shapes), 300, Set.of(inseparable))
     .map(pair => (pair.low.id.room, pair.high.id.room, pair.gap(), pair.span.length()))
 }
 
@@ -36,4 +36,10 @@ test "a room doesn't pair with itself, or with one that's drawn inside it" {
   slotted = outline([(0, 0), (9, 0), (9, 9), (5, 9), (5, 4), (4, 4), (4, 9), (0, 9)])
   expect pairs_of([slotted]).is_empty()
   expect pairs_of([box(0, 0, 4000, 3000), box(3800, 1000, 4000, 2000)]).is_empty()
+}
+
+test "a room that can't be parted from the one around it pairs too, after that one" {
+  shapes = [box(3000, 0, 3990, 3000), box(0, 0, 4000, 3000), box(4100, 0, 8000, 3000)]
+  expect pairs_of(shapes) == [(1, 2, 100, 3000)]
+  expect pairs_of(shapes, [(0, 1)]) == [(1, 2, 100, 3000), (0, 2, 110, 3000)]
 }
