@@ -1,4 +1,6 @@
 // Chooses the line that each edge should move to, so that rooms meet along straight, shared walls.
+part lining_up
+
 import ./geometry { Span, Tolerance }
 import ./pairs { Pair }
 import ./plan { CommonRooms }
@@ -21,49 +23,9 @@ pub fn choose_lines(
     lines.add(edge, limits.get(edge.id) else Span.around(edge.at, tolerance))
   }
 
-  // If the tolerance can't close every gap, the longest walls win.
-  var closed = List<Pair>()
-  for pair in pairs.sorted_by(each => -each.span.length()) {
-    if lines.close(pair) { closed.push(pair) }
-  }
-
-  // Where both faces of a wall end at nearly the same place, the edges that turn off there share a
-  // line too. Otherwise a crossing would keep a speck of void or overlap, and a facade a tiny step.
-  unaligned = lines.positions(common)
-  middles: read Map<Edge, Int> = if common.is_empty() { unaligned } else { lines.positions(Set()) }
-  for (first, second) in edges_across_junctions(shapes, closed) {
-    // A restrained edge would draw the other wall to it, however long that is.
-    if limits.has(first.id) or limits.has(second.id) { continue }
-    has_near_lines = (unaligned[first] - unaligned[second]).abs() <= tolerance
-    has_near_middles = (middles[first] - middles[second]).abs() <= tolerance
-    should_align = match (has_near_lines, has_near_middles) {
-      (true, true) => true
-      (false, false) => false
-
-      // A wall stays straight, though common rooms draw its two halves to opposite faces.
-      (false, true) => lines.can_be_one_wall(first, second)
-
-      // Two walls stay separate, though common rooms draw their lines towards each other.
-      (true, false) =>
-        lines.can_be_one_wall(first, second) or lines.is_outer(first) or lines.is_outer(second)
-    }
-
-    if should_align { lines.align(first, second) }
-  }
-
+  closed = lines.close_walls(pairs)
+  lines.line_up(shapes, closed, limits, common)
   lines.positions(common)
-}
-
-// The nearest come first.
-fn edges_across_junctions(shapes: [Shape], closed: [Pair]) -> List<(Edge, Edge)> {
-  var across = List<(Edge, Edge)>()
-  for pair in closed {
-    low = shapes[pair.low.id.room].edges_at_ends(pair.low.id)
-    high = shapes[pair.high.id.room].edges_at_ends(pair.high.id)
-    across.extend([(low[0], high[0]), (low[1], high[1])])
-  }
-
-  across.sorted_by(((first, second)) => (first.at - second.at).abs())
 }
 
 // Edges that will share a line, which can lie anywhere in `reach`.
@@ -101,30 +63,16 @@ fn Lines.join(edit self, first: Edge, second: Edge) -> Bool {
   true
 }
 
-fn Lines.close(edit self, pair: Pair) -> Bool {
-  if not @join(pair.low, pair.high) { return false }
-  @lines[@line_of[pair.low]].pairs.push(pair)
-  true
-}
+// Returns the pairs that it closed. If the tolerance can't close every gap, the longest walls win.
+fn Lines.close_walls(edit self, pairs: [Pair]) -> List<Pair> {
+  var closed = List<Pair>()
+  for pair in pairs.sorted_by(each => -each.span.length()) {
+    if not @join(pair.low, pair.high) { continue }
+    @lines[@line_of[pair.low]].pairs.push(pair)
+    closed.push(pair)
+  }
 
-// Outer edges are lined up only if they all lie within the tolerance of each other, which leaves
-// them a reach at least that wide. Then each can go to where most of them were drawn.
-fn Lines.align(edit self, first: Edge, second: Edge) {
-  one = @lines[@line_of[first]]
-  other = @lines[@line_of[second]]
-  reach = one.reach.common(other.reach) else return
-  if one.pairs.is_empty() and other.pairs.is_empty() and reach.length() < @tolerance { return }
-  _ = @join(first, second)
-}
-
-// Whether this edge's line has no shared wall on it.
-fn Lines.is_outer(self, edge: Edge) -> Bool { @lines[@line_of[edge]].pairs.is_empty() }
-
-// Whether one line could lie inside the walls of both these edges.
-fn Lines.can_be_one_wall(self, first: Edge, second: Edge) -> Bool {
-  one = @lines[@line_of[first]].inside() else return false
-  other = @lines[@line_of[second]].inside() else return false
-  one.common(other) is not none
+  closed
 }
 
 fn Lines.positions(self, common: CommonRooms) -> Map<Edge, Int> {
