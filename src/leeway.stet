@@ -1,5 +1,5 @@
-// Keeps track of where each edge could still go, if the walls that were chosen are all to close and
-// no rooms are to overlap.
+// Forecasts where each edge could still go, if the walls that were chosen are all to close and no
+// rooms are to overlap. This binds no edge: restraints.stet consults it, and sets the limits.
 import ./clearances { Clearance, Order }
 import ./geometry { Span, Tolerance }
 import ./pairs { Pair }
@@ -7,7 +7,7 @@ import ./shape { Shape, edges_of }
 import ./sweep { Edge }
 
 pub type Leeway {
-  pub readonly reach: Map<Edge, Span>,
+  reach: Map<Edge, Span>,
   orders: Map<Edge, Set<Order>> = Map(),  // those that must be kept, under each of their edges
   clearances: List<Clearance>,
   clearances_of: Map<Edge, List<Int>> = Map(),
@@ -53,11 +53,15 @@ pub fn Leeway.close(edit self, pair: Pair) -> Bool {
   true
 }
 
-// Commits to keeping an edge within a limit, unless there's no longer any way to.
-pub fn Leeway.confine(edit self, edge: Edge, limit: Span) -> Bool {
-  @reach[edge] = @reach[edge].common(limit) else return false
+// Whether the walls that were chosen could still close, with this edge kept within the limit.
+pub fn Leeway.allows(self, edge: Edge, limit: Span) -> Bool {
+  @reach[edge].common(limit) is not none
+}
+
+// Commits to keeping an edge within a limit that it `allows`.
+pub fn Leeway.confine(edit self, edge: Edge, limit: Span) {
+  @reach[edge] = @reach[edge].common(limit) else panic("the limit is allowed")
   @propagate([edge])
-  true
 }
 
 fn Leeway.can_keep(self, order: Order) -> Bool {
@@ -66,7 +70,12 @@ fn Leeway.can_keep(self, order: Order) -> Bool {
 
 // Finds a clearance between these edges that their lines break, and commits to the order that mends
 // it with the least movement. An edge may have to go back into its room. Each is tried just once.
-pub fn Leeway.push_apart(edit self, edges: [Edge], lines: Map<Edge, Int>) -> Order? {
+// Returns the order's two edges, each with the limit that keeps it.
+pub fn Leeway.mend_clearance(
+  edit self,
+  edges: [Edge],
+  lines: Map<Edge, Int>,
+) -> List<(Edge, Span)>? {
   nearby = edges.flat_map(edge => @clearances_of.get(edge) else [])
   broken = try nearby.first_where(number => {
     @clearances[number].any(order => edges.has(order.low) and edges.has(order.high))
@@ -76,7 +85,7 @@ pub fn Leeway.push_apart(edit self, edges: [Edge], lines: Map<Edge, Int>) -> Ord
   possible = replace(edit @clearances[broken], []).filter(order => @can_keep(order))
   order = try possible.min_by(each => lines[each.low] - lines[each.high])
   @divide(order, Span.between(lines[order.low], lines[order.high]).middle())
-  order
+  [order.low, order.high].map(edge => (edge, @reach[edge]))
 }
 
 // Narrows both edges' reach, so that the order is kept wherever they go, and they stop near `at`.

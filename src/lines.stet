@@ -2,9 +2,9 @@
 part lining_up
 
 import ./geometry { Span, Tolerance }
+import ./limits { Limits }
 import ./pairs { Pair }
 import ./plan { CommonRooms }
-import ./restraints { Limits }
 import ./shape { Shape, edges_of }
 import ./sweep { Edge, EdgeId }
 
@@ -12,16 +12,13 @@ import ./sweep { Edge, EdgeId }
 pub fn choose_lines(
   shapes: [Shape],
   pairs: [Pair],
-  tolerance: Tolerance,
   limits: Limits,
   common: CommonRooms = Set(),
 ) -> Map<Edge, Int> {
-  claim every edge, at in result { (at - edge.at).abs() <= tolerance }
+  claim every edge, at in result { (at - edge.at).abs() <= limits.tolerance }
 
-  var lines = Lines { tolerance }
-  for edge in edges_of(shapes) {
-    lines.add(edge, limits.get(edge.id) else Span.around(edge.at, tolerance))
-  }
+  var lines = Lines { tolerance: limits.tolerance }
+  for edge in edges_of(shapes) { lines.add(edge, limits.on(edge)) }
 
   closed = lines.close_walls(pairs)
   lines.line_up(shapes, closed, limits, common)

@@ -9,7 +9,12 @@ fn lines_for(
   common: [Int] = [],
 ) -> List<List<Int>> {
   pairs = facing_pairs(edges_of(shapes), 300, Set())
-  chosen = choose_lines(shapes, pairs, 150, Map.of_pairs(limits), Set.of(common))
+  chosen = choose_lines(
+    shapes,
+    pairs,
+    Limits { tolerance: 150, restrained: Map.of_pairs(limits) },
+    Set.of(common),
+  )
   List.filled_by(shapes.size, room => shapes[room].edges(room).map(edge => chosen[edge]))
 }
 
@@ -100,7 +105,7 @@ test "on a notched storey, every wall gets a line, which is inside it if that ca
   for (least, most) in [(40, 60), (0, 1), (0, 100)] {
     shapes = with_notches(survey(layout, least, most, edit rng), edit rng)
     pairs = facing_pairs(edges_of(shapes), 300, Set())
-    chosen = choose_lines(shapes, pairs, 150, Map())
+    chosen = choose_lines(shapes, pairs, Limits { tolerance: 150 })
 
     // No notch is longer than this, so these are the walls themselves.
     for pair in pairs.filter(each => each.span.length() > 300) {

@@ -8,7 +8,7 @@ fn Lines.line_up(edit self, shapes: [Shape], closed: [Pair], limits: Limits, com
   middles: read Map<Edge, Int> = if common.is_empty() { unaligned } else { @positions(Set()) }
   for (first, second) in edges_across_junctions(shapes, closed) {
     // A restrained edge would draw the other wall to it, however long that is.
-    if limits.has(first.id) or limits.has(second.id) { continue }
+    if limits.is_restrained(first) or limits.is_restrained(second) { continue }
     if @should_align(first, second, unaligned, middles) { @align(first, second) }
   }
 }

@@ -2,6 +2,7 @@
 // and `settled` are the shapes before and after that, and `settled_edges` are the latter's edges.
 import ./clearances { find_clearances }
 import ./geometry { Point, Region, Span, Tolerance, widest_closable_gap }
+import ./limits { Limits }
 import ./lines { choose_lines }
 import ./overlaps { Inseparable, Overlaps, find_overlaps, inseparable_rooms }
 import ./pairs { Pair, are_opposite, facing_pairs }
@@ -65,8 +66,8 @@ pub fn settle(drawn: [Shape], tolerance: Tolerance, common: CommonRooms = Set())
   var restraints: Restraints? = none  // Most floors need none.
   loop {
     lines = match restraints {
-      none => choose_lines(drawn, pairs, tolerance, Map(), common)
-      some(held) => choose_lines(drawn, held.pairs, tolerance, held.limits, common)
+      none => choose_lines(drawn, pairs, Limits { tolerance }, common)
+      some(held) => choose_lines(drawn, held.pairs, held.limits, common)
     }
 
     moved = List.filled_by(drawn.size, room => move_edges(drawn[room], room, lines))
@@ -78,7 +79,7 @@ pub fn settle(drawn: [Shape], tolerance: Tolerance, common: CommonRooms = Set())
     if edit restraints is some(held) {
       for conflict in conflicts {
         edges = conflict.rooms.flat_map(room => drawn[room].edges(room))
-        held.hold_back(edges, conflict.place, lines)
+        held.resolve(edges, conflict.place, lines)
       }
     } else {
       // Nothing is held back until the walls that can't close have been left out.
