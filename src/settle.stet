@@ -21,9 +21,6 @@ pub spec fn is_within(drawn: Shape, settled: Shape, tolerance: Int) -> Bool {
   }
 }
 
-// Damage that moving edges has done to these rooms.
-data Conflict { rooms: List<Int>, place: Point }
-
 pub data Settlement { shapes: List<Shape>, partners: Partners }
 
 // For each room, its drawn edges, each with an edge that faced it and now shares its line.
@@ -57,34 +54,53 @@ pub fn settle(drawn: [Shape], tolerance: Tolerance, common: CommonRooms = Set())
   // The findings rely on this. It holds because each round is checked.
   claim every rooms, _ in find_overlaps(result.shapes) { find_overlaps(drawn).has(rooms) }
 
-  drawn_overlaps = find_overlaps(drawn)
-  inseparable = inseparable_rooms(drawn, drawn_overlaps, tolerance)
+  overlaps = find_overlaps(drawn)
+  inseparable = inseparable_rooms(drawn, overlaps, tolerance)
   pairs = facing_pairs(edges_of(drawn), widest_closable_gap(tolerance), inseparable)
+  drawing = Drawing { shapes: drawn, common, overlaps, inseparable, tolerance }
+
+  // Most floors need only this first round, in which nothing is restrained.
+  var round = drawing.try_round(pairs, Limits { tolerance })
+  if not round.conflicts.is_empty() { round = drawing.restrain_until_sound(pairs) }
+  Settlement { partners: partners_of(pairs, round.shapes), shapes: round.shapes }
+}
+
+// What every round starts from.
+data Drawing {
+  shapes: [Shape],
+  common: read CommonRooms,
+  overlaps: Overlaps,
+  inseparable: Inseparable,
+  tolerance: Tolerance,
+}
+
+// One try at moving all of a floor's edges.
+data Round { lines: Map<Edge, Int>, shapes: List<Shape>, conflicts: List<Conflict> }
+
+// Damage that moving edges has done to these rooms.
+data Conflict { rooms: List<Int>, place: Point }
+
+fn Drawing.try_round(self, pairs: [Pair], limits: Limits) -> Round {
+  lines = choose_lines(@shapes, pairs, limits, @common)
+  shapes = List.filled_by(@shapes.size, room => move_edges(@shapes[room], room, lines))
+  conflicts = @conflicts_in(shapes)
+  Round { lines, shapes, conflicts }
+}
+
+// Returns a round with no conflicts. It doesn't start from those of the first round, since leaving
+// out the walls that can't close may be enough to end them.
+fn Drawing.restrain_until_sound(self, pairs: [Pair]) -> Round {
+  clearances = find_clearances(@shapes, @overlaps, @inseparable, @tolerance)
+  var restraints = Restraints(@shapes, pairs, clearances, @tolerance)
 
   // A round either holds an edge further back, or pushes two apart, which it can do just once in
   // each place. The drawing itself has no conflicts, so this ends.
-  var restraints: Restraints? = none  // Most floors need none.
   loop {
-    lines = match restraints {
-      none => choose_lines(drawn, pairs, Limits { tolerance }, common)
-      some(held) => choose_lines(drawn, held.pairs, held.limits, common)
-    }
-
-    moved = List.filled_by(drawn.size, room => move_edges(drawn[room], room, lines))
-    conflicts = conflicts_in(drawn, moved, drawn_overlaps, inseparable, tolerance)
-    if conflicts.is_empty() {
-      return Settlement { shapes: moved, partners: partners_of(pairs, moved) }
-    }
-
-    if edit restraints is some(held) {
-      for conflict in conflicts {
-        edges = conflict.rooms.flat_map(room => drawn[room].edges(room))
-        held.resolve(edges, conflict.place, lines)
-      }
-    } else {
-      // Nothing is held back until the walls that can't close have been left out.
-      clearances = find_clearances(drawn, drawn_overlaps, inseparable, tolerance)
-      restraints = Restraints(drawn, pairs, clearances, tolerance)
+    round = @try_round(restraints.pairs, restraints.limits)
+    if round.conflicts.is_empty() { return round }
+    for conflict in round.conflicts {
+      edges = conflict.rooms.flat_map(room => @shapes[room].edges(room))
+      restraints.resolve(edges, conflict.place, round.lines)
     }
   }
 }
@@ -119,26 +135,20 @@ fn move_edges(shape: Shape, room: Int, lines: Map<Edge, Int>) -> Shape {
   Shape { rings }
 }
 
-fn conflicts_in(
-  drawn: [Shape],
-  moved: [Shape],
-  drawn_overlaps: Overlaps,
-  inseparable: Inseparable,
-  tolerance: Tolerance,
-) -> List<Conflict> {
+fn Drawing.conflicts_in(self, moved: [Shape]) -> List<Conflict> {
   claim if result.is_empty() {
-    every rooms, _ in find_overlaps(moved) { drawn_overlaps.has(rooms) }
+    every rooms, _ in find_overlaps(moved) { @overlaps.has(rooms) }
   }
 
   var conflicts = List<Conflict>()
   for room, shape in moved {
-    place = collapse(drawn[room], shape, tolerance) else continue
+    place = collapse(@shapes[room], shape, @tolerance) else continue
     conflicts.push(Conflict { rooms: [room], place })
   }
 
   if not conflicts.is_empty() { return conflicts }  // Only sound shapes can be tried for overlaps.
 
-  overlap_conflicts(drawn_overlaps, find_overlaps(moved), inseparable)
+  overlap_conflicts(@overlaps, find_overlaps(moved), @inseparable)
 }
 
 fn overlap_conflicts(drawn: Overlaps, moved: Overlaps, inseparable: Inseparable) -> List<Conflict> {
