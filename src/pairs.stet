@@ -54,18 +54,26 @@ type Nesting =
   | sliver  // it does, but only until their overlap is mended
 
 fn nestings_of(passages: [Passage], inseparable: Inseparable) -> List<Nesting> {
-  var nestings = List.filled(passages.size, Nesting.outer)
-  for first, host in passages {
-    for later in first + 1..passages.size {
-      Passage { entry, exit } = passages[later]
-      if entry.at >= host.exit.at { break }
-      if exit.at > host.exit.at or nestings[later] is :inner { continue }
-      rooms = in_order(exit.id.room, host.exit.id.room)
-      nestings[later] = if inseparable.has(rooms) { :inner } else { :sliver }
+  var nestings = List.filled(passages.size, Nesting.sliver), furthest_exit = Int.min_value()
+  for number, passage in passages {
+    if passage.exit.at > furthest_exit {
+      nestings[number] = :outer
+      furthest_exit = passage.exit.at
+    } else if passage.is_stuck_in(passages[..number], inseparable) {
+      nestings[number] = :inner
     }
   }
 
   nestings
+}
+
+// Whether it lies within one of these earlier passages, whose room it can't be parted from.
+fn Passage.is_stuck_in(self, earlier: [Passage], inseparable: Inseparable) -> Bool {
+  if inseparable.is_empty() { return false }  // This spares most floors the search.
+
+  earlier.find_last_where(host => {
+    @exit.at <= host.exit.at and inseparable.has(in_order(@exit.id.room, host.exit.id.room))
+  }) is not none
 }
 
 // The positions of each two passages that follow each other, with a gap or an overlap of at most
