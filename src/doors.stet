@@ -1,5 +1,5 @@
 // Finds the wall that each door marker belongs to.
-import ./geometry { Point, Tolerance, widest_suspect_gap }
+import ./geometry { Point, Rect, Tolerance, widest_suspect_gap }
 import ./ground { Ground }
 import ./overlaps { Overlaps }
 import ./plan { DoorMarker }
@@ -192,11 +192,12 @@ pub spec fn is_right(placement: Placement, marker: Point, layout: Layout) -> Boo
   }
 }
 
-fn place(marker: Point, layout: Layout) -> Placement {
+fn place(marker: Point, layout: Layout, bodies: [Rect]) -> Placement {
+  proved require bodies == layout.walls.map(wall => wall.body())
   claim is_right(result, marker, layout)
 
   walls = layout.walls
-  distances = walls.map(wall => distance(wall, marker))
+  distances = bodies.map(body => body.distance_to(marker))
   nearest = distances.find_min_by(each => each) else return :no_wall
   if distances[nearest] > layout.tolerance { return :no_wall }
   for index, wall in walls {
@@ -216,5 +217,6 @@ pub fn attach_doors(markers: [DoorMarker], layout: Layout) -> List<Door> {
   claim result.map(door => door.marker) == markers
   claim every door in result { is_right(door.placement, door.marker.at, layout) }
 
-  markers.map(marker => Door { marker, placement: place(marker.at, layout) })
+  bodies = layout.walls.map(wall => wall.body())
+  markers.map(marker => Door { marker, placement: place(marker.at, layout, bodies) })
 }

@@ -35,6 +35,7 @@ fn passages_of(crossing: [Edge]) -> List<Passage> {
   }
 
   var passages = List<Passage>(), entries = Map<Int, Edge>()
+  passages.reserve(crossing.size / 2)
   for edge in crossing {
     if edge.faces_high {
       entry = entries.swap_remove(edge.id.room) else panic("a sound shape is entered first")
@@ -44,7 +45,8 @@ fn passages_of(crossing: [Edge]) -> List<Passage> {
     }
   }
 
-  passages.sorted_by(passage => (passage.entry.at, -passage.exit.at))
+  passages.sort_by(passage => (passage.entry.at, -passage.exit.at))
+  passages
 }
 
 // Whether a passage lies within an earlier one.
@@ -106,6 +108,7 @@ fn facings_in(crossing: [Edge], reach: Int, inseparable: Inseparable) -> List<(E
   passages = passages_of(crossing)
   nestings = nestings_of(passages, inseparable)
   var outer = List<(Edge, Edge)>(), inner = List<(Edge, Edge)>()
+  outer.reserve(passages.size)
   for (low, high) in neighbours_among(passages, reach) {
     facing = (passages[low].exit, passages[high].entry)
     match (nestings[low], nestings[high]) {
