@@ -1,5 +1,5 @@
 // Finds the wall that each door marker belongs to.
-import ./geometry { Point, Rect, Tolerance, widest_suspect_gap }
+import ./geometry { Point, Rect, Span, Tolerance, widest_suspect_gap }
 import ./ground { Ground }
 import ./overlaps { Overlaps }
 import ./plan { DoorMarker }
@@ -26,7 +26,13 @@ pub data Layout {
   tolerance: Tolerance,
 }
 
-fn distance(wall: Wall, marker: Point) -> Int { wall.body().distance_to(marker) }
+// From the marker to the wall's body, along whichever axis gives more.
+spec fn distance(wall: Wall, marker: Point) -> Int {
+  Rect { x, y } = wall.body()
+  max(distance_outside(x, marker.x), distance_outside(y, marker.y))
+}
+
+spec fn distance_outside(span: Span, at: Int) -> Int { max(max(span.low - at, at - span.high), 0) }
 
 fn have_same_sides(a: Wall, b: Wall) -> Bool {
   claim result == (b.sides().has(a.low) and b.sides().has(a.high))

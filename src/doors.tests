@@ -228,7 +228,7 @@ test "neither of two overlapping rooms gets a door through a face that both were
 
 // Whether two rooms cover a square that's at least as near to the marker as this wall is.
 fn is_by_overlap(model: Model, wall: Wall, marker: Point) -> Bool {
-  reach = distance(wall, marker)
+  reach = wall.body().distance_to(marker)
   any x in marker.x - reach - 1..=marker.x + reach {
     any y in marker.y - reach - 1..=marker.y + reach {
       model.spaces.count(space => covers(space.shape, x, y)) >= 2
@@ -247,7 +247,8 @@ fn is_beside_structure(wall: Wall, solid: Set<(Int, Int)>) -> Bool {
 fn expect_placements(model: Model, solid: Set<(Int, Int)> = Set()) {
   for Door { marker, placement } in model.doors {
     if placement is :no_wall | :ambiguous { continue }
-    number = model.walls.find_min_by(each => distance(each, marker.at)) else panic("a wall is near")
+    number = model.walls.find_min_by(each => each.body().distance_to(marker.at))
+      else panic("a wall is near")
     wall = model.walls[number]
     if is_by_overlap(model, wall, marker.at) or is_drawn_twice(model, wall, marker.at) {
       expect placement is :in_overlap

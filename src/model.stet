@@ -159,6 +159,9 @@ pub fn remodel(floor: Floor, tolerance: Tolerance, thickest: ThickestWall = 0) -
     ledger: explain(number, drawn[number], settled[number]),
   })
 
+  // This step spares the prover a long search.
+  prove spaces.map(space => space.shape) == settled
+
   settled_edges = edges_of(settled)
   var ground = Ground(settled_edges)
   thick = find_thick_walls(drawn, settled_edges, ground, floor.voids, tolerance, thickest)

@@ -81,6 +81,12 @@ data Round { lines: Map<Edge, Int>, shapes: List<Shape>, conflicts: List<Conflic
 data Conflict { rooms: List<Int>, place: Point }
 
 fn Drawing.try_round(self, pairs: [Pair], limits: Limits) -> Round {
+  claim result.shapes.size == @shapes.size
+  claim every room, shape in @shapes { is_within(shape, result.shapes[room], limits.tolerance) }
+  claim if result.conflicts.is_empty() {
+    every rooms, _ in find_overlaps(result.shapes) { @overlaps.has(rooms) }
+  }
+
   lines = choose_lines(@shapes, pairs, limits, @common)
   shapes = List.filled_by(@shapes.size, room => move_edges(@shapes[room], room, lines))
   conflicts = @conflicts_in(shapes)
@@ -90,12 +96,18 @@ fn Drawing.try_round(self, pairs: [Pair], limits: Limits) -> Round {
 // Returns a round with no conflicts. It doesn't start from those of the first round, since leaving
 // out the walls that can't close may be enough to end them.
 fn Drawing.restrain_until_sound(self, pairs: [Pair]) -> Round {
+  claim result.shapes.size == @shapes.size
+  claim every room, shape in @shapes { is_within(shape, result.shapes[room], @tolerance) }
+  claim every rooms, _ in find_overlaps(result.shapes) { @overlaps.has(rooms) }
+
   clearances = find_clearances(@shapes, @overlaps, @inseparable, @tolerance)
   var restraints = Restraints(@shapes, pairs, clearances, @tolerance)
 
   // A round either holds an edge further back, or pushes two apart, which it can do just once in
   // each place. The drawing itself has no conflicts, so this ends.
   loop {
+    invariant restraints.limits.tolerance == @tolerance
+
     round = @try_round(restraints.pairs, restraints.limits)
     if round.conflicts.is_empty() { return round }
     for conflict in round.conflicts {
