@@ -10,6 +10,11 @@ import ./command/running { with_tool }
 
 const two_rooms_report: Str = embed "../test/two-rooms.report.txt"
 const two_rooms_model: Str = embed "../test/two-rooms.model.json"
+const readme: Str = embed "../README.md"
+
+test "README.md shows the example plan and its whole report" {
+  expect readme.contains(two_rooms.utf8_lossy()) and readme.contains(two_rooms_report)
+}
 
 test "the plan comes from a file or from standard input" with scenarios {
   with_tool(() => {
