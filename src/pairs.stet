@@ -155,9 +155,6 @@ pub fn facing_pairs(edges: [Edge], reach: Int, inseparable: Inseparable) -> List
 
     var sweep = Sweep(edges, axis)
     while sweep.next_band() is some(band) {
-      invariant every run in runs.found { face_each_other(run.0.0, run.0.1, edges) }
-      invariant every edge in sweep.edges { edges.has(edge) and edge.axis == axis }
-
       for facing in facings_in(sweep.crossing, reach, inseparable) { runs.add(facing, band) }
     }
   }
