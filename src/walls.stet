@@ -369,6 +369,13 @@ fn free_ends(
         band = if axis is :x { plot.rect.y } else { plot.rect.x }
         (low, high) = sides_of(axis, at, band, ground, voids) else panic("both sides are empty")
         section = Section { axis, at, low, high, edges: [] }
+
+        // This step spares the prover a long search.
+        prove every along in band.low..band.high {
+          low.faces(axis.point(at - 1, along), settled_edges, ground, voids)
+            and high.faces(axis.point(at, along), settled_edges, ground, voids)
+        }
+
         prove every along in band.low..band.high {
           section.is_true_at(along, settled_edges, ground, voids)
         }
