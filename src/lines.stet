@@ -76,6 +76,7 @@ fn Lines.positions(self, common: CommonRooms) -> Map<Edge, Int> {
   claim every edge, at in result { (at - edge.at).abs() <= @tolerance }
 
   var positions = Map<Edge, Int>()
+  positions.reserve(@line_of.size)
   for line in @lines {
     position = line.position(common) else continue  // Its edges have joined another line.
     for edge in line.edges { positions[edge] = position }
